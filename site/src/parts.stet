@@ -1,0 +1,89 @@
+// The parts under one key, and the rule about which of them covers which.
+import json { Json }
+
+// These are in the order that they go on.
+pub type Part = diode | socket | stabilizer | switch
+pub Part is Json
+
+// A socket lies across one leg of its diode. A switch sits on the diode's joints, on the socket's
+// contacts and over the stabilizer's wire.
+pub table covers(upper: Part, lower: Part) -> Bool {
+  :socket | :diode                           => true
+  :switch | :diode or :socket or :stabilizer => true
+  _       | _                                => false
+}
+
+// A part that's loose is in its holes, and isn't soldered yet.
+pub type Condition = missing | loose | fitted | tested
+
+pub type Stack {
+  is_stabilized: Bool,
+  diode: Condition = :missing,
+  socket: Condition = :missing,
+  stabilizer: Condition = :missing,
+  switch: Condition = :missing,
+}
+  // Nothing that's unfitted or untested is ever buried, even in the middle of a repair.
+  claim if @socket != :missing { @diode == :tested }
+  claim if @switch != :missing { @diode == :tested and @socket == :tested }
+  claim if @switch != :missing and @is_stabilized { @stabilizer == :tested }
+
+pub fn Stack.new(is_stabilized: Bool) -> Stack {
+  claim every part: Part { result.condition(part) == :missing }
+  claim result.takes(:stabilizer) == is_stabilized
+
+  Stack { is_stabilized }
+}
+
+// Whether a finished key has this part.
+pub fn Stack.takes(self, part: Part) -> Bool { part != :stabilizer or @is_stabilized }
+
+pub fn Stack.condition(self, part: Part) -> Condition {
+  match part {
+    :diode => @diode
+    :socket => @socket
+    :stabilizer => @stabilizer
+    :switch => @switch
+  }
+}
+
+pub fn Stack.has(self, part: Part) -> Bool { @condition(part) != :missing }
+
+// Whether everything that this part would cover is fitted and tested.
+pub fn Stack.is_ready_for(self, part: Part) -> Bool {
+  claim result == every lower: Part {
+    if covers(part, lower) and @takes(lower) { @condition(lower) == :tested }
+  }
+
+  Part.all.all(lower => not (covers(part, lower) and @takes(lower)) or @condition(lower) == :tested)
+}
+
+// The first thing to take off, in order to reach this part.
+pub fn Stack.in_the_way_of(self, part: Part) -> Part? {
+  claim (result is none) == every upper: Part { not (covers(upper, part) and @has(upper)) }
+
+  Part.all.last_where(upper => covers(upper, part) and @has(upper))
+}
+
+// The outermost part that carries the key's signal, which is the one that a checkpoint tests.
+pub fn Stack.outermost(self) -> Part {
+  if @has(:switch) { :switch } else if @has(:socket) { :socket } else { :diode }
+}
+
+// A part can only be changed while it's uncovered, and only be put on over tested parts.
+pub fn Stack.set(edit self, part: Part, condition: Condition) {
+  require @in_the_way_of(part) is none
+  require condition == :missing or @is_ready_for(part)
+  claim every other: Part {
+    @condition(other) == if other == part { condition } else { (old self).condition(other) }
+  }
+
+  claim @is_stabilized == old @is_stabilized
+
+  match part {
+    :diode => @diode = condition
+    :socket => @socket = condition
+    :stabilizer => @stabilizer = condition
+    :switch => @switch = condition
+  }
+}
