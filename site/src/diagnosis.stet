@@ -1,0 +1,116 @@
+// Finds a small set of faults that explains which keys are dead.
+//
+// A pattern usually has several explanations, so the search is told which repairs have been tried
+// without success, and moves on to the next most likely.
+import ./faults { Fault, Pattern, Probe }
+import ./matrix { Axis, Line }
+import ./parts { Part }
+
+pub fn diagnose(pattern: Pattern, tried: [Fault]) -> List<Fault> {
+  // Every dead key is explained, and nothing is blamed that would have silenced a working key.
+  claim explains(result, pattern)
+
+  // A whole row or column is never blamed if a key on it works.
+  claim every at in pattern.working {
+    not result.has(:pin(Line { axis: :row, index: at.row }))
+      and not result.has(:pin(Line { axis: :column, index: at.column }))
+  }
+
+  if pattern.working.is_empty() and not tried.has(:controller) { return [:controller] }
+
+  // Once it's settled which rows to blame, the rest follows. Boards have few rows, so try every
+  // choice.
+  columns = line_suspects(pattern, :column, tried)
+  var best = complete([], columns, pattern, tried)
+  for rows in subsets(line_suspects(pattern, :row, tried)) {
+    invariant explains(best, pattern)
+
+    found = complete(rows, columns, pattern, tried)
+    if cost(found) < cost(best) { best = found }
+  }
+
+  best
+}
+
+pub spec fn explains(faults: [Fault], pattern: Pattern) -> Bool {
+  (every key in pattern.keys {
+    pattern.working.has(key.at) or any fault in faults { fault.silences(key.at) }
+  })
+    and (every fault in faults {
+      every at in pattern.working { not fault.silences(at) }
+    })
+}
+
+// The repairs to keep in mind after a checkpoint. One is forgotten when a key that it affects works
+// again. And if a dead key has no suspects left then some repair didn't take, so it starts over.
+pub fn worth_remembering(pattern: Pattern, tried: [Fault]) -> List<Fault> {
+  stumped = pattern.dead().filter(key => key_suspects(pattern, key).all(fault => tried.has(fault)))
+  tried.filter(fault => pattern.allows(fault) and not stumped.any(key => fault.silences(key.at)))
+}
+
+// Fewer faults are likelier. Among as many, a bad joint is likelier than a broken track.
+fn cost(faults: [Fault]) -> (Int, Int) { (faults.size, faults.count(fault => fault is :gap(_, _))) }
+
+// Blames each of these rows and columns that explains several more keys, and then single keys.
+fn complete(rows: [Fault], columns: [Fault], pattern: Pattern, tried: [Fault]) -> List<Fault> {
+  claim explains(result, pattern)
+
+  var blamed = List<Fault>()
+  for fault in rows + columns {
+    if pattern.allows(fault)
+        and unexplained(pattern, blamed).count(key => fault.silences(key.at)) >= 2 {
+      blamed.push(fault)
+    }
+  }
+
+  singles = unexplained(pattern, blamed).map(key => next_suspect(pattern, key, tried))
+  blamed + singles
+}
+
+fn unexplained(pattern: Pattern, blamed: [Fault]) -> List<Probe> {
+  pattern.dead().filter(key => not blamed.any(fault => fault.silences(key.at)))
+}
+
+fn subsets(faults: [Fault]) -> List<List<Fault>> {
+  var found: List<List<Fault>> = [[]]
+  for fault in faults { found += found.map(subset => subset + [fault]) }
+  found
+}
+
+// The likeliest untried fault of each row, or of each column, that could have one.
+fn line_suspects(pattern: Pattern, axis: Axis, tried: [Fault]) -> List<Fault> {
+  lines = matrix.lines_through(pattern.keys.map(key => key.at), axis)
+  lines.filter_map(line => wiring_faults(pattern, line).first_where(fault => not tried.has(fault)))
+}
+
+// A line's pin if all its keys are dead, and then a gap just past its last working key.
+fn wiring_faults(pattern: Pattern, line: Line) -> List<Fault> {
+  var found = List<Fault>()
+  if pattern.allows(:pin(line)) { found.push(:pin(line)) }
+  cut_off =
+    pattern.keys.first_where(key => line.has(key.at) and pattern.allows(:gap(line.axis, key.at)))
+  if cut_off is some(key) { found.push(:gap(line.axis, key.at)) }
+  found
+}
+
+fn next_suspect(pattern: Pattern, key: Probe, tried: [Fault]) -> Fault {
+  claim result.silences(key.at)
+  claim pattern.working.has(key.at) or pattern.allows(result)
+
+  key_suspects(pattern, key).first_where(fault => not tried.has(fault))
+    else :joint(key.outermost, key.at)
+}
+
+// All that could be wrong with one dead key. The newest part comes first, since those under it have
+// passed a checkpoint, and those come last, since reaching them means taking something off.
+fn key_suspects(pattern: Pattern, key: Probe) -> List<Fault> {
+  claim every fault in result { fault.silences(key.at) and pattern.allows(fault) }
+
+  var found: List<Fault> = [:joint(key.outermost, key.at), :dud(key.outermost, key.at)]
+  for axis in Axis.all { found += wiring_faults(pattern, key.at.line(axis)) }
+  for part in [Part.socket, Part.diode] {
+    if parts.covers(key.outermost, part) { found += [:joint(part, key.at), :dud(part, key.at)] }
+  }
+
+  found.filter(fault => fault.silences(key.at) and pattern.allows(fault))
+}

@@ -1,0 +1,99 @@
+import ./layouts { Layout }
+import ./matrix { Position }
+
+fn at(row: u8, column: u8) -> Position { Position { row, column } }
+fn row_pin(index: u8) -> Fault { :pin(Line { axis: :row, index }) }
+fn column_pin(index: u8) -> Fault { :pin(Line { axis: :column, index }) }
+
+// Reads a picture such as "x.. ...", which has a word for each row and an x for each dead key.
+fn drawn(picture: Str, outermost: Part = :diode) -> Pattern {
+  var pattern = Pattern { keys: [], working: [] }
+  for row, word in picture.words().list() {
+    for column, mark in word.bytes {
+      pattern.keys.push(Probe { at: at(u8(row), u8(column)), outermost })
+      if mark == '.' { pattern.working.push(at(u8(row), u8(column))) }
+    }
+  }
+
+  pattern
+}
+
+fn blamed(picture: Str) -> List<Fault> { diagnose(drawn(picture), []) }
+
+expect blamed("... ... ...") == []
+expect blamed("xxx xxx xxx") == [:controller]
+expect blamed("... xxx ...") == [row_pin(1)]
+expect blamed("..x ..x ..x") == [column_pin(2)]
+expect blamed("x.. xxx x.x") == [row_pin(1), column_pin(0), :joint(:diode, at(2, 2))]
+expect blamed("... .xx ...") == [:gap(:row, at(1, 1))]
+expect blamed("... x.. x..") == [:gap(:column, at(1, 0))]
+
+// The last key works, so the row's pin and all of its track are good.
+expect blamed("... xx. ...") == [:joint(:diode, at(1, 0)), :joint(:diode, at(1, 1))]
+
+// A gap in the column would explain the upper key too, but its own diode is likelier.
+expect blamed("... .x. xxx") == [row_pin(2), :joint(:diode, at(1, 1))]
+
+// The first fault that's blamed in each round, when no repair ever helps.
+fn rounds(pattern: Pattern, count: Int) -> List<Fault> {
+  var tried = List<Fault>(), firsts = List<Fault>()
+  for _ in 0..count {
+    tried = worth_remembering(pattern, tried)
+    found = diagnose(pattern, tried)
+    firsts.push(found[0])
+    tried += found
+  }
+
+  firsts
+}
+
+test "a key that stays dead is searched from the outside in, and then over again" {
+  key = at(0, 0)
+  expect rounds(drawn("x. ..", outermost: :switch), 7) == [
+    :joint(:switch, key), :dud(:switch, key), :joint(:socket, key), :dud(:socket, key),
+    :joint(:diode, key), :dud(:diode, key), :joint(:switch, key),
+  ]
+}
+
+test "a row that stays dead gets a wire from its pin, before its keys are blamed" {
+  expect rounds(drawn("xxx ..."), 3) == [row_pin(0), :gap(:row, at(0, 0)), :joint(:diode, at(0, 0))]
+}
+
+// Whether this many faults can explain the dead keys, found by trying every fault there is.
+fn can_explain(dead: [Position], working: [Position], all: [Position], budget: Int) -> Bool {
+  first = dead.first() else return true
+  if budget == 0 { return false }
+  var faults: List<Fault> = [
+    :controller,
+    row_pin(first.row),
+    column_pin(first.column),
+    :joint(:diode, first),
+  ]
+  for other in all { faults += [:gap(:row, other), :gap(:column, other)] }
+  faults.any(
+    fault => fault.silences(first)
+      and not working.any(key => fault.silences(key))
+      and can_explain(dead.filter(key => not fault.silences(key)), working, all, budget - 1)
+  )
+}
+
+fn expect_fewest(layout: Layout, dead_bits: Int) {
+  all = layout.positions()
+  var dead = List<Position>(), working = List<Position>()
+  for i, key in all {
+    if (dead_bits >> i) & 1 == 1 { dead.push(key) } else { working.push(key) }
+  }
+
+  found =
+    diagnose(Pattern { keys: all.map(key => Probe { at: key, outermost: :diode }), working }, [])
+  expect found.is_empty() == dead.is_empty()
+  expect found.is_empty() or not can_explain(dead, working, all, found.size - 1)
+}
+
+test "no smaller set explains any of the macropad's patterns" {
+  for dead_bits in 0..512 { expect_fewest(:macropad, dead_bits) }
+}
+
+test "no smaller set explains a pattern on the numpad" (dead_bits: u32) {
+  expect_fewest(:numpad, dead_bits)
+}

@@ -1,0 +1,38 @@
+// What can go wrong with a board, and which keys each fault silences.
+import json { Json }
+import ./matrix { Axis, Line, Position }
+import ./parts { Part }
+
+pub type Fault =
+  // The controller has no power, or no connection to the computer.
+  | controller
+  // The joint where a row or a column meets the controller is bad.
+  | pin(Line)
+  // A row or a column is broken where it arrives at a key.
+  | gap(axis: Axis, before: Position)
+  // One key's part isn't making contact.
+  | joint(part: Part, at: Position)
+  // One key's part is broken, or is in backwards.
+  | dud(part: Part, at: Position)
+
+pub Fault is Json
+
+pub fn Fault.silences(self, key: Position) -> Bool {
+  match self {
+    :controller => true
+    :pin(line) => line.has(key)
+    :gap(axis, before) => before.line(axis).has(key) and key.along(axis) >= before.along(axis)
+    :joint(_, at) | :dud(_, at) => key == at
+  }
+}
+
+// A key that was tried, and the outermost part that it had at the time.
+pub data Probe { at: Position, outermost: Part }
+
+// What a checkpoint found. Any key that isn't working is dead.
+pub data Pattern { keys: List<Probe>, working: List<Position> }
+
+pub fn Pattern.dead(self) -> List<Probe> { @keys.filter(key => not @working.has(key.at)) }
+
+// A fault is ruled out by any working key that it would have silenced.
+pub fn Pattern.allows(self, fault: Fault) -> Bool { not @working.any(at => fault.silences(at)) }
