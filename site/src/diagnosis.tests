@@ -1,9 +1,6 @@
+import ./helpers { at, column_pin, row_pin }
 import ./layouts { Layout }
 import ./matrix { Position }
-
-fn at(row: u8, column: u8) -> Position { Position { row, column } }
-fn row_pin(index: u8) -> Fault { :pin(Line { axis: :row, index }) }
-fn column_pin(index: u8) -> Fault { :pin(Line { axis: :column, index }) }
 
 // Reads a picture such as "x.. ...", which has a word for each row and an x for each dead key.
 fn drawn(picture: Str, outermost: Part = :diode) -> Pattern {

@@ -26,6 +26,14 @@ pub fn Fault.silences(self, key: Position) -> Bool {
   }
 }
 
+// The part to blame, unless the fault is in wiring that keys share.
+pub fn Fault.culprit(self) -> (Part, Position)? {
+  match self {
+    :joint(part, at) | :dud(part, at) => (part, at)
+    :controller | :pin(_) | :gap(_, _) => none
+  }
+}
+
 // A key that was tried, and the outermost part that it had at the time.
 pub data Probe { at: Position, outermost: Part }
 

@@ -72,8 +72,8 @@ pub fn Stack.outermost(self) -> Part {
 
 // A part can only be changed while it's uncovered, and only be put on over tested parts.
 pub fn Stack.set(edit self, part: Part, condition: Condition) {
-  require @in_the_way_of(part) is none
-  require condition == :missing or @is_ready_for(part)
+  proved require @in_the_way_of(part) is none
+  proved require condition == :missing or @is_ready_for(part)
   claim every other: Part {
     @condition(other) == if other == part { condition } else { (old self).condition(other) }
   }
@@ -85,5 +85,13 @@ pub fn Stack.set(edit self, part: Part, condition: Condition) {
     :socket => @socket = condition
     :stabilizer => @stabilizer = condition
     :switch => @switch = condition
+  }
+}
+
+// A key that's dead goes back to being untested, even if it passed before.
+pub fn Stack.record_test(edit self, responds: Bool) {
+  part = @outermost()
+  if @has(part) {
+    @set(part, if responds { :tested } else { :fitted })
   }
 }

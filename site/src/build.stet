@@ -1,0 +1,167 @@
+// A board that's being built, and what to do to it next.
+//
+// There's no fixed list of steps. Each one is worked out from the state of the board, so a part
+// that a repair has taken off is asked for again by the same rule that asked for it the first time.
+import ./diagnosis
+import ./faults { Fault, Pattern, Probe }
+import ./layouts { Layout }
+import ./matrix { Position }
+import ./parts { Condition, Part, Stack }
+import ./steps { Step }
+
+pub type Build {
+  pub readonly layout: Layout,
+  pub readonly controller: Condition = :missing,
+  pub readonly stacks: Map<Position, Stack>,
+  // The keys that responded at the latest checkpoint.
+  working: List<Position> = [],
+  pub readonly repairs: List<Fault> = [],
+  tried: List<Fault> = [],
+}
+  // No repair is ever waiting for a fault that a working key rules out.
+  claim every fault in @repairs {
+    every at in @working { not fault.silences(at) }
+  }
+
+pub fn Build.new(layout: Layout) -> Build {
+  Build { layout, stacks: Map.of(layout.keys(), key => (key.at, Stack(key.needs_stabilizer()))) }
+}
+
+pub fn Build.next(self) -> Step {
+  // No part is prompted while something it would cover is unfitted or untested.
+  claim if result is :fit(part, at) | :repair(:joint(part, at)) | :repair(:dud(part, at)) {
+    @stacks.has(at) and @stacks[at].is_ready_for(part)
+  }
+
+  // Nobody is sent to work on a part that's under another.
+  claim if result is :fit(part, at)
+      | :remove(part, at)
+      | :repair(:joint(part, at))
+      | :repair(:dud(part, at)) {
+    @stacks.has(at) and @stacks[at].in_the_way_of(part) is none
+  }
+
+  claim if result is :repair(fault) {
+    every at in @working { not fault.silences(at) }
+  }
+
+  // The board isn't called finished until every part of every key has been tested.
+  claim if result == :finished {
+    every _, stack in @stacks {
+      every part: Part { not stack.takes(part) or stack.condition(part) == :tested }
+    }
+  }
+
+  if @repairs.first_where(fault => @is_on_board(fault)) is some(fault) {
+    return @step_toward(fault)
+  }
+
+  if @controller == :missing { return :place_controller }
+  if @controller == :loose { return :solder_controller }
+  @next_for(:diode)
+    else @next_for(:socket)
+    else @next_for(:stabilizer)
+    else @next_for(:switch)
+    else :finished
+}
+
+// This is none once every key that takes this part has a tested one.
+fn Build.next_for(self, part: Part) -> Step? {
+  if @first_key(part, :loose) is some(at) { return :fit(part, at) }
+  if @first_key(part, :missing) is some(at) {
+    return if part == :diode { :place_diodes(at.row) } else { :fit(part, at) }
+  }
+
+  untested = try @first_key(part, :fitted)
+  if part == :stabilizer { :try_stabilizer(untested) } else { :checkpoint(part) }
+}
+
+fn Build.first_key(self, part: Part, condition: Condition) -> Position? {
+  for at, stack in @stacks {
+    if stack.takes(part) and stack.condition(part) == condition { return at }
+  }
+
+  none
+}
+
+fn Build.is_on_board(self, fault: Fault) -> Bool {
+  (part, at) = fault.culprit() else return true
+  @stacks[at].has(part)
+}
+
+// The repair itself, or else the removal of a part that's in its way.
+fn Build.step_toward(self, fault: Fault) -> Step {
+  if fault.culprit() is some((part, at)) and @stacks[at].in_the_way_of(part) is some(upper) {
+    return :remove(upper, at)
+  }
+
+  :repair(fault)
+}
+
+// Notes that the next step has been done. A checkpoint can only be passed by `record`.
+pub fn Build.advance(edit self) {
+  // Soldering a part never counts as testing it.
+  claim every at, stack in @stacks {
+    every part: Part {
+      if part != :stabilizer and stack.condition(part) == :tested {
+        (old @stacks)[at].condition(part) == :tested
+      }
+    }
+  }
+
+  match @next() {
+    :place_controller => @controller = :loose
+    :solder_controller => @controller = :fitted
+    :place_diodes(row) => for at, edit stack in @stacks {
+      if at.row == row and not stack.has(:diode) { stack.set(:diode, :loose) }
+    }
+    :fit(part, at) => @stacks[at].set(part, :fitted)
+    :try_stabilizer(at) => @stacks[at].set(:stabilizer, :tested)
+    :remove(part, at) => @stacks[at].set(part, :missing)
+    :repair(fault) => {
+      if fault.culprit() is some((part, at)) { @stacks[at].set(part, :fitted) }
+      @repairs.retain(other => other != fault)
+      @tried.push(fault)
+    }
+    :checkpoint(_) | :finished => {}
+  }
+}
+
+// Ends a checkpoint at which these keys responded, and lines up repairs for the others.
+pub fn Build.record(edit self, working: [Position]) {
+  // A part only passes if it's on the board and its own key responded.
+  claim every at, stack in @stacks {
+    every part: Part {
+      if stack.condition(part) == :tested and (old @stacks)[at].condition(part) != :tested {
+        working.has(at) and (old @stacks)[at].has(part)
+      }
+    }
+  }
+
+  if @next() is not :checkpoint(_) { return }
+  @repairs = @suspects(working)
+  @tried = diagnosis.worth_remembering(pattern_of(@stacks, working), @tried)
+  @working = working
+  for at, edit stack in @stacks { stack.record_test(working.has(at)) }
+}
+
+// What would be blamed, if just these keys responded.
+pub fn Build.suspects(self, working: [Position]) -> List<Fault> {
+  pattern = pattern_of(@stacks, working)
+  diagnosis.diagnose(pattern, diagnosis.worth_remembering(pattern, @tried))
+}
+
+fn pattern_of(stacks: Map<Position, Stack>, working: [Position]) -> Pattern {
+  Pattern { keys: stacks.map((at, stack) => Probe { at, outermost: stack.outermost() }), working }
+}
+
+// The steps that are left, if every checkpoint from here on passes.
+pub fn Build.forecast(self) -> List<Step> {
+  var future = copy self, steps = List<Step>()
+  loop {
+    step = future.next()
+    if step == :finished { return steps }
+    if step is :checkpoint(_) { future.record(@layout.positions()) } else { future.advance() }
+    steps.push(step)
+  }
+}
