@@ -15,6 +15,7 @@ pub Layout is Json
 pub data Key { at: Position, legend: Text, code: Text, left: Int, width: Int, height: Int }
 
 pub fn Key.needs_stabilizer(self) -> Bool { @width >= 8 or @height >= 8 }
+pub fn Key.is_tall(self) -> Bool { @height > @width }
 
 // The keys, in reading order.
 pub fn Layout.keys(self) -> [Key] {
@@ -34,6 +35,12 @@ pub fn Layout.key_at(self, at: Position) -> Key {
 
 // The keys of a row or a column, starting with the one nearest to the controller.
 pub fn Layout.keys_on(self, line: Line) -> List<Key> { @keys().filter(key => line.has(key.at)) }
+
+// The key that a row's or a column's track comes from, unless it comes straight from the
+// controller.
+pub fn Layout.key_before(self, axis: Axis, at: Position) -> Key? {
+  @keys().last_where(key => at.line(axis).has(key.at) and key.at.along(axis) < at.along(axis))
+}
 
 pub fn Layout.lines(self, axis: Axis) -> List<Line> { matrix.lines_through(@positions(), axis) }
 
