@@ -29,6 +29,8 @@ pub fn Layout.keys(self) -> [Key] {
 
 pub fn Layout.positions(self) -> List<Position> { @keys().map(key => key.at) }
 
+pub fn Layout.width(self) -> Int { @keys().filter(key => key.at.row == 0).sum(key => key.width) }
+
 pub fn Layout.key_at(self, at: Position) -> Key {
   @keys().first_where(key => key.at == at) else panic("this layout has no key there")
 }

@@ -1,9 +1,10 @@
 // The circuit board for a layout: where its holes are drilled, and where its tracks run.
 import ./layouts { Key, Layout }
 import ./matrix { Axis, Line, Position }
-import ./sides { Point, Side, Spot }
+import ./sides { Area, Point, Side, Spot }
 
-pub const quarter_key = 48
+const quarter_key = 48
+const key_gap = 12
 const usb_margin = 80
 const margin = 32
 const first_pin = Point { from_usb: 92, from_top: 88 }
@@ -14,7 +15,7 @@ const track_pitch = 8
 // The holes that every key has. Its signal goes from the column, through the switch and the diode,
 // to the row.
 pub table Pad | across: Int | down: Int | radius: Int {
-  column_via  | -84         | 24        | 6
+  column_via  | -76         | 24        | 6
   switch_in   | -38         | -25       | 12
   switch_out  | 25          | -51       | 12
   anode       | 44          | -18       | 6
@@ -47,10 +48,9 @@ pub type Pcb {
 pub fn Pcb.new(layout: Layout) -> Pcb {
   columns = layout.lines(:column).size
   keys_top = first_pin.from_top + pin_rows_apart + margin + columns * track_pitch
-  top_row = layout.keys_on(Line { axis: :row, index: 0 })
   Pcb {
     layout,
-    width: usb_margin + top_row.sum(key => key.width) * quarter_key + margin,
+    width: usb_margin + layout.width() * quarter_key + margin,
     height: keys_top + layout.lines(:row).size * 4 * quarter_key + margin,
     pins_in_row: max(columns, 12),
     keys_top,
@@ -63,6 +63,14 @@ pub fn Pcb.center(self, at: Position) -> Point {
     from_usb: usb_margin + key.left * quarter_key + key.width * quarter_key / 2,
     from_top: @keys_top + Int(at.row) * 4 * quarter_key + key.height * quarter_key / 2,
   }
+}
+
+// The room that a key's cap takes up.
+pub fn Pcb.key_area(self, at: Position, side: Side) -> Area {
+  key = @layout.key_at(at)
+  middle = @center(at).seen_from(side, @width)
+  (width, height) = (key.width * quarter_key - key_gap, key.height * quarter_key - key_gap)
+  Area { x: middle.x - width / 2, y: middle.y - height / 2, width, height }
 }
 
 pub fn Pcb.locate(self, hole: Hole) -> Point {

@@ -20,6 +20,9 @@ pub fn Point.moved(self, across: Int, down: Int) -> Point {
 // side.
 pub data Spot { x: Int, y: Int }
 
+// A rectangle in the drawing.
+pub data Area { x: Int, y: Int, width: Int, height: Int }
+
 // The board turns over like the page of a book, which takes its USB edge from the left to the
 // right.
 pub fn Point.seen_from(self, side: Side, board_width: Int) -> Spot {

@@ -1,0 +1,59 @@
+// The first screen, where the builder chooses a layout.
+import ./bare_board { BareBoard }
+import ./bench { Bench }
+import ./layouts { Layout }
+import ./pcb { Pcb }
+import ./sides { Side }
+
+pub view Welcome() {
+  var layout = Layout.sixty
+  var side = Side.front
+  live board = Pcb(@layout)
+
+  <main>
+    <section class="choose">
+      <h1>"Solder it once."</h1>
+      <p class="muted">
+        "Follow the glowing holes, one part at a time. You'll test each layer before the next one covers it, and dead keys get traced to the joint that's to blame."
+      </p>
+      <fieldset>
+        <legend>"Choose your layout"</legend>
+        for choice in Layout.all {
+          <label>
+            <input
+              class="sr-only"
+              type="radio"
+              name="layout"
+              aria-label={choice.title}
+              checked={choice == @layout}
+              on.change={@layout = choice}
+            />
+            <Thumbnail layout={choice}/>
+            <span>
+              <strong>{choice.title}</strong>
+              <small>"{choice.keys().size} keys · {choice.summary}"</small>
+            </span>
+          </label>
+        }
+      </fieldset>
+    </section>
+    <Bench board={@board} side={@side} on.flip={@side = @side.other()}>
+      view face(drawn) { <BareBoard board={@board} side={drawn}/> }
+      view note() { {@layout.title} }
+    </Bench>
+  </main>
+}
+
+view Thumbnail(layout: Layout) {
+  <svg viewBox="0 0 {layout.width() * 4} {layout.lines(:row).size * 16}" aria-hidden="true">
+    for key in layout.keys() key key.at {
+      <rect
+        x={key.left * 4 + 1}
+        y={Int(key.at.row) * 16 + 1}
+        width={key.width * 4 - 2}
+        height={key.height * 4 - 2}
+        rx="3"
+      />
+    }
+  </svg>
+}
