@@ -1,13 +1,8 @@
-import ./helpers { at, row_pin }
+import ./helpers { at, journal_up_to, row_pin }
 
 // Builds without a fault, as far as the checkpoint for this part.
 fn built_up_to(layout: Layout, part: Part) -> Build {
-  var build = Build(layout)
-  while build.next() != :checkpoint(part) {
-    if build.next() is :checkpoint(_) { build.record(layout.positions()) } else { build.advance() }
-  }
-
-  build
+  journal_up_to(layout, :checkpoint(part)).replay().build
 }
 
 // Two for the controller, one a row, three a key, two a stabilizer and three checkpoints.

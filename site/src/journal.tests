@@ -1,0 +1,40 @@
+import ./helpers { at, journal_up_to }
+
+test "a step that's reported twice is only done once" {
+  var journal = Journal { layout: :macropad }
+  journal.add(:did([:place_controller]))
+  journal.add(:did([:place_controller]))
+  expect journal.entries.size == 1
+  expect journal.replay().build.next() == :solder_controller
+}
+
+test "a saved list of steps can't run past a checkpoint" {
+  journal = Journal { layout: :macropad, entries: [:did(Build(:macropad).forecast())] }
+  expect journal.replay().build.next() == :checkpoint(:diode)
+}
+
+test "a checkpoint can't end while a key is untried" {
+  var journal = journal_up_to(:macropad, :checkpoint(:diode))
+  journal.add(:marked(Layout.macropad.positions()[1..], :responds))
+  journal.add(:ended_checkpoint)
+  expect journal.replay().build.next() == :checkpoint(:diode)
+}
+
+test "each new layer has every key tried again" {
+  journal = journal_up_to(:numpad, :checkpoint(each(:diode, :socket, :switch)))
+  expect journal.replay().marks.keys(:untried).size == 17
+}
+
+test "after a repair, only the keys that were dead have to be tried" {
+  var journal = journal_up_to(:macropad, :checkpoint(:socket))
+  journal.add(:marked(Layout.macropad.positions(), :responds))
+  journal.add(:marked([at(0, 1)], :dead))
+  journal.add(:ended_checkpoint)
+  journal.add(:did([:repair(:joint(:socket, at(0, 1)))]))
+  expect journal.replay().marks.keys(:untried) == [at(0, 1)]
+}
+
+test "any journal reads back as it was saved, and can be replayed" (journal: Journal) {
+  expect json.try_decode<Journal>(json.encode(journal)) == journal
+  expect journal.replay().build.layout == journal.layout
+}

@@ -1,0 +1,31 @@
+// What the builder has found out about each key at a checkpoint.
+import json { Json }
+import ./matrix { Position }
+
+pub table Mark | label: Str {
+  untried      | "not tried"
+  responds     | "responds"
+  dead         | "dead"
+}
+
+pub Mark is Json
+
+pub fn Mark.after_click(self) -> Mark {
+  if self == :responds { :dead } else { :responds }
+}
+
+pub data Marks { by_key: Map<Position, Mark> }
+
+pub fn Marks.of(self, at: Position) -> Mark { @by_key.get(at) else :untried }
+
+pub fn Marks.keys(self, wanted: Mark) -> List<Position> {
+  @by_key.keys().filter(at => @of(at) == wanted)
+}
+
+pub fn Marks.is_complete(self) -> Bool { @keys(:untried).is_empty() }
+
+pub fn Marks.set(edit self, keys: [Position], new: Mark) {
+  for at, edit mark in @by_key {
+    if keys.has(at) { mark = new }
+  }
+}
