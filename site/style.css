@@ -12,3 +12,31 @@
   --alive: #6ff0b0;
   --dead: #ff6b62;
 }
+
+/* The card under the board. Its buttons keep to the bottom, so that they stay under the pointer. */
+.panel {
+  display: flex;
+  flex-wrap: wrap;
+  gap: 1rem 1.5rem;
+  min-height: 12.75rem;
+  padding: 1rem 1.25rem;
+  border: 1px solid var(--border);
+  border-radius: 16px;
+  background: var(--card);
+}
+
+.panel .words { flex: 1 1 20rem; display: grid; gap: 0.75rem; align-content: space-between; min-width: 0; }
+.panel :is(h1, h2) { margin: 0.15rem 0 0.35rem; font-size: 1.5rem; line-height: 1.2; }
+.panel p { margin: 0; }
+.panel.repair { border-color: var(--destructive); }
+.panel.repair .eyebrow { color: var(--destructive); }
+
+.advice { max-width: 42rem; color: var(--muted-foreground); }
+
+.eyebrow {
+  color: var(--primary-text);
+  font-size: 0.75rem;
+  font-weight: 700;
+  letter-spacing: 0.08em;
+  text-transform: uppercase;
+}

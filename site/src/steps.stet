@@ -19,3 +19,14 @@ pub type Step =
   | finished
 
 pub Step is Json
+
+// The key that this step is about, if it's about just one.
+pub fn Step.key(self) -> Position? {
+  match self {
+    :fit(_, at) | :try_stabilizer(at) | :remove(_, at) => at
+    :repair(fault) => fault.culprit().map(((_, at)) => at)
+    else => none
+  }
+}
+
+pub fn Step.is_repair(self) -> Bool { self is :remove(_, _) | :repair(_) }

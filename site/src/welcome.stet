@@ -3,6 +3,7 @@ import ./bare_board { BareBoard }
 import ./bench { Bench }
 import ./layouts { Layout }
 import ./pcb { Pcb }
+import ./session
 import ./sides { Side }
 
 pub view Welcome() {
@@ -36,6 +37,7 @@ pub view Welcome() {
           </label>
         }
       </fieldset>
+      <button class="primary" on.click={session.start(@layout)}>"Start building"</button>
     </section>
     <Bench board={@board} side={@side} on.flip={@side = @side.other()}>
       view face(drawn) { <BareBoard board={@board} side={drawn}/> }

@@ -1,0 +1,23 @@
+// The build that's under way, which this browser remembers.
+import json { Json }
+import storage
+import ./journal { Entry, Journal }
+import ./layouts { Layout }
+
+data Saved { journal: Journal? = none }
+Saved is Json
+
+live saved = storage.slot("build", Saved {})
+pub live progress = @saved.value.journal.map(log => log.replay())
+
+pub fn start(layout: Layout) { @saved.set(Saved { journal: Journal { layout } }) }
+
+pub fn discard() { @saved.set(Saved {}) }
+
+pub fn note(entry: Entry) {
+  @saved.change(it => if edit it.journal is some(log) { log.add(entry) })
+}
+
+pub fn undo() {
+  @saved.change(it => if edit it.journal is some(log) { log.undo() })
+}

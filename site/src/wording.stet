@@ -1,0 +1,102 @@
+// What the page says about each step and each fault.
+import ./faults { Fault }
+import ./layouts { Layout }
+import ./matrix { Axis, Line, Position }
+import ./parts { Part }
+import ./steps { Step }
+
+pub fn key_name(layout: Layout, at: Position) -> Text { "“{layout.key_at(at).legend}”" }
+
+pub fn line_name(line: Line) -> Text { "{line.axis.name} {Int(line.index) + 1}" }
+
+pub fn title(layout: Layout, step: Step) -> Text {
+  match step {
+    :place_controller => "Seat the controller"
+    :solder_controller => "Solder the controller's pins"
+    :place_diodes(index) => "Drop in the diodes for {line_name(Line { axis: :row, index })}"
+    :fit(part, at) => "{part_words(part).verb} the {part.name} for {key_name(layout, at)}"
+    :try_stabilizer(at) => "Try the stabilizer for {key_name(layout, at)}"
+    :checkpoint(_) => "Which keys respond?"
+    :remove(part, at) => "Take off the {part.name} for {key_name(layout, at)}"
+    :repair(fault) => repair_title(layout, fault)
+    :finished => "Every key works"
+  }
+}
+
+fn repair_title(layout: Layout, fault: Fault) -> Text {
+  match fault {
+    :controller => "Check the controller's power"
+    :pin(line) => "Reflow the pin for {line_name(line)}"
+    :gap(axis, at) => "Bridge {line_name(at.line(axis))} {stretch(layout, axis, at)}"
+    :joint(:switch, at) => "Reseat the switch for {key_name(layout, at)}"
+    :joint(part, at) => "Reflow the {part.name} for {key_name(layout, at)}"
+    :dud(part, at) => "Replace the {part.name} for {key_name(layout, at)}"
+  }
+}
+
+fn stretch(layout: Layout, axis: Axis, at: Position) -> Text {
+  from = layout.key_before(axis, at).map(key => key_name(layout, key.at)) else "its pin"
+  "between {from} and {key_name(layout, at)}"
+}
+
+pub fn advice(step: Step) -> Text {
+  match step {
+    :place_controller => "Flash its firmware first, to be sure that it works. Then unplug it, and push its pins through the ringed holes with the USB port facing out."
+    :solder_controller => "Tack two opposite corners and check that it lies flat, then do the rest. A good joint is a small, smooth cone."
+    :place_diodes(_) => "Point each black band at the square pad. Tape the diodes down, so that they stay put when you turn the board."
+    :fit(part, _) => part_words(part).fitting
+    :try_stabilizer(_) => "Lift one stem. The other should rise with it, and both should drop by themselves. If they don't, reseat the wire now."
+    :checkpoint(part) => part_words(part).testing
+    :remove(part, _) => "It covers the part that needs repair. Unplug USB. {part_words(part).removing} It goes back on once that part passes."
+    :repair(fault) => "Unplug USB. {repair_advice(fault)}"
+    :finished => "Press on the keycaps, and go and type something."
+  }
+}
+
+fn repair_advice(fault: Fault) -> Text {
+  match fault {
+    :controller => "Nothing responded at all. Reflow the ringed power pins, then try another cable and check the firmware."
+    :pin(line) => "Every key of this {line.axis.name} is dead, and they all go through the ringed pin. Melt its joint, and feed in a little fresh solder."
+    :gap(axis, _) => "The {axis.name} is dead from here on. Solder a piece of insulated wire from one ringed hole to the other."
+    :joint(part, _) => part_words(part).mending
+    :dud(:diode, _) => "A reflow didn't help, so it may be backwards or cracked. Solder in a new one with its band at the square pad, and snip its legs flush."
+    :dud(part, _) => "Its contacts weren't the trouble, so the {part.name} itself may be faulty. Swap it for a spare."
+  }
+}
+
+data PartWords {
+  verb: Text,
+  fitting: Text,
+  testing: Text = "",
+  mending: Text = "",
+  removing: Text = "",
+}
+
+fn part_words(part: Part) -> PartWords {
+  match part {
+    :diode => PartWords {
+      verb: "Solder",
+      fitting: "Solder both legs, then snip them flush, because a switch will sit on these joints.",
+      testing: "Plug in USB, and bridge each key's two big copper-ringed holes with tweezers.",
+      mending: "Melt both joints with a touch of flux, until the solder wets the whole pad.",
+    }
+    :socket => PartWords {
+      verb: "Solder",
+      fitting: "Lay it in the ringed holes, clear of the big middle one. Hold it flat with tweezers, and solder the tab at each end.",
+      testing: "Plug in USB, and bridge the two contacts of each socket with tweezers.",
+      mending: "Press the socket flat with tweezers, and melt the joint at each of its tabs.",
+      removing: "Melt one tab at a time, and lift it gently.",
+    }
+    :stabilizer => PartWords {
+      verb: "Clip in",
+      fitting: "Hook it into the two holes on the wire's side, and press until it clicks into the other two. It can't go in once the switch is there.",
+    }
+    :switch => PartWords {
+      verb: "Press in",
+      fitting: "Check that both pins are straight. Hold the socket from behind, and push the switch in square. It needs no solder.",
+      testing: "Plug in USB, and press each switch.",
+      mending: "Pull the switch, straighten any pin that has folded under, and press it back in.",
+      removing: "Pull it straight up.",
+    }
+  }
+}

@@ -1,0 +1,77 @@
+import test_tabs { css, open_tab }
+import ./page_helpers { heading, ring_centers, started }
+
+with test_tabs
+
+test "the first steps come in order, and the drawing flips whenever the board has to" {
+  tab = started("Macropad")
+  for (title, side, must_turn) in [
+    ("Seat the controller", "Front", false),
+    ("Solder the controller's pins", "Back", true),
+    ("Drop in the diodes for row 1", "Back", false),
+    ("Solder the diode for “Q”", "Front", true),
+    ("Solder the diode for “W”", "Front", false),
+    ("Solder the diode for “E”", "Front", false),
+    ("Drop in the diodes for row 2", "Back", true),
+  ] {
+    expect heading(tab) == title
+    expect tab.texts(css(".up .stamp")) == [side]
+    expect tab.count(css(".turned")) == if side == "Back" { 1 } else { 0 }
+    expect tab.is_visible("Turn the board over, like a page") == must_turn
+    tab.click("Done")
+  }
+}
+
+test "a diode's rings are on its own two holes, from either side" {
+  tab = started("Macropad")
+  for _ in 0..3 { tab.click("Done") }
+  expect tab.texts(css(".panel .eyebrow")) == ["On the front · row 1, column 1"]
+  expect ring_centers(tab) == ["220,342", "220,418"]
+  expect tab.count(css(".up .hole[cx='220'][cy='342']")) == 1
+  tab.click("Flip")
+  expect ring_centers(tab) == ["468,342", "468,418"]
+  expect tab.count(css(".up .hole[cx='468'][cy='342']")) == 1
+}
+
+test "a look at the other side ends with the step" {
+  tab = started("Macropad")
+  for _ in 0..3 { tab.click("Done") }
+  tab.click("Flip")
+  expect tab.is_visible("This step is done from the front")
+  tab.click("Done")
+  expect tab.texts(css(".up .stamp")) == ["Front"]
+}
+
+test "a reload keeps the builder's place, and Undo still works" {
+  tab = started("Numpad")
+  tab.click("Done")
+  tab.reload()
+  expect heading(tab) == "Solder the controller's pins"
+  tab.click("Undo")
+  expect heading(tab) == "Seat the controller" and tab.is_disabled("Undo")
+}
+
+test "two tabs work on the same build" {
+  tab = started("Numpad")
+  other = open_tab("/")
+  tab.click("Done")
+  other.click("Done")
+  expect heading(tab) == "Drop in the diodes for row 1" and heading(other) == heading(tab)
+}
+
+test "a build is only discarded after asking" {
+  tab = started("Numpad")
+  tab.click("New build")
+  tab.click("Cancel")
+  expect heading(tab) == "Seat the controller"
+  tab.click("New build")
+  tab.click("Discard this build")
+  expect tab.is_visible("Start building")
+}
+
+test "a save that can't be read leads to the first screen" {
+  tab = started("Numpad")
+  tab.store(:local, "build", `{"journal":{"layout":"piano"}}`)
+  tab.reload()
+  expect tab.is_visible("Start building")
+}
