@@ -3,7 +3,7 @@ import ./faults { Fault }
 import ./matrix { Line, Position }
 import ./parts { Part }
 import ./pcb { Hole, Pcb }
-import ./sides { Point, Side, Spot }
+import ./sides { Area, Point, Side, Spot }
 import ./steps { Step }
 
 pub fn side_for(step: Step) -> Side {
@@ -75,4 +75,15 @@ spec fn is_over(spot: Spot, point: Point, side: Side, board_width: Int) -> Bool 
   }
 
   to_usb_edge == point.from_usb and spot.y == point.from_top
+}
+
+// A square round a step's rings. If they're spread too far to magnify, it has just the first few.
+pub fn close_up(board: Pcb, step: Step, side: Side) -> Area? {
+  all = rings(board, step, side).map(ring => ring.center)
+  first = try all.first()
+  centers = all.filter(spot => max((spot.x - first.x).abs(), (spot.y - first.y).abs()) < 380)
+  (xs, ys) = (centers.map(spot => spot.x), centers.map(spot => spot.y))
+  (left, right, top, bottom) = (try xs.min(), try xs.max(), try ys.min(), try ys.max())
+  size = max(right - left, bottom - top) + 220
+  Area { x: (left + right - size) / 2, y: (top + bottom - size) / 2, width: size, height: size }
 }

@@ -1,4 +1,16 @@
+import json
 import test_tabs { BrowserTab, css, open_tab }
+import ./helpers
+import ./layouts { Layout }
+import ./steps { Step }
+
+// Opens the page on a saved build that has reached this step without a fault.
+pub fn resumed(layout: Layout, step: Step) -> BrowserTab {
+  tab = open_tab("/")
+  tab.store(:local, "build", "\{\"journal\":{json.encode(helpers.journal_up_to(layout, step))}}")
+  tab.reload()
+  tab
+}
 
 pub fn started(layout: Str) -> BrowserTab {
   tab = open_tab("/")

@@ -26,5 +26,25 @@ pub view StepCard(board: Pcb, step: Step) {
         </button>
       </div>
     </div>
+    <CloseUps board={board} step={step}/>
   </section>
+}
+
+// These magnify the bench's own drawings, so they can't disagree with it.
+view CloseUps(board: Pcb, step: Step) {
+  work_side = highlights.side_for(step)
+
+  <div class="close-ups" aria-hidden="true">
+    for side in [work_side, work_side.other()] {
+      area = highlights.close_up(board, step, side) else continue
+      <figure>
+        <svg viewBox="{area.x} {area.y} {area.width} {area.height}">
+          <use href="#face-{side.name}"/>
+        </svg>
+        <figcaption>
+          if side == work_side { "This side" } else { "Same holes, {side.name}" }
+        </figcaption>
+      </figure>
+    }
+  </div>
 }

@@ -1,5 +1,6 @@
 // The screen for a build that's under way.
 import icons { Icon }
+import ./assembly { Assembly, Keycaps }
 import ./bare_board { BareBoard, KeyRect }
 import ./bench { Bench }
 import ./highlights
@@ -30,6 +31,14 @@ pub view Workshop(progress: Progress) {
       <Bench board={@board} side={@side} on.flip={@is_peeking = not @is_peeking}>
         view face(drawn) {
           <BareBoard board={@board} side={drawn}/>
+          <Assembly
+            board={@board}
+            side={drawn}
+            state={progress.build}
+            done={progress.done}
+            due={@step}
+          />
+          if @step == :finished and drawn == :front { <Keycaps board={@board}/> }
           <Highlight board={@board} side={drawn} step={@step}/>
         }
         view note() {

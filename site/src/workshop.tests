@@ -1,5 +1,6 @@
 import test_tabs { css, open_tab }
-import ./page_helpers { heading, ring_centers, started }
+import ./helpers { at }
+import ./page_helpers { heading, resumed, ring_centers, started }
 
 with test_tabs
 
@@ -74,4 +75,18 @@ test "a save that can't be read leads to the first screen" {
   tab.store(:local, "build", `{"journal":{"layout":"piano"}}`)
   tab.reload()
   expect tab.is_visible("Start building")
+}
+
+test "the drawing has the parts that are fitted, and a ghost of the one that's due" {
+  tab = resumed(:macropad, :fit(:socket, at(1, 1)))
+  expect tab.count(css(".up .part-diode")) == 9
+  expect tab.count(css(".up .part-socket:not(.coming)")) == 4
+  expect tab.count(css(".up [transform='translate(320 552) scale(-1 1)'] .coming")) == 1
+  expect tab.count(css(".up .coming")) == 1
+}
+
+test "the close-ups are centered on the same holes" {
+  tab = resumed(:macropad, :fit(:diode, at(0, 0)))
+  expect tab.attribute(css("svg:has(> use[href='#face-front'])"), "viewBox") == "72 232 296 296"
+  expect tab.attribute(css("svg:has(> use[href='#face-back'])"), "viewBox") == "320 232 296 296"
 }
