@@ -9,7 +9,6 @@
   --mat: #161b21;
   --silkscreen: #e9f3ec;
   --highlight: #ffe14a;
-  --alive: #6ff0b0;
   --dead: #ff6b62;
 }
 
@@ -22,6 +21,7 @@
   padding: 1rem 1.25rem;
   border: 1px solid var(--border);
   border-radius: 16px;
+  outline: none;
   background: var(--card);
 }
 
@@ -40,3 +40,8 @@
   letter-spacing: 0.08em;
   text-transform: uppercase;
 }
+
+.close-ups { display: flex; gap: 0.75rem; }
+.close-up { flex: 0 1 9.25rem; width: 9.25rem; margin: 0; }
+.close-up svg { display: block; width: 100%; aspect-ratio: 1; border-radius: 12px; background: var(--mat); }
+.close-up figcaption { margin-top: 0.25rem; color: var(--muted-foreground); font-size: 0.78rem; text-align: center; }

@@ -14,7 +14,7 @@ pub view BareBoard(board: Pcb, side: Side) {
   <text class="stamp" x={stamp.x} y={stamp.y}>{side.title}</text>
 }
 
-view Footprint(board: Pcb, side: Side, site: Key) {
+pub view Footprint(board: Pcb, side: Side, site: Key) {
   <KeyRect board={board} side={side} at={site.at} class="key-outline"/>
 
   // Columns run on the front and rows on the back. The far side's tracks show faintly through.

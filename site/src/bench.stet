@@ -1,11 +1,14 @@
 // The mat that the board lies on. Both of its faces are drawn, back to back, so that it really
 // turns.
 import icons { Icon }
-import extra/zoomable { Zoomable }
+import extra/zoomable { Zoom, Zoomable }
 import ./pcb { Pcb }
 import ./sides { Side }
 
 pub view Bench(board: Pcb, side: Side, on.flip, face: view(Side), note: view()) {
+  var zoom = Zoom.new()
+  var zoom_before_click = Zoom.new()
+
   <section class="bench dark" aria-label="The board">
     <header>
       <p class="facing">
@@ -17,8 +20,13 @@ pub view Bench(board: Pcb, side: Side, on.flip, face: view(Side), note: view()) 
         <Icon name={icons.arrow_left_right}/>"Flip"
       </button>
     </header>
-    <Zoomable label="Board">
-      <div class="stage">
+    <Zoomable label="Board" zoom={edit @zoom}>
+      // Two quick clicks on a key change its mark, so the zoom that they'd also cause is undone.
+      <div
+        class="stage"
+        on.pointerup={@zoom_before_click = @zoom}
+        on.click={if event.click_count > 0 { @zoom = @zoom_before_click }}
+      >
         <div
           class="turntable"
           class.turned={side == :back}

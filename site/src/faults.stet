@@ -34,6 +34,15 @@ pub fn Fault.culprit(self) -> (Part, Position)? {
   }
 }
 
+// The row or the column that the fault is in, if it's in one.
+pub fn Fault.line(self) -> Line? {
+  match self {
+    :pin(line) => line
+    :gap(axis, before) => before.line(axis)
+    :controller | :joint(_, _) | :dud(_, _) => none
+  }
+}
+
 // A key that was tried, and the outermost part that it had at the time.
 pub data Probe { at: Position, outermost: Part }
 

@@ -6,6 +6,7 @@ import ./layouts { Layout }
 import ./marks { Mark, Marks }
 import ./matrix { Position }
 import ./steps { Step }
+import ./faults { Fault }
 
 pub type Entry = did(List<Step>) | marked(keys: List<Position>, mark: Mark) | ended_checkpoint
 pub Entry is Json
@@ -29,6 +30,11 @@ pub fn Journal.add(edit self, entry: Entry) {
 }
 
 pub fn Journal.undo(edit self) { _ = @entries.pop() }
+
+// What the marks point to. Nothing is blamed until every key has been tried.
+pub fn Progress.suspects(self) -> List<Fault> {
+  if @marks.is_complete() { @build.suspects(@marks.keys(:responds)) } else { [] }
+}
 
 // Returns whether the entry applied.
 fn Progress.apply(edit self, entry: Entry) -> Bool {

@@ -28,3 +28,11 @@ pub fn ring_centers(tab: BrowserTab) -> List<Text> {
     ["cx", "cy"].map(name => tab.attribute(ring, name) else "?").join(",")
   })
 }
+
+pub fn causes(tab: BrowserTab) -> List<Text> { tab.texts(css(".findings li")) }
+
+// Marks these keys as dead at a checkpoint, and all the others as working.
+pub fn mark_dead(tab: BrowserTab, legends: [Str]) {
+  tab.click("The rest respond")
+  for legend in legends { tab.click(css(".up [aria-label='{legend}, responds']")) }
+}

@@ -7,6 +7,11 @@ import ./steps { Step }
 import ./wording
 
 pub view StepCard(board: Pcb, step: Step) {
+  // The second half of a double click would land on a step that hasn't been read yet.
+  fn tick_off(finished: [Step], click: PointerEvent) {
+    if click.click_count != 2 { session.note(:did(finished)) }
+  }
+
   <section class="panel" class.repair={step.is_repair()} aria-label="This step">
     <div class="words">
       <div aria-live="polite">
@@ -21,7 +26,7 @@ pub view StepCard(board: Pcb, step: Step) {
         <p class="advice">{wording.advice(step)}</p>
       </div>
       <div class="row">
-        <button class="primary" autofocus on.click={session.note(:did([step]))}>
+        <button class="primary" autofocus on.click={tick_off([step], event)}>
           <Icon name={icons.check}/>"Done"
         </button>
       </div>
@@ -37,7 +42,7 @@ view CloseUps(board: Pcb, step: Step) {
   <div class="close-ups" aria-hidden="true">
     for side in [work_side, work_side.other()] {
       area = highlights.close_up(board, step, side) else continue
-      <figure>
+      <figure class="close-up">
         <svg viewBox="{area.x} {area.y} {area.width} {area.height}">
           <use href="#face-{side.name}"/>
         </svg>

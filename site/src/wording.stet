@@ -34,6 +34,17 @@ fn repair_title(layout: Layout, fault: Fault) -> Text {
   }
 }
 
+pub fn cause(layout: Layout, fault: Fault) -> Text {
+  match fault {
+    :controller => "No power to the controller"
+    :pin(line) => "The controller's pin for {line_name(line)}"
+    :gap(axis, at) => "A break in {line_name(at.line(axis))} {stretch(layout, axis, at)}"
+    :joint(:switch, at) => "A bent switch pin at {key_name(layout, at)}"
+    :joint(part, at) => "A bad {part.name} joint at {key_name(layout, at)}"
+    :dud(part, at) => "A faulty {part.name} at {key_name(layout, at)}"
+  }
+}
+
 fn stretch(layout: Layout, axis: Axis, at: Position) -> Text {
   from = layout.key_before(axis, at).map(key => key_name(layout, key.at)) else "its pin"
   "between {from} and {key_name(layout, at)}"
@@ -77,13 +88,13 @@ fn part_words(part: Part) -> PartWords {
     :diode => PartWords {
       verb: "Solder",
       fitting: "Solder both legs, then snip them flush, because a switch will sit on these joints.",
-      testing: "Plug in USB, and bridge each key's two big copper-ringed holes with tweezers.",
+      testing: "Plug in USB, and bridge each key's two switch holes with tweezers, or press its switch if it has one.",
       mending: "Melt both joints with a touch of flux, until the solder wets the whole pad.",
     }
     :socket => PartWords {
       verb: "Solder",
-      fitting: "Lay it in the ringed holes, clear of the big middle one. Hold it flat with tweezers, and solder the tab at each end.",
-      testing: "Plug in USB, and bridge the two contacts of each socket with tweezers.",
+      fitting: "With USB unplugged, lay it in the ringed holes, clear of the big middle one. Hold it flat with tweezers, and solder the tab at each end.",
+      testing: "Plug in USB, and bridge the two contacts of each socket with tweezers, or press its switch if it has one.",
       mending: "Press the socket flat with tweezers, and melt the joint at each of its tabs.",
       removing: "Melt one tab at a time, and lift it gently.",
     }

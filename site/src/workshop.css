@@ -11,13 +11,3 @@ main { --board-height: clamp(16rem, 100dvh - 25rem, 38rem); }
   background: var(--highlight);
   font-weight: 600;
 }
-
-.spotlight { fill: var(--highlight); fill-opacity: 0.12; stroke: var(--highlight); stroke-width: 5; }
-.ring, .halo { fill: none; stroke: var(--highlight); stroke-width: 5; }
-.halo { stroke-width: 12; opacity: 0.35; }
-
-@media (prefers-reduced-motion: no-preference) {
-  .halo { animation: glow 0.9s ease-in-out infinite alternate; }
-}
-
-@keyframes glow { to { opacity: 0.08; } }

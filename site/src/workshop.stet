@@ -1,20 +1,23 @@
 // The screen for a build that's under way.
 import icons { Icon }
 import ./assembly { Assembly, Keycaps }
-import ./bare_board { BareBoard, KeyRect }
+import ./bare_board { BareBoard }
 import ./bench { Bench }
+import ./checkpoint_card { CheckpointCard }
 import ./highlights
 import ./journal { Progress }
+import ./matrix { Position }
+import ./overlays { Highlight, Tiles }
 import ./pcb { Pcb }
-import ./sides { Side }
+import ./session
 import ./step_card { StepCard }
-import ./steps { Step }
 
 pub view Workshop(progress: Progress) {
   var is_peeking = false
   live layout = progress.build.layout
   live board = Pcb(@layout)
   live step = progress.build.next()
+  live suspects = progress.suspects()
   live work_side = highlights.side_for(@step)
   live side = if @is_peeking { @work_side.other() } else { @work_side }
   live must_turn = progress.done.last() is some(last) and highlights.side_for(last) != @work_side
@@ -24,6 +27,10 @@ pub view Workshop(progress: Progress) {
     restart on @step
 
     @is_peeking = false
+  }
+
+  fn click_key(at: Position) {
+    session.note(:marked([at], progress.marks.of(at).after_click()))
   }
 
   <main>
@@ -40,6 +47,15 @@ pub view Workshop(progress: Progress) {
           />
           if @step == :finished and drawn == :front { <Keycaps board={@board}/> }
           <Highlight board={@board} side={drawn} step={@step}/>
+          if @step is :checkpoint(_) {
+            <Tiles
+              board={@board}
+              side={drawn}
+              marks={progress.marks}
+              suspects={@suspects}
+              on.pick={click_key(value)}
+            />
+          }
         }
         view note() {
           <span role="status">
@@ -55,21 +71,15 @@ pub view Workshop(progress: Progress) {
           </span>
         }
       </Bench>
-      <StepCard board={@board} step={@step}/>
+      match @step {
+        :checkpoint(part) => <CheckpointCard
+          board={@board}
+          part={part}
+          marks={progress.marks}
+          suspects={@suspects}
+        />
+        else => <StepCard board={@board} step={@step}/>
+      }
     </div>
   </main>
-}
-
-view Highlight(board: Pcb, side: Side, step: Step) {
-  if step.key() is some(at) {
-    <KeyRect board={board} side={side} at={at} class="spotlight"/>
-  }
-  <g class="rings">
-    for i, ring in highlights.rings(board, step, side) key i {
-      <g>
-        <circle class="halo" cx={ring.center.x} cy={ring.center.y} r={ring.radius + 6}/>
-        <circle class="ring" cx={ring.center.x} cy={ring.center.y} r={ring.radius}/>
-      </g>
-    }
-  </g>
 }

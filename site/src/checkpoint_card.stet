@@ -1,0 +1,67 @@
+// The card for a checkpoint, which stays until every key is marked.
+import ./bare_board { Footprint }
+import ./faults { Fault }
+import ./findings { Findings }
+import ./marks { Mark, Marks }
+import ./parts { Part }
+import ./pcb { Pad, Pcb }
+import ./session
+import ./wording
+
+pub view CheckpointCard(board: Pcb, part: Part, marks: Marks, suspects: List<Fault>) {
+  live untried = marks.keys(:untried)
+  live dead_count = marks.keys(:dead).size
+
+  fn mark_the_rest(mark: Mark) { session.note(:marked(@untried, mark)) }
+
+  <section class="panel" aria-label="Checkpoint" tabindex="-1" autofocus>
+    <div class="words">
+      <div>
+        <p class="eyebrow" role="status">
+          "Checkpoint · {marks.keys(:responds).size} working · {@dead_count} dead · {@untried.size} to try"
+        </p>
+        <h1>{wording.title(board.layout, :checkpoint(part))}</h1>
+        <p class="advice">
+          "{wording.advice(:checkpoint(part))} Click a key once if it types, and again if it's dead."
+        </p>
+      </div>
+      <div class="row">
+        <button
+          class="primary"
+          disabled={not marks.is_complete()}
+          on.click={session.note(:ended_checkpoint)}
+        >
+          if @dead_count == 0 { "Continue" } else { "Start repairs" }
+        </button>
+        <button disabled={marks.is_complete()} on.click={mark_the_rest(:responds)}>
+          "The rest respond"
+        </button>
+        <button disabled={marks.is_complete()} on.click={mark_the_rest(:dead)}>
+          "The rest are dead"
+        </button>
+      </div>
+    </div>
+    if not suspects.is_empty() {
+      <Findings layout={board.layout} suspects={suspects}/>
+    } else if part != :switch {
+      <Tweezers board={board}/>
+    }
+  </section>
+}
+
+// Shows which two holes to bridge.
+view Tweezers(board: Pcb) {
+  site = board.layout.keys().first() else return
+  middle = board.center(site.at).seen_from(:front, board.width)
+
+  <figure class="close-up" aria-hidden="true">
+    <svg viewBox="{middle.x - 120} {middle.y - 142} 240 240" style.background-color="#12523b">
+      <Footprint board={board} side={:front} site={site}/>
+      for pad in [Pad.switch_in, Pad.switch_out] {
+        tip = board.spot(:pad(site.at, pad), :front)
+        <path fill="#dfe5ea" d="M{tip.x} {tip.y} L{middle.x - 78} {middle.y - 170} h30 Z"/>
+      }
+    </svg>
+    <figcaption>"Touch both at once"</figcaption>
+  </figure>
+}

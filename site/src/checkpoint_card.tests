@@ -1,0 +1,110 @@
+import test_tabs { BrowserTab, css }
+import ./page_helpers { causes, heading, mark_dead, resumed, ring_centers }
+
+with test_tabs
+
+fn tally(tab: BrowserTab) -> List<Text> { tab.texts(css(".words .eyebrow")) }
+
+test "nothing is blamed, and nothing goes on, until every key is marked" {
+  tab = resumed(:macropad, :checkpoint(:diode))
+  tab.click("Q, not tried")
+  tab.double_click("W, not tried")
+  expect tally(tab) == ["Checkpoint · 1 working · 1 dead · 7 to try"]
+  expect tab.is_disabled("Start repairs") and causes(tab) == []
+  tab.click("The rest respond")
+  expect causes(tab) == ["A bad diode joint at “W” 1 key"]
+  tab.press_in("W, dead", "enter")
+  tab.click("Continue")
+  expect heading(tab) == "Solder the socket for “Q”"
+}
+
+test "a dead row is traced to its pin, repaired from the back, and tried again" {
+  tab = resumed(:macropad, :checkpoint(:diode))
+  mark_dead(tab, ["A", "S", "D"])
+  expect causes(tab) == ["The controller's pin for row 2 3 keys"]
+  expect ring_centers(tab) == ["120,88"] and tab.count(css(".up .cut-off")) == 3
+  tab.click("Start repairs")
+  expect heading(tab) == "Reflow the pin for row 2"
+  expect ring_centers(tab) == ["568,88"]
+  tab.click("Done")
+  expect tally(tab) == ["Checkpoint · 6 working · 0 dead · 3 to try"]
+}
+
+test "one working key clears its row" {
+  tab = resumed(:macropad, :checkpoint(:socket))
+  mark_dead(tab, ["A", "S", "D"])
+  tab.click("D, dead")
+  expect causes(tab) == ["A bad socket joint at “A” 1 key", "A bad socket joint at “S” 1 key"]
+  expect tab.count(css(".up .cut-off")) == 0
+}
+
+test "a column that dies partway is bridged, and the wire stays in the drawing" {
+  tab = resumed(:macropad, :checkpoint(:switch))
+  mark_dead(tab, ["S", "X"])
+  expect causes(tab) == ["A break in column 2 between “W” and “S” 2 keys"]
+  tab.click("Start repairs")
+  expect heading(tab) == "Bridge column 2 between “W” and “S”"
+  expect ring_centers(tab) == ["396,384", "396,576"]
+  tab.click("Done")
+  tab.click("Flip")
+  expect tab.count(css(".up .bridge[d^='M396 384'][d$='396 576']")) == 1
+}
+
+test "when a repair doesn't help, the switch comes off for a look at the socket" {
+  tab = resumed(:macropad, :checkpoint(:switch))
+  for title in ["Reseat the switch", "Replace the switch", "Take off the switch"] {
+    mark_dead(tab, ["S"])
+    tab.click("Start repairs")
+    expect heading(tab) == "{title} for “S”"
+    tab.click("Done")
+  }
+
+  expect heading(tab) == "Reflow the socket for “S”"
+  tab.click("Done")
+  mark_dead(tab, [])
+  tab.click("Continue")
+  expect heading(tab) == "Press in the switch for “S”"
+}
+
+test "a board with no life in it is one fault" {
+  tab = resumed(:numpad, :checkpoint(:diode))
+  tab.click("The rest are dead")
+  expect causes(tab) == ["No power to the controller 17 keys"]
+}
+
+test "marks survive a reload, and Undo goes back to correct one" {
+  tab = resumed(:macropad, :checkpoint(:diode))
+  mark_dead(tab, ["Q"])
+  tab.reload()
+  tab.click("Start repairs")
+  tab.click("Undo")
+  expect tally(tab) == ["Checkpoint · 8 working · 1 dead · 0 to try"]
+}
+
+test "a double click doesn't also tick off the next step" {
+  tab = resumed(:macropad, :checkpoint(:diode))
+  mark_dead(tab, [])
+  tab.double_click("Continue")
+  expect heading(tab) == "Solder the socket for “Q”"
+  tab.double_click("Done")
+  expect heading(tab) == "Solder the socket for “W”"
+}
+
+test "marking a key dead by a double click doesn't zoom the board" {
+  tab = resumed(:macropad, :checkpoint(:diode))
+  before = tab.bounding_box("Q, not tried")
+  tab.double_click("S, not tried")
+  test_tabs.wait(1s)
+  expect tab.is_visible("S, dead")
+  expect tab.bounding_box("Q, not tried").width == before.width
+}
+
+test "dragging a zoomed board marks nothing" {
+  tab = resumed(:macropad, :checkpoint(:diode))
+  tab.click("Zoom in")
+  test_tabs.wait(1s)
+  before = tab.bounding_box("W, not tried")
+  tab.drag("S, not tried", "W, not tried")
+  expect tab.bounding_box("W, not tried").y < before.y
+  expect tally(tab) == ["Checkpoint · 0 working · 0 dead · 9 to try"]
+}
