@@ -1,12 +1,17 @@
 // What to do now, and the button that says it's done.
 import icons { Icon }
 import ./highlights
+import ./layouts { Layout }
+import ./outline
 import ./pcb { Pcb }
 import ./session
 import ./steps { Step }
 import ./wording
 
-pub view StepCard(board: Pcb, step: Step) {
+pub view StepCard(board: Pcb, step: Step, to_come: List<Step>) {
+  live row = outline.rest_of_row(to_come)
+  live layer = outline.rest_of_layer(to_come)
+
   // The second half of a double click would land on a step that hasn't been read yet.
   fn tick_off(finished: [Step], click: PointerEvent) {
     if click.click_count != 2 { session.note(:did(finished)) }
@@ -29,9 +34,34 @@ pub view StepCard(board: Pcb, step: Step) {
         <button class="primary" autofocus on.click={tick_off([step], event)}>
           <Icon name={icons.check}/>"Done"
         </button>
+        if @row.size > 1 {
+          <button on.click={tick_off(@row, event)}>"Finished this row"</button>
+        }
+        if @layer.size > 1 and @layer.last() is some(:fit(part, _)) {
+          <button class="ghost end" on.click={tick_off(@layer, event)}>
+            "Finished all the {wording.plural(part)}"
+          </button>
+        }
       </div>
     </div>
     <CloseUps board={board} step={step}/>
+  </section>
+}
+
+pub view FinishCard(layout: Layout, done: List<Step>) {
+  totals = [
+    layout.keys().size.with_noun("key", "keys"),
+    done.count(step => step is :checkpoint(_)).with_noun("checkpoint", "checkpoints"),
+    done.count(step => step is :repair(_)).with_noun("repair", "repairs"),
+  ]
+
+  <section class="panel finish" aria-label="Finished" tabindex="-1" autofocus>
+    <div>
+      <p class="eyebrow">"Finished · {totals.join(" · ")}"</p>
+      <h1>{wording.title(layout, :finished)}</h1>
+      <p class="advice">{wording.advice(:finished)}</p>
+    </div>
+    <textarea aria-label="First words" placeholder="Its first words…"></textarea>
   </section>
 }
 

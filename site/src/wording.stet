@@ -2,12 +2,29 @@
 import ./faults { Fault }
 import ./layouts { Layout }
 import ./matrix { Axis, Line, Position }
+import ./outline { Topic }
 import ./parts { Part }
 import ./steps { Step }
 
 pub fn key_name(layout: Layout, at: Position) -> Text { "“{layout.key_at(at).legend}”" }
 
 pub fn line_name(line: Line) -> Text { "{line.axis.name} {Int(line.index) + 1}" }
+
+pub table plural(part: Part) -> Str {
+  :diode      => "diodes"
+  :socket     => "sockets"
+  :stabilizer => "stabilizers"
+  :switch     => "switches"
+}
+
+pub fn chapter_title(topic: Topic) -> Text {
+  match topic {
+    :controller => "Controller"
+    :parts(part) => plural(part)[..1].upper_ascii() + plural(part)[1..]
+    :checkpoint(part) => "Test the {plural(part)}"
+    :repairs => "Repairs"
+  }
+}
 
 pub fn title(layout: Layout, step: Step) -> Text {
   match step {

@@ -1,4 +1,14 @@
-main { --board-height: clamp(16rem, 100dvh - 25rem, 38rem); }
+main {
+  --board-height: clamp(16rem, 100dvh - 25rem, 38rem);
+  display: grid;
+  grid-template-columns: minmax(0, 1fr) 17rem;
+  gap: 0.75rem;
+}
+
+@media (max-width: 60rem) {
+  main { grid-template-columns: minmax(0, 1fr); }
+}
+
 .work { display: grid; grid-template-columns: minmax(0, 1fr); gap: 0.75rem; align-content: start; }
 
 .turn {

@@ -9,14 +9,16 @@ import ./journal { Progress }
 import ./matrix { Position }
 import ./overlays { Highlight, Tiles }
 import ./pcb { Pcb }
+import ./plan { Plan }
 import ./session
-import ./step_card { StepCard }
+import ./step_card { FinishCard, StepCard }
 
 pub view Workshop(progress: Progress) {
   var is_peeking = false
   live layout = progress.build.layout
   live board = Pcb(@layout)
   live step = progress.build.next()
+  live to_come = progress.build.forecast()
   live suspects = progress.suspects()
   live work_side = highlights.side_for(@step)
   live side = if @is_peeking { @work_side.other() } else { @work_side }
@@ -78,8 +80,10 @@ pub view Workshop(progress: Progress) {
           marks={progress.marks}
           suspects={@suspects}
         />
-        else => <StepCard board={@board} step={@step}/>
+        :finished => <FinishCard layout={@layout} done={progress.done}/>
+        else => <StepCard board={@board} step={@step} to_come={@to_come}/>
       }
     </div>
+    <Plan layout={@layout} done={progress.done} to_come={@to_come}/>
   </main>
 }
