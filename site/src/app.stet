@@ -1,11 +1,12 @@
 import icons { Icon }
 import widgets/dialog
+import ./controls
 import ./session
 import ./welcome { Welcome }
 import ./workshop { Workshop }
 
 view Page() {
-  <div class="page">
+  <div class="page" on.keydown={controls.press(event)}>
     <header>
       <img src="/icon.svg" alt="" width="28" height="28"/>
       <strong>"Keyboard Soldering Guide"</strong>

@@ -1,5 +1,6 @@
 // The card for a checkpoint, which stays until every key is marked.
 import ./bare_board { Footprint }
+import ./controls
 import ./faults { Fault }
 import ./findings { Findings }
 import ./marks { Mark, Marks }
@@ -14,7 +15,13 @@ pub view CheckpointCard(board: Pcb, part: Part, marks: Marks, suspects: List<Fau
 
   fn mark_the_rest(mark: Mark) { session.note(:marked(@untried, mark)) }
 
-  <section class="panel" aria-label="Checkpoint" tabindex="-1" autofocus>
+  // The switch gives up the focus, so that the kit's space bar can't turn it off.
+  fn listen(is_on: Bool) {
+    controls.set_listening(is_on)
+    if is_on { Window.focus("checkpoint") }
+  }
+
+  <section id="checkpoint" class="panel" aria-label="Checkpoint" tabindex="-1" autofocus>
     <div class="words">
       <div>
         <p class="eyebrow" role="status">
@@ -24,6 +31,20 @@ pub view CheckpointCard(board: Pcb, part: Part, marks: Marks, suspects: List<Fau
         <p class="advice">
           "{wording.advice(:checkpoint(part))} Click a key once if it types, and again if it's dead."
         </p>
+        <div class="row listen">
+          <label>
+            <input
+              type="checkbox"
+              role="switch"
+              checked={controls.is_listening}
+              on.change={listen(checked)}
+            />
+            "Mark keys as they type"
+          </label>
+          if controls.is_listening {
+            <small class="muted">"Any keyboard counts. F2 stops."</small>
+          }
+        </div>
       </div>
       <div class="row">
         <button

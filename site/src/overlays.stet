@@ -54,11 +54,13 @@ view Tile(board: Pcb, side: Side, site: Key, mark: Mark, on.pick) {
   area = board.key_area(site.at, side)
   (corner_x, corner_y) = (area.x + area.width - 48, area.y + 20)
 
+  // A click doesn't focus the tile, or testing the kit's space bar would press it again.
   <g
     class="tile tile-{mark.name}"
     role="button"
     tabindex="0"
     aria-label="{site.legend}, {mark.label}"
+    on.mousedown={event.prevent_default()}
     on.click={on.pick()}
     on.keydown.enter={on.pick()}
     on.keydown.space.prevent={on.pick()}

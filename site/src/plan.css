@@ -1,4 +1,12 @@
-aside { padding: 1rem 1.1rem; border: 1px solid var(--border); border-radius: 16px; background: var(--card); }
+aside {
+  display: flex;
+  flex-direction: column;
+  padding: 1rem 1.1rem;
+  border: 1px solid var(--border);
+  border-radius: 16px;
+  background: var(--card);
+}
+
 h2 { margin: 0; font-size: 1.15rem; }
 p { margin: 0; }
 .tally, small { color: var(--muted-foreground); font-size: 0.85rem; font-variant-numeric: tabular-nums; }
@@ -44,3 +52,6 @@ ol, ul { margin: 0; padding: 0; list-style: none; }
 ul { grid-column: 2; font-size: 0.85rem; line-height: 1.3; }
 ul li { margin: 0.35rem 0 0; }
 .struck { color: var(--muted-foreground); text-decoration: line-through; }
+
+.keys { margin-top: auto; color: var(--muted-foreground); font-size: 0.78rem; }
+.keys span { display: inline-block; margin: 0.3rem 0.5rem 0 0; }

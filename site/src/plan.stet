@@ -1,5 +1,6 @@
 // The whole build at a glance, with any repairs where they've been inserted.
 import icons { Icon }
+import widgets/shortcuts { KeyCaps }
 import ./layouts { Layout }
 import ./outline { Chapter, Topic }
 import ./steps { Step }
@@ -19,6 +20,13 @@ pub view Plan(layout: Layout, done: List<Step>, to_come: List<Step>) {
         <ChapterRow layout={layout} chapter={chapter} is_current={i == @current}/>
       }
     </ol>
+    if to_come.first() is some(step) and step is not :checkpoint(_) {
+      <p class="keys wide-only">
+        <span><KeyCaps keys="n"/>" Done"</span>
+        <span><KeyCaps keys="f"/>" Flip"</span>
+        <span><KeyCaps keys="mod+z"/>" Undo"</span>
+      </p>
+    }
   </aside>
 }
 

@@ -30,7 +30,7 @@ pub view StepCard(board: Pcb, step: Step, to_come: List<Step>) {
         <h1>{wording.title(board.layout, step)}</h1>
         <p class="advice">{wording.advice(step)}</p>
       </div>
-      <div class="row">
+      <div class="row" on.keydown.enter={if event.repeat { event.prevent_default() }}>
         <button class="primary" autofocus on.click={tick_off([step], event)}>
           <Icon name={icons.check}/>"Done"
         </button>

@@ -4,6 +4,7 @@ import ./assembly { Assembly, Keycaps }
 import ./bare_board { BareBoard }
 import ./bench { Bench }
 import ./checkpoint_card { CheckpointCard }
+import ./controls
 import ./highlights
 import ./journal { Progress }
 import ./matrix { Position }
@@ -14,22 +15,14 @@ import ./session
 import ./step_card { FinishCard, StepCard }
 
 pub view Workshop(progress: Progress) {
-  var is_peeking = false
   live layout = progress.build.layout
   live board = Pcb(@layout)
   live step = progress.build.next()
   live to_come = progress.build.forecast()
   live suspects = progress.suspects()
   live work_side = highlights.side_for(@step)
-  live side = if @is_peeking { @work_side.other() } else { @work_side }
+  live side = if controls.is_peeking { @work_side.other() } else { @work_side }
   live must_turn = progress.done.last() is some(last) and highlights.side_for(last) != @work_side
-
-  // Each step starts out showing the side that it's done from.
-  task stop_peeking {
-    restart on @step
-
-    @is_peeking = false
-  }
 
   fn click_key(at: Position) {
     session.note(:marked([at], progress.marks.of(at).after_click()))
@@ -37,7 +30,7 @@ pub view Workshop(progress: Progress) {
 
   <main>
     <div class="work">
-      <Bench board={@board} side={@side} on.flip={@is_peeking = not @is_peeking}>
+      <Bench board={@board} side={@side} on.flip={controls.flip()}>
         view face(drawn) {
           <BareBoard board={@board} side={drawn}/>
           <Assembly
@@ -61,7 +54,7 @@ pub view Workshop(progress: Progress) {
         }
         view note() {
           <span role="status">
-            if @is_peeking {
+            if controls.is_peeking {
               if @step is not (:checkpoint(_) | :finished) {
                 <span class="turn">"This step is done from the {@work_side.name}"</span>
               }

@@ -1,0 +1,1 @@
+.listen { margin-top: 0.5rem; }

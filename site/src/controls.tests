@@ -1,0 +1,49 @@
+import test_tabs { BrowserTab, css }
+import ./page_helpers { heading, resumed, started }
+
+with test_tabs
+
+fn working(tab: BrowserTab) -> List<Text> { tab.texts(css(".up .tile-responds")) }
+
+test "N finishes a step, F flips the drawing, and Ctrl+Z goes back" {
+  tab = started("Macropad")
+  tab.press("n")
+  expect heading(tab) == "Solder the controller's pins"
+  tab.press("f")
+  expect tab.texts(css(".up .stamp")) == ["Front"]
+  tab.press("ctrl+z")
+  expect heading(tab) == "Seat the controller"
+}
+
+test "leaning on a key finishes only one step" {
+  tab = started("Macropad")
+  key = each("n", "enter")
+  tab.key_down(key)
+  tab.key_repeat(key)
+  tab.key_up(key)
+  expect heading(tab) == "Solder the controller's pins"
+}
+
+test "while the page listens, each key that types marks itself" {
+  tab = resumed(:sixty, :checkpoint(:diode))
+  tab.click("Mark keys as they type")
+  for key in ["tab", "q", "q", ";", "enter", "space", "f2", "w"] { tab.press(key) }
+  expect working(tab) == ["Tab", "Q", ";", "Enter", "Space"]
+}
+
+test "the kit's own typing doesn't work the page" {
+  tab = resumed(:sixty, :checkpoint(:diode))
+  tab.click("Q, not tried")
+  for key in ["n", "f", "space"] { tab.press(key) }
+  expect working(tab) == ["Q"]
+  expect tab.texts(css(".up .stamp")) == ["Front"]
+}
+
+test "listening ends with the checkpoint" {
+  tab = resumed(:macropad, :checkpoint(:diode))
+  tab.click("Mark keys as they type")
+  for letter in "qweasdzxc".chars { tab.press("{letter}") }
+  tab.click("Continue")
+  tab.press("n")
+  expect heading(tab) == "Solder the socket for “W”"
+}
