@@ -12,6 +12,8 @@
   --dead: #ff6b62;
 }
 
+.work { display: grid; grid-template-columns: minmax(0, 1fr); gap: 0.75rem; align-content: start; }
+
 /* The card under the board. Its buttons keep to the bottom, so that they stay under the pointer. */
 .panel {
   display: flex;

@@ -1,4 +1,5 @@
 import test_tabs { css, open_tab }
+import ./page_helpers { causes }
 
 with test_tabs
 
@@ -16,4 +17,16 @@ test "flipping the board mirrors its keys" {
   tab.click("Flip")
   expect tab.texts(css(".facing")) == ["Back mirrored, USB on the right"]
   expect tab.attribute(css(".up .legend", text: "Q"), "x") == "{688 - 154}"
+}
+
+test "the first screen traces an example, and then whichever keys are clicked" {
+  tab = open_tab("/")
+  expect causes(tab)
+    == ["A break in row 3 between “J” and “K” 5 keys", "The controller's pin for column 3 5 keys"]
+  tab.click("Bring them all back")
+  expect causes(tab) == []
+  tab.click("G, responds")
+  expect causes(tab) == ["A bad diode joint at “G” 1 key"]
+  tab.click(css("label", showing: "Macropad"))
+  expect causes(tab) == ["The controller's pin for column 3 3 keys"]
 }

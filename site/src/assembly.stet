@@ -111,7 +111,7 @@ view Switch(side: Side, legend: Str) {
   }
 }
 
-view Controller(board: Pcb, side: Side, is_soldered: Bool) {
+pub view Controller(board: Pcb, side: Side, is_soldered: Bool) {
   first = board.locate(:pin(:row, 0))
   span = board.locate(:pin(:row, board.pins_in_row - 1)).from_usb - first.from_usb
 

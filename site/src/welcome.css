@@ -9,6 +9,7 @@ main {
 .choose { display: grid; gap: 1rem; }
 h1 { margin: 0; font-size: 2.5rem; letter-spacing: -0.03em; }
 p { margin: 0; }
+button { width: 100%; min-height: 3rem; font-size: 1.05rem; }
 
 fieldset { display: grid; gap: 0.5rem; margin: 0; padding: 0; border: 0; }
 legend { margin-bottom: 0.5rem; padding: 0; font-weight: 600; }

@@ -1,15 +1,10 @@
 // The first screen, where the builder chooses a layout.
-import ./bare_board { BareBoard }
-import ./bench { Bench }
+import ./fault_finder { FaultFinder }
 import ./layouts { Layout }
-import ./pcb { Pcb }
 import ./session
-import ./sides { Side }
 
 pub view Welcome() {
   var layout = Layout.sixty
-  var side = Side.front
-  live board = Pcb(@layout)
 
   <main>
     <section class="choose">
@@ -39,10 +34,7 @@ pub view Welcome() {
       </fieldset>
       <button class="primary" on.click={session.start(@layout)}>"Start building"</button>
     </section>
-    <Bench board={@board} side={@side} on.flip={@side = @side.other()}>
-      view face(drawn) { <BareBoard board={@board} side={drawn}/> }
-      view note() { {@layout.title} }
-    </Bench>
+    <FaultFinder key={@layout} layout={@layout}/>
   </main>
 }
 

@@ -9,8 +9,6 @@ main {
   main { grid-template-columns: minmax(0, 1fr); }
 }
 
-.work { display: grid; grid-template-columns: minmax(0, 1fr); gap: 0.75rem; align-content: start; }
-
 .turn {
   display: flex;
   align-items: center;
