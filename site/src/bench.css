@@ -15,7 +15,8 @@ header { display: flex; align-items: center; gap: 0.5rem 1rem; padding: 0.75rem 
 .note { flex: 1; display: flex; justify-content: end; font-size: 0.85rem; }
 
 .bench :global(.zoomable-frame) { background: none; }
-.stage { width: 100cqw; padding: 0.75rem 1.5rem 3rem; perspective: 2600px; }
+.stage { width: 100cqw; padding: 0.75rem 1.5rem 3rem; }
+.slot { perspective: 2600px; }
 
 .turntable {
   position: relative;

@@ -33,6 +33,9 @@ pub view Welcome() {
         }
       </fieldset>
       <button class="primary" on.click={session.start(@layout)}>"Start building"</button>
+      <small class="muted">
+        "These are typical kits, with through-hole diodes and hot-swap sockets. Check the pins and the diodes' direction against your own kit's notes."
+      </small>
     </section>
     <FaultFinder key={@layout} layout={@layout}/>
   </main>

@@ -30,7 +30,12 @@ pub view Workshop(progress: Progress) {
 
   <main>
     <div class="work">
-      <Bench board={@board} side={@side} on.flip={controls.flip()}>
+      <Bench
+        board={@board}
+        side={@side}
+        focus={highlights.close_up(@board, @step, @side)}
+        on.flip={controls.flip()}
+      >
         view face(drawn) {
           <BareBoard board={@board} side={drawn}/>
           <Assembly

@@ -1,4 +1,4 @@
-import test_tabs { css, open_tab }
+import test_tabs { css, open_tab, wait }
 import ./helpers { at }
 import ./page_helpers { heading, resumed, ring_centers, started }
 
@@ -89,4 +89,18 @@ test "the close-ups are centered on the same holes" {
   tab = resumed(:macropad, :fit(:diode, at(0, 0)))
   expect tab.attribute(css("svg:has(> use[href='#face-front'])"), "viewBox") == "72 232 296 296"
   expect tab.attribute(css("svg:has(> use[href='#face-back'])"), "viewBox") == "320 232 296 296"
+}
+
+test "a board that's zoomed in follows the highlight from step to step, and through a flip" {
+  tab = resumed(:sixty, :fit(:socket, at(3, 13)))
+  for label in ["Zoom in", "Zoom in"] { tab.click(label) }
+  for label in ["Done", "Flip"] {
+    tab.click(label)
+    wait(2s)
+    (frame, key) =
+      (tab.bounding_box(css(".zoomable-frame")), tab.bounding_box(css(".up .spotlight")))
+    expect key.height > 100.0
+    expect frame.x < key.x and key.x + key.width < frame.x + frame.width
+    expect frame.y < key.y and key.y + key.height < frame.y + frame.height
+  }
 }
