@@ -1,5 +1,6 @@
-import test_tabs { css, open_tab }
-import ./page_helpers { causes }
+import test_tabs { css, open_tab, wait }
+import ./helpers { at }
+import ./page_helpers { causes, resumed }
 
 with test_tabs
 
@@ -29,4 +30,33 @@ test "the first screen traces an example, and then whichever keys are clicked" {
   expect causes(tab) == ["A bad diode joint at “G” 1 key"]
   tab.click(css("label", showing: "Macropad"))
   expect causes(tab) == ["The controller's pin for column 3 3 keys"]
+}
+
+test "on the screen, a highlight is as far from the USB edge on the back as on the front" {
+  tab = resumed(:sixty, :fit(:diode, at(2, 3)))
+  (front, front_key) =
+    (tab.bounding_box(css(".up .substrate")), tab.bounding_box(css(".up .spotlight")))
+  tab.click("Flip")
+  wait(2s)
+  (back, back_key) =
+    (tab.bounding_box(css(".up .substrate")), tab.bounding_box(css(".up .spotlight")))
+  from_right = back.x + back.width - back_key.x - back_key.width
+  expect (front_key.x - front.x - from_right).abs() < 0.5
+  expect (front_key.y - back_key.y).abs() < 0.5
+  expect from_right < back.width / 2.0
+}
+
+test "every screen fits a phone" {
+  tab = open_tab("/")
+  tab.resize(360, 740)
+  expect not tab.overflows_horizontally(css("html"))
+  building = resumed(:sixty, each(:fit(:diode, at(0, 0)), :checkpoint(:diode), :finished))
+  building.resize(360, 740)
+  expect not building.overflows_horizontally(css("html"))
+}
+
+test "random use never breaks the page" {
+  set_time_limit(120s)
+  tab = resumed(:macropad, each(:place_controller, :checkpoint(:diode), :checkpoint(:switch)))
+  tab.run_random_steps(60)
 }
