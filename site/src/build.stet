@@ -138,6 +138,13 @@ pub fn Build.record(edit self, working: [Position]) {
     }
   }
 
+  // The repairs reach every dead key, and no working one.
+  claim if (old self).next() is :checkpoint(_) {
+    @working == working and every at, _ in old @stacks {
+      working.has(at) != any fault in @repairs { fault.silences(at) }
+    }
+  }
+
   if @next() is not :checkpoint(_) { return }
   @repairs = @suspects(working)
   @tried = diagnosis.worth_remembering(pattern_of(@stacks, working), @tried)
@@ -147,6 +154,10 @@ pub fn Build.record(edit self, working: [Position]) {
 
 // What would be blamed, if just these keys responded.
 pub fn Build.suspects(self, working: [Position]) -> List<Fault> {
+  claim every at, _ in @stacks {
+    working.has(at) != any fault in result { fault.silences(at) }
+  }
+
   pattern = pattern_of(@stacks, working)
   diagnosis.diagnose(pattern, diagnosis.worth_remembering(pattern, @tried))
 }

@@ -16,6 +16,17 @@ pub fn diagnose(pattern: Pattern, tried: [Fault]) -> List<Fault> {
       and not result.has(:pin(Line { axis: :column, index: at.column }))
   }
 
+  // Nor is a track said to be broken if a key beyond the break works.
+  claim every fault in result {
+    every at in pattern.working {
+      match fault {
+        :gap(:row, before) => at.row != before.row or at.column < before.column
+        :gap(:column, before) => at.column != before.column or at.row < before.row
+        else => true
+      }
+    }
+  }
+
   if pattern.working.is_empty() and not tried.has(:controller) { return [:controller] }
 
   // Once it's settled which rows to blame, the rest follows. Boards have few rows, so try every
