@@ -41,6 +41,7 @@ pub view Bench(
       // Two quick clicks on a key change its mark, so the zoom that they'd also cause is undone.
       <div
         class="stage"
+        role="presentation"
         on.pointerup={@zoom_before_click = @zoom}
         on.click={if event.click_count > 0 { @zoom = @zoom_before_click }}
       >

@@ -24,7 +24,7 @@ pub fn set_listening(is_on: Bool) { @is_listening = is_on }
 
 pub fn press(event: KeyEvent) {
   due = @step else return
-  if @is_listening { return hear(event) }
+  if @is_listening and not is_chord(event) { return hear(event) }
   if event.repeat { return }
 
   // At a checkpoint the kit itself is typing, so a plain letter mustn't do anything.
@@ -40,6 +40,9 @@ pub fn press(event: KeyEvent) {
     :undo => session.undo()
   }
 }
+
+// Keys are tested one at a time, so something like Ctrl+Z is meant for the page or the browser.
+fn is_chord(event: KeyEvent) -> Bool { (event.ctrl or event.meta) and event.key.char_count() == 1 }
 
 // Tab and Escape are keys to be tested, so the way out is F2, which no layout has.
 fn hear(event: KeyEvent) {

@@ -47,3 +47,10 @@ test "listening ends with the checkpoint" {
   tab.press("n")
   expect heading(tab) == "Solder the socket for “W”"
 }
+
+test "Ctrl+Z doesn't count as a test of Z" {
+  tab = resumed(:macropad, :checkpoint(:diode))
+  tab.click("Mark keys as they type")
+  for key in ["q", "w", "ctrl+z"] { tab.press(key) }
+  expect working(tab) == ["Q"]
+}
