@@ -108,3 +108,12 @@ test "dragging a zoomed board marks nothing" {
   expect tab.bounding_box("W, not tried").y < before.y
   expect tally(tab) == ["Checkpoint · 0 working · 0 dead · 9 to try"]
 }
+
+test "the marked keys and the blamed track are mirrored on the back" {
+  tab = resumed(:macropad, :checkpoint(:diode))
+  mark_dead(tab, ["A", "S", "D"])
+  tab.click("Flip")
+  expect tab.attribute(css(".up [aria-label='A, dead'] text"), "x") == "512"
+  expect tab.attribute(css(".up [aria-label='A, dead'] rect"), "x") == "422"
+  expect tab.count(css(".up .cut-off[points='568,88 568,46 642,46 642,610 468,610']")) == 1
+}

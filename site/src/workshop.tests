@@ -1,6 +1,7 @@
 import test_tabs { css, open_tab, wait }
 import ./helpers { at }
 import ./page_helpers { heading, resumed, ring_centers, started }
+import ./steps { Step }
 
 with test_tabs
 
@@ -103,4 +104,20 @@ test "a board that's zoomed in follows the highlight from step to step, and thro
     expect frame.x < key.x and key.x + key.width < frame.x + frame.width
     expect frame.y < key.y and key.y + key.height < frame.y + frame.height
   }
+}
+
+test "each kind of step rings its own holes" {
+  (step, centers) = each(
+    (Step.place_diodes(1), "468,534 468,610 276,534 276,610 84,534 84,610"),
+    (Step.fit(:socket, at(0, 0)), "550,335 487,309"),
+    (Step.fit(:switch, at(0, 0)), "138,335 201,309"),
+  )
+
+  expect ring_centers(resumed(:macropad, step)).join(" ") == centers
+}
+
+test "a diode is drawn with its band toward the square pad, which is the lower one" {
+  tab = resumed(:macropad, :place_diodes(0))
+  expect tab.count(css(".up .square-pad[y='{418 - 11}']")) == 3
+  expect tab.count(css(".up .glass[y='2'][height='40'] + .band[y='28']")) == 3
 }
