@@ -41,7 +41,7 @@ view ChapterRow(layout: Layout, chapter: Chapter, is_current: Bool) {
     <p class="name">
       {wording.chapter_title(chapter.topic)}
       if chapter.topic is not :checkpoint(_) {
-        " " <small>"{chapter.done_count}/{chapter.steps.size}"</small>
+        " " <small>"{chapter.done_count}/{chapter.steps.size.with_noun("step", "steps")}"</small>
       }
     </p>
     if chapter.topic == :repairs and is_current {

@@ -9,10 +9,16 @@ fn chapter_names(tab: BrowserTab) -> List<Text> { tab.texts(css(".chapter .name"
 test "the plan counts the steps of each chapter" {
   tab = resumed(:numpad, :fit(:socket, at(1, 1)))
   expect tab.texts(css(".tally")) == ["30 of 67 steps done"]
-  expect tab.texts(css("[aria-current=step] .name")) == ["Sockets 5/17"]
+  expect tab.texts(css("[aria-current=step] .name")) == ["Sockets 5/17 steps"]
   expect chapter_names(tab) == [
-    "Controller 2/2", "Diodes 22/22", "Test the diodes", "Sockets 5/17", "Test the sockets",
-    "Stabilizers 0/6", "Switches 0/17", "Test the switches",
+    "Controller 2/2 steps",
+    "Diodes 22/22 steps",
+    "Test the diodes",
+    "Sockets 5/17 steps",
+    "Test the sockets",
+    "Stabilizers 0/6 steps",
+    "Switches 0/17 steps",
+    "Test the switches",
   ]
 }
 
@@ -22,7 +28,7 @@ test "repairs and a second test are inserted before the next layer" {
   tab.click("Start repairs")
   tab.click("Done")
   expect chapter_names(tab)[2..6]
-    == ["Test the diodes", "Repairs 1/2", "Test the diodes", "Sockets 0/9"]
+    == ["Test the diodes", "Repairs 1/2 steps", "Test the diodes", "Sockets 0/9 steps"]
   expect tab.texts(css(".repairs li"))
     == ["Reflow the pin for column 1", "Reflow the diode for “E”"]
   expect tab.texts(css(".struck")) == ["Reflow the pin for column 1"]
