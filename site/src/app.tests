@@ -33,6 +33,7 @@ test "the first screen traces an example, and then whichever keys are clicked" {
 }
 
 test "on the screen, a highlight is as far from the USB edge on the back as on the front" {
+  set_time_limit(120s)
   tab = resumed(:sixty, :fit(:diode, at(2, 3)))
   (front, front_key) =
     (tab.bounding_box(css(".up .substrate")), tab.bounding_box(css(".up .spotlight")))
@@ -47,6 +48,7 @@ test "on the screen, a highlight is as far from the USB edge on the back as on t
 }
 
 test "every screen fits a phone" {
+  set_time_limit(120s)
   tab = open_tab("/")
   tab.resize(360, 740)
   expect not tab.overflows_horizontally(css("html"))

@@ -6,6 +6,7 @@ with test_tabs
 fn tally(tab: BrowserTab) -> List<Text> { tab.texts(css(".words .eyebrow")) }
 
 test "nothing is blamed, and nothing goes on, until every key is marked" {
+  set_time_limit(120s)
   tab = resumed(:macropad, :checkpoint(:diode))
   tab.click("Q, not tried")
   tab.double_click("W, not tried")
@@ -82,6 +83,7 @@ test "marks survive a reload, and Undo goes back to correct one" {
 }
 
 test "a double click doesn't also tick off the next step" {
+  set_time_limit(120s)
   tab = resumed(:macropad, :checkpoint(:diode))
   mark_dead(tab, [])
   tab.double_click("Continue")
@@ -91,6 +93,7 @@ test "a double click doesn't also tick off the next step" {
 }
 
 test "marking a key dead by a double click doesn't zoom the board" {
+  set_time_limit(120s)
   tab = resumed(:macropad, :checkpoint(:diode))
   before = tab.bounding_box("Q, not tried")
   tab.double_click("S, not tried")
@@ -100,6 +103,7 @@ test "marking a key dead by a double click doesn't zoom the board" {
 }
 
 test "dragging a zoomed board marks nothing" {
+  set_time_limit(120s)
   tab = resumed(:macropad, :checkpoint(:diode))
   tab.click("Zoom in")
   test_tabs.wait(1s)

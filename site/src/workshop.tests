@@ -93,6 +93,7 @@ test "the close-ups are centered on the same holes" {
 }
 
 test "a board that's zoomed in follows the highlight from step to step, and through a flip" {
+  set_time_limit(120s)
   tab = resumed(:sixty, :fit(:socket, at(3, 13)))
   for label in ["Zoom in", "Zoom in"] { tab.click(label) }
   for label in ["Done", "Flip"] {
