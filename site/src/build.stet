@@ -14,13 +14,26 @@ pub type Build {
   pub readonly controller: Condition = :missing,
   pub readonly stacks: Map<Position, Stack>,
   // The keys that responded at the latest checkpoint.
-  working: List<Position> = [],
+  pub readonly working: List<Position> = [],
   pub readonly repairs: List<Fault> = [],
   tried: List<Fault> = [],
 }
   // No repair is ever waiting for a fault that a working key rules out.
   claim every fault in @repairs {
     every at in @working { not fault.silences(at) }
+  }
+
+  // A stabilizer carries no signal, so it's never blamed.
+  claim every fault in @repairs { fault is not (:joint(:stabilizer, _) | :dud(:stabilizer, _)) }
+
+  // A dead key doesn't count as having passed. Taking its parts off can uncover one that passed
+  // earlier, but only on the way to a repair, after which it has to be tried again.
+  claim every at, stack in @stacks {
+    if stack.has_passed() and not @working.has(at) {
+      any fault in @repairs {
+        fault.culprit() is some((part, key)) and key == at and stack.has(part)
+      }
+    }
   }
 
 pub fn Build.new(layout: Layout) -> Build {
@@ -50,6 +63,18 @@ pub fn Build.next(self) -> Step {
     every _, stack in @stacks {
       every part: Part { not stack.takes(part) or stack.condition(part) == :tested }
     }
+  }
+
+  // A key that was dead when it was last tried gets nothing more put over its joints, and keeps the
+  // board from being finished, however often it had passed before.
+  claim if result is :fit(:socket | :switch, at) { @working.has(at) }
+  claim if result == :finished {
+    every at, _ in @stacks { @working.has(at) }
+  }
+
+  // Keys aren't tried until they all have a diode that's soldered.
+  claim if result is :checkpoint(_) {
+    every _, stack in @stacks { stack.condition(:diode) is :fitted | :tested }
   }
 
   if @repairs.first_where(fault => @is_on_board(fault)) is some(fault) {
@@ -109,6 +134,13 @@ pub fn Build.advance(edit self) {
     }
   }
 
+  // A part that has just been fitted, reflowed or replaced has to be tested, even if it had passed.
+  claim if (old self).next() is :fit(part, at) | :repair(:joint(part, at) | :dud(part, at)) {
+    @stacks[at].condition(part) == :fitted
+  }
+
+  claim @working == old @working
+
   match @next() {
     :place_controller => @controller = :loose
     :solder_controller => @controller = :fitted
@@ -138,6 +170,13 @@ pub fn Build.record(edit self, working: [Position]) {
     }
   }
 
+  // A key that's dead is no longer tested, even if it had passed, and one that responds is.
+  claim if (old self).next() is :checkpoint(_) {
+    every at, stack in @stacks { stack.has_passed() == working.has(at) }
+  } else {
+    identical(self, old self)
+  }
+
   // The repairs reach every dead key, and no working one.
   claim if (old self).next() is :checkpoint(_) {
     @working == working and every at, _ in old @stacks {
@@ -149,7 +188,13 @@ pub fn Build.record(edit self, working: [Position]) {
   @repairs = @suspects(working)
   @tried = diagnosis.worth_remembering(pattern_of(@stacks, working), @tried)
   @working = working
-  for at, edit stack in @stacks { stack.record_test(working.has(at)) }
+  for at, edit stack in @stacks {
+    invariant every key, other in @stacks {
+      if _rest.has(key) { other.has(:diode) } else { other.has_passed() == working.has(key) }
+    }
+
+    stack.record_test(working.has(at))
+  }
 }
 
 // What would be blamed, if just these keys responded.
@@ -157,6 +202,8 @@ pub fn Build.suspects(self, working: [Position]) -> List<Fault> {
   claim every at, _ in @stacks {
     working.has(at) != any fault in result { fault.silences(at) }
   }
+
+  claim every fault in result { fault is not (:joint(:stabilizer, _) | :dud(:stabilizer, _)) }
 
   pattern = pattern_of(@stacks, working)
   diagnosis.diagnose(pattern, diagnosis.worth_remembering(pattern, @tried))

@@ -39,6 +39,18 @@ test "a buried diode is uncovered, and each layer is tested as it goes back on" 
   ]
 }
 
+test "a key that had passed, and is then marked dead, has to respond again" {
+  part = each(Part.diode, Part.socket, Part.switch)
+  var build = built_up_to(:macropad, part)
+  build.record(build.layout.positions().filter(key => key != at(2, 2)))
+  build.advance()
+
+  // Reflowing a pin touches none of the keys' own parts, so only their marks can make them
+  // untested.
+  build.record(build.layout.positions().filter(key => key.row != 0))
+  expect build.forecast()[..2] == [:repair(row_pin(0)), :checkpoint(part)]
+}
+
 // A fault that appears just before one of the first checkpoints, and whose first repair may not
 // take.
 data Mishap { kind: Fault, key: u8, round: u8, is_stubborn: Bool }

@@ -27,6 +27,9 @@ pub fn diagnose(pattern: Pattern, tried: [Fault]) -> List<Fault> {
     }
   }
 
+  // A part is only blamed if its key's signal went through it.
+  claim every fault in result { is_in_circuit(fault, pattern.keys) }
+
   if pattern.working.is_empty() and not tried.has(:controller) { return [:controller] }
 
   // Once it's settled which rows to blame, the rest follows. Boards have few rows, so try every
@@ -35,6 +38,7 @@ pub fn diagnose(pattern: Pattern, tried: [Fault]) -> List<Fault> {
   var best = complete([], columns, pattern, tried)
   for rows in subsets(line_suspects(pattern, :row, tried)) {
     invariant explains(best, pattern)
+    invariant every fault in best { is_in_circuit(fault, pattern.keys) }
 
     found = complete(rows, columns, pattern, tried)
     if cost(found) < cost(best) { best = found }
@@ -52,6 +56,16 @@ pub spec fn explains(faults: [Fault], pattern: Pattern) -> Bool {
     })
 }
 
+// The fault is in the wiring, in one of these keys' outermost parts, or in a socket or a diode that
+// lies under such a part.
+pub spec fn is_in_circuit(fault: Fault, keys: [Probe]) -> Bool {
+  (part, at) = fault.culprit() else return true
+  any key in keys {
+    key.at == at
+      and (part == key.outermost or (part != :stabilizer and parts.covers(key.outermost, part)))
+  }
+}
+
 // The repairs to keep in mind after a checkpoint. One is forgotten when a key that it affects works
 // again. And if a dead key has no suspects left then some repair didn't take, so it starts over.
 pub fn worth_remembering(pattern: Pattern, tried: [Fault]) -> List<Fault> {
@@ -64,10 +78,14 @@ fn cost(faults: [Fault]) -> (Int, Int) { (faults.size, faults.count(fault => fau
 
 // Blames each of these rows and columns that explains several more keys, and then single keys.
 fn complete(rows: [Fault], columns: [Fault], pattern: Pattern, tried: [Fault]) -> List<Fault> {
+  proved require every fault in rows + columns { fault.line() is not none }
   claim explains(result, pattern)
+  claim every fault in result { is_in_circuit(fault, pattern.keys) }
 
   var blamed = List<Fault>()
   for fault in rows + columns {
+    invariant every other in blamed { other.line() is not none }
+
     if pattern.allows(fault)
         and unexplained(pattern, blamed).count(key => fault.silences(key.at)) >= 2 {
       blamed.push(fault)
@@ -83,6 +101,10 @@ fn unexplained(pattern: Pattern, blamed: [Fault]) -> List<Probe> {
 }
 
 fn subsets(faults: [Fault]) -> List<List<Fault>> {
+  claim every subset in result {
+    every fault in subset { faults.has(fault) }
+  }
+
   var found: List<List<Fault>> = [[]]
   for fault in faults { found += found.map(subset => subset + [fault]) }
   found
@@ -90,12 +112,16 @@ fn subsets(faults: [Fault]) -> List<List<Fault>> {
 
 // The likeliest untried fault of each row, or of each column, that could have one.
 fn line_suspects(pattern: Pattern, axis: Axis, tried: [Fault]) -> List<Fault> {
+  claim every fault in result { fault.line()?.axis == axis }
+
   lines = matrix.lines_through(pattern.keys.map(key => key.at), axis)
   lines.filter_map(line => wiring_faults(pattern, line).first_where(fault => not tried.has(fault)))
 }
 
 // A line's pin if all its keys are dead, and then a gap just past its last working key.
 fn wiring_faults(pattern: Pattern, line: Line) -> List<Fault> {
+  claim every fault in result { fault.line() == line }
+
   var found = List<Fault>()
   if pattern.allows(:pin(line)) { found.push(:pin(line)) }
   cut_off =
@@ -105,7 +131,7 @@ fn wiring_faults(pattern: Pattern, line: Line) -> List<Fault> {
 }
 
 fn next_suspect(pattern: Pattern, key: Probe, tried: [Fault]) -> Fault {
-  claim result.silences(key.at)
+  claim result.silences(key.at) and is_in_circuit(result, [key])
   claim pattern.working.has(key.at) or pattern.allows(result)
 
   key_suspects(pattern, key).first_where(fault => not tried.has(fault))
@@ -116,6 +142,7 @@ fn next_suspect(pattern: Pattern, key: Probe, tried: [Fault]) -> Fault {
 // passed a checkpoint, and those come last, since reaching them means taking something off.
 fn key_suspects(pattern: Pattern, key: Probe) -> List<Fault> {
   claim every fault in result { fault.silences(key.at) and pattern.allows(fault) }
+  claim every fault in result { is_in_circuit(fault, [key]) }
 
   var found: List<Fault> = [:joint(key.outermost, key.at), :dud(key.outermost, key.at)]
   for axis in Axis.all { found += wiring_faults(pattern, key.at.line(axis)) }

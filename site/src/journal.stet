@@ -72,7 +72,7 @@ fn Progress.work_through(edit self, steps: [Step]) -> Bool {
 fn opening_marks(board: Build) -> Marks {
   var by_key = Map<Position, Mark>()
   for at, stack in board.stacks {
-    by_key[at] = if stack.condition(stack.outermost()) == :tested { :responds } else { :untried }
+    by_key[at] = if stack.has_passed() { :responds } else { :untried }
   }
 
   Marks { by_key }

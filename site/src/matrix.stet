@@ -25,6 +25,10 @@ pub fn Line.has(self, at: Position) -> Bool { at.line(@axis) == self }
 
 // The rows, or the columns, that these keys are on. Each is listed once.
 pub fn lines_through(positions: [Position], axis: Axis) -> List<Line> {
+  claim every line in result { line.axis == axis }
+  claim every at in positions { result.has(at.line(axis)) }
+  claim result.all_distinct(line => line)
+
   var lines = List<Line>()
   for at in positions {
     if not lines.has(at.line(axis)) { lines.push(at.line(axis)) }

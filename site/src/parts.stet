@@ -28,6 +28,9 @@ pub type Stack {
   claim if @switch != :missing { @diode == :tested and @socket == :tested }
   claim if @switch != :missing and @is_stabilized { @stabilizer == :tested }
 
+  // Only diodes are dropped in ahead of being fixed.
+  claim @socket != :loose and @stabilizer != :loose and @switch != :loose
+
 pub fn Stack.new(is_stabilized: Bool) -> Stack {
   claim every part: Part { result.condition(part) == :missing }
   claim result.takes(:stabilizer) == is_stabilized
@@ -67,13 +70,20 @@ pub fn Stack.in_the_way_of(self, part: Part) -> Part? {
 
 // The outermost part that carries the key's signal, which is the one that a checkpoint tests.
 pub fn Stack.outermost(self) -> Part {
+  claim result != :stabilizer and (result == :diode or @has(result))
+  claim @in_the_way_of(result) is none
+
   if @has(:switch) { :switch } else if @has(:socket) { :socket } else { :diode }
 }
+
+// Whether the key responded when it was last tried, with its outermost part as it is now.
+pub fn Stack.has_passed(self) -> Bool { @condition(@outermost()) == :tested }
 
 // A part can only be changed while it's uncovered, and only be put on over tested parts.
 pub fn Stack.set(edit self, part: Part, condition: Condition) {
   proved require @in_the_way_of(part) is none
   proved require condition == :missing or @is_ready_for(part)
+  proved require condition != :loose or part == :diode
   claim every other: Part {
     @condition(other) == if other == part { condition } else { (old self).condition(other) }
   }
@@ -90,6 +100,8 @@ pub fn Stack.set(edit self, part: Part, condition: Condition) {
 
 // A key that's dead goes back to being untested, even if it passed before.
 pub fn Stack.record_test(edit self, responds: Bool) {
+  claim @has_passed() == (responds and @has(:diode))
+
   part = @outermost()
   if @has(part) {
     @set(part, if responds { :tested } else { :fitted })
