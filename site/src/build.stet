@@ -18,6 +18,11 @@ pub type Build {
   pub readonly repairs: List<Fault> = [],
   tried: List<Fault> = [],
 }
+  // No key of the layout is left out, and nor is any wide or tall key's stabilizer.
+  claim every key in @layout.keys() {
+    @stacks.has(key.at) and @stacks[key.at].takes(:stabilizer) == key.needs_stabilizer()
+  }
+
   // No repair is ever waiting for a fault that a working key rules out.
   claim every fault in @repairs {
     every at in @working { not fault.silences(at) }
@@ -26,17 +31,28 @@ pub type Build {
   // A stabilizer carries no signal, so it's never blamed.
   claim every fault in @repairs { fault is not (:joint(:stabilizer, _) | :dud(:stabilizer, _)) }
 
+  // A part that's to be repaired is on the board. A key has only one such repair at a time, so no
+  // part is taken off while its own repair waits.
+  claim every fault in @repairs {
+    if fault.culprit() is some((part, at)) { @stacks.has(at) and @stacks[at].has(part) }
+  }
+
+  claim diagnosis.blames_keys_once(@repairs)
+
   // A dead key doesn't count as having passed. Taking its parts off can uncover one that passed
   // earlier, but only on the way to a repair, after which it has to be tried again.
   claim every at, stack in @stacks {
     if stack.has_passed() and not @working.has(at) {
-      any fault in @repairs {
-        fault.culprit() is some((part, key)) and key == at and stack.has(part)
-      }
+      any fault in @repairs { fault.culprit() is some((_, key)) and key == at }
     }
   }
 
 pub fn Build.new(layout: Layout) -> Build {
+  claim result.layout == layout and result.controller == :missing and result.working.is_empty()
+  claim every _, stack in result.stacks {
+    every part: Part { not stack.has(part) }
+  }
+
   Build { layout, stacks: Map.of(layout.keys(), key => (key.at, Stack(key.needs_stabilizer()))) }
 }
 
@@ -69,18 +85,19 @@ pub fn Build.next(self) -> Step {
   // board from being finished, however often it had passed before.
   claim if result is :fit(:socket | :switch, at) { @working.has(at) }
   claim if result == :finished {
-    every at, _ in @stacks { @working.has(at) }
+    every key in @layout.keys() { @working.has(key.at) }
   }
 
-  // Keys aren't tried until they all have a diode that's soldered.
+  // Repairs come before anything else.
+  claim result.is_repair() == not @repairs.is_empty()
+
+  // Keys aren't tried until the controller and all their diodes are soldered.
   claim if result is :checkpoint(_) {
-    every _, stack in @stacks { stack.condition(:diode) is :fitted | :tested }
+    @controller is not (:missing | :loose)
+      and every _, stack in @stacks { stack.condition(:diode) is :fitted | :tested }
   }
 
-  if @repairs.first_where(fault => @is_on_board(fault)) is some(fault) {
-    return @step_toward(fault)
-  }
-
+  if @repairs.first() is some(fault) { return @step_toward(fault) }
   if @controller == :missing { return :place_controller }
   if @controller == :loose { return :solder_controller }
   @next_for(:diode)
@@ -109,11 +126,6 @@ fn Build.first_key(self, part: Part, condition: Condition) -> Position? {
   none
 }
 
-fn Build.is_on_board(self, fault: Fault) -> Bool {
-  (part, at) = fault.culprit() else return true
-  @stacks[at].has(part)
-}
-
 // The repair itself, or else the removal of a part that's in its way.
 fn Build.step_toward(self, fault: Fault) -> Step {
   if fault.culprit() is some((part, at)) and @stacks[at].in_the_way_of(part) is some(upper) {
@@ -139,7 +151,7 @@ pub fn Build.advance(edit self) {
     @stacks[at].condition(part) == :fitted
   }
 
-  claim @working == old @working
+  claim @working == old @working and @layout == old @layout
 
   match @next() {
     :place_controller => @controller = :loose
@@ -204,12 +216,20 @@ pub fn Build.suspects(self, working: [Position]) -> List<Fault> {
   }
 
   claim every fault in result { fault is not (:joint(:stabilizer, _) | :dud(:stabilizer, _)) }
+  claim diagnosis.blames_keys_once(result)
+  claim every fault in result {
+    if fault.culprit() is some((part, at)) {
+      @stacks.has(at) and (part == :diode or @stacks[at].has(part))
+    }
+  }
 
   pattern = pattern_of(@stacks, working)
   diagnosis.diagnose(pattern, diagnosis.worth_remembering(pattern, @tried))
 }
 
 fn pattern_of(stacks: Map<Position, Stack>, working: [Position]) -> Pattern {
+  claim result.keys.all_distinct(key => key.at)
+
   Pattern { keys: stacks.map((at, stack) => Probe { at, outermost: stack.outermost() }), working }
 }
 

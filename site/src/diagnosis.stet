@@ -29,6 +29,7 @@ pub fn diagnose(pattern: Pattern, tried: [Fault]) -> List<Fault> {
 
   // A part is only blamed if its key's signal went through it.
   claim every fault in result { is_in_circuit(fault, pattern.keys) }
+  claim if pattern.keys.all_distinct(key => key.at) { blames_keys_once(result) }
 
   if pattern.working.is_empty() and not tried.has(:controller) { return [:controller] }
 
@@ -39,6 +40,7 @@ pub fn diagnose(pattern: Pattern, tried: [Fault]) -> List<Fault> {
   for rows in subsets(line_suspects(pattern, :row, tried)) {
     invariant explains(best, pattern)
     invariant every fault in best { is_in_circuit(fault, pattern.keys) }
+    invariant if pattern.keys.all_distinct(key => key.at) { blames_keys_once(best) }
 
     found = complete(rows, columns, pattern, tried)
     if cost(found) < cost(best) { best = found }
@@ -66,6 +68,15 @@ pub spec fn is_in_circuit(fault: Fault, keys: [Probe]) -> Bool {
   }
 }
 
+// No key has two of these faults among its own parts.
+pub spec fn blames_keys_once(faults: [Fault]) -> Bool {
+  every a in faults {
+    every b in faults {
+      if a.culprit() is some((_, at)) and b.silences(at) and b.culprit() is not none { a == b }
+    }
+  }
+}
+
 // The repairs to keep in mind after a checkpoint. One is forgotten when a key that it affects works
 // again. And if a dead key has no suspects left then some repair didn't take, so it starts over.
 pub fn worth_remembering(pattern: Pattern, tried: [Fault]) -> List<Fault> {
@@ -81,6 +92,7 @@ fn complete(rows: [Fault], columns: [Fault], pattern: Pattern, tried: [Fault]) -
   proved require every fault in rows + columns { fault.line() is not none }
   claim explains(result, pattern)
   claim every fault in result { is_in_circuit(fault, pattern.keys) }
+  claim if pattern.keys.all_distinct(key => key.at) { blames_keys_once(result) }
 
   var blamed = List<Fault>()
   for fault in rows + columns {

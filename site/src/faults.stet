@@ -18,6 +18,15 @@ pub type Fault =
 pub Fault is Json
 
 pub fn Fault.silences(self, key: Position) -> Bool {
+  // The other claims about dead keys all rest on this, so it's said again in rows and columns.
+  claim result == match self {
+    :controller => true
+    :pin(line) => line.index == if line.axis == :row { key.row } else { key.column }
+    :gap(:row, before) => key.row == before.row and key.column >= before.column
+    :gap(:column, before) => key.column == before.column and key.row >= before.row
+    :joint(_, at) | :dud(_, at) => key.row == at.row and key.column == at.column
+  }
+
   match self {
     :controller => true
     :pin(line) => line.has(key)

@@ -19,6 +19,9 @@ pub fn Key.is_tall(self) -> Bool { @height > @width }
 
 // The keys, in reading order.
 pub fn Layout.keys(self) -> [Key] {
+  claim are_wired_apart(result)
+
+  prove all_are_wired_apart
   match self {
     :macropad => macropad_keys
     :numpad => numpad_keys
@@ -26,6 +29,15 @@ pub fn Layout.keys(self) -> [Key] {
     :sixty => sixty_keys
   }
 }
+
+// No two keys share a position.
+pub fn are_wired_apart(keys: [Key]) -> Bool { keys.all(a => keys.all(b => a.at != b.at or a == b)) }
+
+// The compiler works this out, since the lists are too long for a proof to read.
+const all_are_wired_apart: Bool = are_wired_apart(macropad_keys)
+  and are_wired_apart(numpad_keys)
+  and are_wired_apart(ortho_keys)
+  and are_wired_apart(sixty_keys)
 
 pub fn Layout.positions(self) -> List<Position> { @keys().map(key => key.at) }
 
