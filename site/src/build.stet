@@ -152,6 +152,7 @@ pub fn Build.advance(edit self) {
   }
 
   claim @working == old @working and @layout == old @layout
+  claim every at: Position { @stacks.has(at) == (old @stacks).has(at) }
 
   match @next() {
     :place_controller => @controller = :loose
@@ -195,6 +196,8 @@ pub fn Build.record(edit self, working: [Position]) {
       working.has(at) != any fault in @repairs { fault.silences(at) }
     }
   }
+
+  claim every at: Position { @stacks.has(at) == (old @stacks).has(at) }
 
   if @next() is not :checkpoint(_) { return }
   @repairs = @suspects(working)

@@ -14,7 +14,12 @@ pub Entry is Json
 pub data Journal { layout: Layout, entries: List<Entry> = [] }
 Journal is Json
 
-pub data Progress { build: Build, done: List<Step>, marks: Marks }
+pub type Progress {
+  pub readonly build: Build,
+  pub readonly done: List<Step>,
+  pub readonly marks: Marks,
+}
+  claim every at: Position { @marks.by_key.has(at) == @build.stacks.has(at) }
 
 pub fn Journal.replay(self) -> Progress {
   bare = Build(@layout)
@@ -33,11 +38,46 @@ pub fn Journal.undo(edit self) { _ = @entries.pop() }
 
 // What the marks point to. Nothing is blamed until every key has been tried.
 pub fn Progress.suspects(self) -> List<Fault> {
+  claim @marks.is_complete() or result.is_empty()
+  claim if @marks.is_complete() {
+    every at, mark in @marks.by_key {
+      (mark == :dead) == any fault in result { fault.silences(at) }
+    }
+  }
+
   if @marks.is_complete() { @build.suspects(@marks.keys(:responds)) } else { [] }
 }
 
 // Returns whether the entry applied.
 fn Progress.apply(edit self, entry: Entry) -> Bool {
+  claim result or identical(self, old self)
+
+  // A mark goes on just the keys that it names, and passes nothing by itself.
+  claim if entry is :marked(keys, mark) {
+    result == ((old @build).next() is :checkpoint(_))
+      and identical(@build, old @build)
+      and every at, was in (old @marks).by_key {
+        @marks.of(at) == if result and keys.has(at) { mark } else { was }
+      }
+  }
+
+  // A checkpoint ends once every key is marked, and passes just those that are marked as
+  // responding.
+  claim if entry == :ended_checkpoint {
+    result
+      == ((old @build).next() is :checkpoint(_)
+        and every at, _ in (old @build).stacks { (old @marks).of(at) != :untried })
+  }
+
+  claim if result and entry == :ended_checkpoint {
+    every at: Position { @build.working.has(at) == ((old @marks).of(at) == :responds) }
+  } else {
+    @build.working == (old @build).working
+  }
+
+  // No mark is carried over to the next step, unless its key has passed as it is now.
+  claim if result and entry is not :marked(_, _) { are_fresh(@marks, @build) }
+
   due = @build.next()
   match entry {
     :did(steps) => return @work_through(steps)
@@ -56,6 +96,9 @@ fn Progress.apply(edit self, entry: Entry) -> Bool {
 
 // Does these steps for as long as each is the one that's due, and returns whether any was.
 fn Progress.work_through(edit self, steps: [Step]) -> Bool {
+  claim if result { are_fresh(@marks, @build) } else { identical(self, old self) }
+  claim @build.working == (old @build).working
+
   done_before = @done.size
   for step in steps {
     if step != @build.next() or step is :checkpoint(_) | :finished { break }
@@ -70,10 +113,24 @@ fn Progress.work_through(edit self, steps: [Step]) -> Bool {
 
 // A key needn't be tried again if it has passed, and has had nothing done to it since.
 fn opening_marks(board: Build) -> Marks {
+  claim are_fresh(result, board)
+  claim every at: Position { result.by_key.has(at) == board.stacks.has(at) }
+
   var by_key = Map<Position, Mark>()
   for at, stack in board.stacks {
     by_key[at] = if stack.has_passed() { :responds } else { :untried }
   }
 
   Marks { by_key }
+}
+
+// A key is marked as responding if its diode is tested, as are its socket and its switch if it has
+// them. Any other key is untried.
+spec fn are_fresh(marks: Marks, board: Build) -> Bool {
+  every at, stack in board.stacks {
+    is_tested = stack.condition(:diode) == :tested
+      and stack.condition(:socket) is (:missing | :tested)
+      and stack.condition(:switch) is (:missing | :tested)
+    marks.of(at) == if is_tested { :responds } else { :untried }
+  }
 }

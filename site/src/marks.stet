@@ -19,12 +19,23 @@ pub data Marks { by_key: Map<Position, Mark> }
 pub fn Marks.of(self, at: Position) -> Mark { @by_key.get(at) else :untried }
 
 pub fn Marks.keys(self, wanted: Mark) -> List<Position> {
+  claim every at: Position { result.has(at) == (@by_key.get(at) == wanted) }
+
   @by_key.keys().filter(at => @of(at) == wanted)
 }
 
-pub fn Marks.is_complete(self) -> Bool { @keys(:untried).is_empty() }
+pub fn Marks.is_complete(self) -> Bool {
+  claim result == every _, mark in @by_key { mark != :untried }
+
+  @keys(:untried).is_empty()
+}
 
 pub fn Marks.set(edit self, keys: [Position], new: Mark) {
+  claim every at: Position { @by_key.has(at) == (old @by_key).has(at) }
+  claim every at, was in old @by_key {
+    @of(at) == if keys.has(at) { new } else { was }
+  }
+
   for at, edit mark in @by_key {
     if keys.has(at) { mark = new }
   }
