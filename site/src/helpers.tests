@@ -2,6 +2,7 @@ import ./faults { Fault }
 import ./journal { Journal }
 import ./layouts { Layout }
 import ./matrix { Line, Position }
+import ./parts { Part }
 import ./steps { Step }
 
 pub fn at(row: u8, column: u8) -> Position { Position { row, column } }
@@ -21,4 +22,24 @@ pub fn journal_up_to(layout: Layout, stop: Step) -> Journal {
   }
 
   log
+}
+
+// A build in which these keys die at one part's checkpoint and stay dead, as far as this step.
+pub fn journal_with_dead(layout: Layout, part: Part, dead: [Position], stop: Step) -> Journal {
+  var log = journal_up_to(layout, :checkpoint(part))
+  for _ in 0..40 {
+    step = log.replay().build.next()
+    if step == stop { return log }
+    if step is :checkpoint(_) {
+      log.entries += [
+        :marked(layout.positions(), :responds),
+        :marked(dead, :dead),
+        :ended_checkpoint,
+      ]
+    } else {
+      log.entries.push(:did([step]))
+    }
+  }
+
+  panic("the repairs never came to that step")
 }

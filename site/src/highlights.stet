@@ -7,6 +7,22 @@ import ./sides { Area, Point, Side, Spot }
 import ./steps { Step }
 
 pub fn side_for(step: Step) -> Side {
+  // A socket is on the back, whatever is done to it. Switches and stabilizers are on the front.
+  claim if part_in_hand(step) is some((part, _)) and part != :diode {
+    (result == :back) == (part == :socket)
+  }
+
+  // A diode goes in from the back and the controller from the front. Each is soldered on the other
+  // side.
+  claim if step is :place_diodes(_) | :repair(:dud(:diode, _)) { result == :back }
+  claim if step is :fit(:diode, _) | :repair(:joint(:diode, _)) { result == :front }
+  claim if step is :place_controller { result == :front }
+  claim if step is :solder_controller | :repair(:controller | :pin(_)) { result == :back }
+
+  // A wire goes on the back, where no switch is in its way, and keys are tried from the front.
+  claim if step is :repair(:gap(_, _)) { result == :back }
+  claim if step is :checkpoint(_) | :finished { result == :front }
+
   match step {
     :place_controller | :try_stabilizer(_) | :checkpoint(_) | :finished => :front
     :solder_controller | :place_diodes(_) => :back
@@ -22,6 +38,34 @@ pub fn side_for(step: Step) -> Side {
 }
 
 pub fn holes_for(board: Pcb, step: Step) -> List<Hole> {
+  // Whatever is done to a key's part, the holes are that part's own.
+  claim if part_in_hand(step) is some((part, at)) {
+    match part {
+      :diode => result == [:pad(at, :anode), :pad(at, :cathode)]
+      :socket | :switch => result == [:pad(at, :switch_in), :pad(at, :switch_out)]
+      :stabilizer => result.all(hole => hole is :mount(key, _, _) and key == at)
+        and result.size == if board.layout.key_at(at).needs_stabilizer() { 4 } else { 0 }
+    }
+  }
+
+  // The power comes in by two of the controller's pins that no row or column uses.
+  claim if step == :repair(:controller) {
+    result.size == 2
+      and result[0] != result[1]
+      and every hole in result { is_spare_pin(board, hole) }
+  }
+
+  claim if step is :repair(:pin(line)) { result == [:pin(line.axis, line.index)] }
+
+  // A wire that strayed off its row or column would short two of them together.
+  claim if step is :repair(:gap(axis, before)) {
+    result.size == 2
+      and result[0] != result[1]
+      and result[1] is :pad(at, _)
+      and at == before
+      and every hole in result { is_on_line(hole, before.line(axis)) }
+  }
+
   match step {
     :place_controller | :solder_controller => board.pins()
     :place_diodes(index) => board.layout.keys_on(Line { axis: :row, index })
@@ -30,6 +74,29 @@ pub fn holes_for(board: Pcb, step: Step) -> List<Hole> {
     :try_stabilizer(at) => holes_of(board, :stabilizer, at)
     :repair(fault) => holes_to_mend(board, fault)
     :checkpoint(_) | :finished => []
+  }
+}
+
+spec fn part_in_hand(step: Step) -> (Part, Position)? {
+  match step {
+    :fit(part, at) | :remove(part, at) | :repair(:joint(part, at) | :dud(part, at)) => (part, at)
+    :try_stabilizer(at) => (Part.stabilizer, at)
+    else => none
+  }
+}
+
+spec fn is_spare_pin(board: Pcb, hole: Hole) -> Bool {
+  hole is :pin(_, slot) and 0 <= slot < board.pins_in_row and every key in board.layout.keys() {
+    not is_on_line(hole, key.at.line(:row)) and not is_on_line(hole, key.at.line(:column))
+  }
+}
+
+spec fn is_on_line(hole: Hole, line: Line) -> Bool {
+  match hole {
+    :pin(axis, slot) => axis == line.axis and slot == line.index
+    :pad(at, :cathode) => line == at.line(:row)
+    :pad(at, :column_via) => line == at.line(:column)
+    else => false
   }
 }
 

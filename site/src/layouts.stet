@@ -19,9 +19,9 @@ pub fn Key.is_tall(self) -> Bool { @height > @width }
 
 // The keys, in reading order.
 pub fn Layout.keys(self) -> [Key] {
-  claim are_wired_apart(result)
+  claim can_be_wired(result)
 
-  prove all_are_wired_apart
+  prove all_can_be_wired
   match self {
     :macropad => macropad_keys
     :numpad => numpad_keys
@@ -30,14 +30,16 @@ pub fn Layout.keys(self) -> [Key] {
   }
 }
 
-// No two keys share a position.
-pub fn are_wired_apart(keys: [Key]) -> Bool { keys.all(a => keys.all(b => a.at != b.at or a == b)) }
+// No two keys share a position, and the rows leave two of the controller's twelve pins for power.
+pub fn can_be_wired(keys: [Key]) -> Bool {
+  keys.all(key => key.at.row < 10 and keys.all(other => other.at != key.at or other == key))
+}
 
 // The compiler works this out, since the lists are too long for a proof to read.
-const all_are_wired_apart: Bool = are_wired_apart(macropad_keys)
-  and are_wired_apart(numpad_keys)
-  and are_wired_apart(ortho_keys)
-  and are_wired_apart(sixty_keys)
+const all_can_be_wired: Bool = can_be_wired(macropad_keys)
+  and can_be_wired(numpad_keys)
+  and can_be_wired(ortho_keys)
+  and can_be_wired(sixty_keys)
 
 pub fn Layout.positions(self) -> List<Position> { @keys().map(key => key.at) }
 

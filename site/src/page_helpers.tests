@@ -1,13 +1,18 @@
 import json
 import test_tabs { BrowserTab, css, open_tab }
 import ./helpers
+import ./journal { Journal }
 import ./layouts { Layout }
 import ./steps { Step }
 
 // Opens the page on a saved build that has reached this step without a fault.
 pub fn resumed(layout: Layout, step: Step) -> BrowserTab {
+  opened(helpers.journal_up_to(layout, step))
+}
+
+pub fn opened(log: Journal) -> BrowserTab {
   tab = open_tab("/")
-  tab.store(:local, "build", "\{\"journal\":{json.encode(helpers.journal_up_to(layout, step))}}")
+  tab.store(:local, "build", "\{\"journal\":{json.encode(log)}}")
   tab.reload()
   tab
 }

@@ -44,6 +44,7 @@ pub type Pcb {
   pub readonly pins_in_row: Size,
   keys_top: Int,
 }
+  claim @pins_in_row >= 12
 
 pub fn Pcb.new(layout: Layout) -> Pcb {
   columns = layout.lines(:column).size

@@ -25,3 +25,19 @@ test "every hole is on the board, and clear of the others" {
     }
   }
 }
+
+test "a piece of track joins a key to the nearest one before it, or else to its own pin" {
+  (board, axis) = (Pcb(each(Layout.all)), each(Axis.all))
+  pad = if axis == :row { Pad.cathode } else { Pad.column_via }
+  for line in board.layout.lines(axis) {
+    var from = Hole.pin(axis, line.index)
+    expect board.pins().has(from)
+    for key in board.layout.positions().filter(it => line.has(it)) {
+      to = Hole.pad(key, pad)
+      corners = board.track(axis, key)
+      expect board.link(axis, key) == (from, to)
+      expect corners.first() == board.locate(from) and corners.last() == board.locate(to)
+      from = to
+    }
+  }
+}
