@@ -1,4 +1,5 @@
 import test_tabs { BrowserTab, css }
+import ./layouts { Layout }
 import ./page_helpers { heading, resumed, started }
 
 with test_tabs
@@ -29,6 +30,35 @@ test "while the page listens, each key that types marks itself" {
   tab.click("Mark keys as they type")
   for key in ["tab", "q", "q", ";", "enter", "space", "f2", "w"] { tab.press(key) }
   expect working(tab) == ["Tab", "Q", ";", "Enter", "Space"]
+}
+
+// What a tab presses for a legend. It can't press a numpad's keys, or those that are none here, so
+// layouts.tests lists their codes.
+fn press_for(legend: Str) -> Text? {
+  match legend {
+    "Caps" | "RShift" | "RAlt" | "RMeta" | "RCtrl" => none
+    "Esc" => "escape"
+    "Bksp" => "backspace"
+    "Menu" => "contextmenu"
+    "←" => "left"
+    "↓" => "down"
+    "↑" => "up"
+    "→" => "right"
+    else => legend.lower_ascii()
+  }
+}
+
+test "typing what's on a key marks that key, and no other" {
+  set_time_limit(120s)
+  layout = each(Layout.macropad, Layout.ortho, Layout.sixty)
+  tab = resumed(layout, :checkpoint(:diode))
+  tab.click("Mark keys as they type")
+  var typed = List<Text>()
+  for key in layout.keys() {
+    tab.press(press_for(key.legend) else continue)
+    typed.push(key.legend)
+    expect working(tab) == typed
+  }
 }
 
 test "the kit's own typing doesn't work the page" {

@@ -20,3 +20,19 @@ test "every row of the 60% is fifteen keys wide" {
     expect Layout.sixty.keys_on(line).sum(key => key.width) == 60
   }
 }
+
+fn codes(layout: Layout, legends: Str) -> Text {
+  legends.words()
+    .list()
+    .filter_map(legend => layout.keys().first_where(key => key.legend == legend)?.code)
+    .join(" ")
+}
+
+// These are from the UI Events standard. All the other keys are typed in controls.tests.
+test "the keys that a page test can't press have the codes that browsers give them" {
+  expect codes(:sixty, "Caps RShift RAlt RMeta RCtrl")
+    == "CapsLock ShiftRight AltRight MetaRight ControlRight"
+  expect codes(:numpad, "/ * - +") == "NumpadDivide NumpadMultiply NumpadSubtract NumpadAdd"
+  expect codes(:numpad, "Num . Enter") == "NumLock NumpadDecimal NumpadEnter"
+  for digit in 0..=9 { expect codes(:numpad, "{digit}") == "Numpad{digit}" }
+}
