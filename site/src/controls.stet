@@ -1,5 +1,6 @@
 // The keyboard's two jobs: shortcuts while soldering, and marking its own keys at a checkpoint.
 import widgets/shortcuts { Command }
+import ./matrix { Position }
 import ./session
 
 type Shortcut = done | flip | undo
@@ -47,8 +48,14 @@ fn is_chord(event: KeyEvent) -> Bool { (event.ctrl or event.meta) and event.key.
 // Tab and Escape are keys to be tested, so the way out is F2, which no layout has.
 fn hear(event: KeyEvent) {
   if event.key == "F2" { return set_listening(false) }
-  progress = session.progress else return
-  key = progress.build.layout.keys().first_where(it => it.code == event.code) else return
+  at = key_under_test(event) else return
   event.prevent_default()
-  if progress.marks.of(key.at) != :responds { session.note(:marked([key.at], :responds)) }
+  if session.progress?.marks.of(at) != :responds { session.note(:marked([at], :responds)) }
+}
+
+// The kit's key that this press is a test of, if the page is listening.
+pub fn key_under_test(event: KeyEvent) -> Position? {
+  if not @is_listening { return none }
+  progress = try session.progress
+  progress.build.layout.keys().first_where(key => key.code == event.code)?.at
 }

@@ -84,3 +84,21 @@ test "Ctrl+Z doesn't count as a test of Z" {
   for key in ["q", "w", "ctrl+z"] { tab.press(key) }
   expect working(tab) == ["Q"]
 }
+
+test "testing Enter or Space doesn't also pass the key that has the focus" {
+  set_time_limit(120s)
+  legend = each("Enter", "Space")
+  tab = resumed(:ortho, :checkpoint(:diode))
+  tab.click("Mark keys as they type")
+  tab.press_in("Q, not tried", legend.lower_ascii())
+  expect working(tab) == [legend]
+}
+
+test "a kit with no Enter or Space leaves them free to mark the key that has the focus" {
+  set_time_limit(120s)
+  tab = resumed(:macropad, :checkpoint(:diode))
+  tab.click("Mark keys as they type")
+  tab.press_in("Q, not tried", "enter")
+  tab.press_in("S, not tried", "space")
+  expect working(tab) == ["Q", "S"]
+}

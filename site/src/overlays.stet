@@ -1,5 +1,6 @@
 // What's drawn over the board: a step's highlight, a checkpoint's keys, and the wiring to blame.
 import ./bare_board { KeyRect }
+import ./controls
 import ./faults { Fault }
 import ./highlights
 import ./layouts { Key }
@@ -54,6 +55,11 @@ view Tile(board: Pcb, side: Side, site: Key, mark: Mark, on.pick) {
   area = board.key_area(site.at, side)
   (corner_x, corner_y) = (area.x + area.width - 48, area.y + 20)
 
+  // A test of the kit's own Enter or Space says nothing about the key that has the focus.
+  fn press(event: KeyEvent) {
+    if controls.key_under_test(event) is none { on.pick() }
+  }
+
   // A click doesn't focus the tile, or testing the kit's space bar would press it again.
   <g
     class="tile tile-{mark.name}"
@@ -62,8 +68,8 @@ view Tile(board: Pcb, side: Side, site: Key, mark: Mark, on.pick) {
     aria-label="{site.legend}, {mark.label}"
     on.mousedown={event.prevent_default()}
     on.click={on.pick()}
-    on.keydown.enter={on.pick()}
-    on.keydown.space.prevent={on.pick()}
+    on.keydown.enter={press(event)}
+    on.keydown.space.prevent={press(event)}
   >
     <KeyRect board={board} side={side} at={site.at} class="tile-face"/>
     <text
