@@ -31,6 +31,20 @@ test "a dead row is traced to its pin, repaired from the back, and tried again" 
   expect tally(tab) == ["Checkpoint · 6 working · 0 dead · 3 to try"]
 }
 
+test "the far columns of a wide board are traced to their own wiring" {
+  set_time_limit(120s)
+  tab = resumed(:sixty, :checkpoint(:diode))
+  mark_dead(tab, ["Bksp", `\\`, "Enter", "RShift", "RCtrl", "K", ","])
+  expect causes(tab) == [
+    "A break in column 9 between “I” and “K” 2 keys",
+    "The controller's pin for column 14 5 keys",
+  ]
+  expect tab.count(css(".up .ring")) == 3
+  for (x, y) in [(1732, 664), (1780, 856), (456, 208)] {
+    expect tab.count(css(".up .ring[cx='{x}'][cy='{y}']")) == 1
+  }
+}
+
 test "one working key clears its row" {
   tab = resumed(:macropad, :checkpoint(:socket))
   mark_dead(tab, ["A", "S", "D"])

@@ -1,3 +1,5 @@
+import random
+import ./build { Build }
 import ./helpers { at, column_pin, row_pin }
 import ./layouts { Layout }
 import ./matrix { Position }
@@ -56,6 +58,12 @@ test "a row that stays dead gets a wire from its pin, before its keys are blamed
   expect rounds(drawn("xxx ..."), 3) == [row_pin(0), :gap(:row, at(0, 0)), :joint(:diode, at(0, 0))]
 }
 
+test "a repair is forgotten once it has worked, so that the same fault can be found again" {
+  tried: List<Fault> = [:controller, row_pin(0), row_pin(1), :joint(:diode, at(1, 1))]
+  expect worth_remembering(drawn("xxx ..."), tried) == [row_pin(0)]
+  expect worth_remembering(drawn("... ..."), tried) == []
+}
+
 // Whether this many faults can explain the dead keys, found by trying every fault there is.
 fn can_explain(dead: [Position], working: [Position], all: [Position], budget: Int) -> Bool {
   first = dead.first() else return true
@@ -93,4 +101,38 @@ test "no smaller set explains any of the macropad's patterns" {
 
 test "no smaller set explains a pattern on the numpad" (dead_bits: u32) {
   expect_fewest(:numpad, dead_bits)
+}
+
+fn survivors(layout: Layout, faults: [Fault]) -> List<Position> {
+  layout.positions().filter(key => not faults.any(fault => fault.silences(key)))
+}
+
+test "each pin of each layout is found by itself, and so is each break that cuts off several keys" {
+  (layout, axis) = (each(Layout.all), each(Axis.all))
+  for line in layout.lines(axis) {
+    keys = layout.keys_on(line)
+    gaps = keys[1..keys.size - 1].map(key => Fault.gap(axis, key.at))
+    for fault in gaps + [Fault.pin(line)] {
+      expect Build(layout).suspects(survivors(layout, [fault])) == [fault]
+    }
+  }
+}
+
+type Damage = pin(Axis) | gap(Axis) | joint
+
+test "a board with some faults is never said to have more" (damage: [(Damage, u32); 8]) {
+  layout = each(Layout.ortho, Layout.sixty)
+  var planted = List<Fault>()
+  for (kind, seed) in damage {
+    // Generated numbers lean small, which would leave out the far rows and columns.
+    var rng = random.new(seed)
+    key = layout.positions()[rng.below(layout.keys().size)]
+    planted.push(match kind {
+      :pin(axis) => :pin(key.line(axis))
+      :gap(axis) => :gap(axis, key)
+      :joint => :joint(:diode, key)
+    })
+
+    expect 1 <= Build(layout).suspects(survivors(layout, planted)).size <= planted.size
+  }
 }
