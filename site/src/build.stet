@@ -48,7 +48,8 @@ pub type Build {
   }
 
 pub fn Build.new(layout: Layout) -> Build {
-  claim result.layout == layout and result.controller == :missing and result.working.is_empty()
+  claim result.layout == layout and result.controller == :missing
+  claim result.working.is_empty() and result.repairs.is_empty() and result.tried.is_empty()
   claim every _, stack in result.stacks {
     every part: Part { not stack.has(part) }
   }
@@ -151,6 +152,9 @@ pub fn Build.advance(edit self) {
     @stacks[at].condition(part) == :fitted
   }
 
+  // Only a repair that has been done counts as tried.
+  claim @tried
+    == if (old self).next() is :repair(fault) { old @tried + [fault] } else { old @tried }
   claim @working == old @working and @layout == old @layout
   claim every at: Position { @stacks.has(at) == (old @stacks).has(at) }
 
@@ -197,6 +201,8 @@ pub fn Build.record(edit self, working: [Position]) {
     }
   }
 
+  claim if (old self).next() is :checkpoint(_) { @repairs == (old self).suspects(working) }
+  claim every fault in @tried { (old @tried).has(fault) }
   claim every at: Position { @stacks.has(at) == (old @stacks).has(at) }
 
   if @next() is not :checkpoint(_) { return }
@@ -226,12 +232,20 @@ pub fn Build.suspects(self, working: [Position]) -> List<Fault> {
     }
   }
 
+  // Unless a repair has been tried on keys that are all still dead, these are as few as can be.
+  claim if not @stacks.is_empty() and every fault in @tried {
+    any at in working { fault.silences(at) }
+  } {
+    diagnosis.is_smallest(result, pattern_of(@stacks, working))
+  }
+
   pattern = pattern_of(@stacks, working)
   diagnosis.diagnose(pattern, diagnosis.worth_remembering(pattern, @tried))
 }
 
 fn pattern_of(stacks: Map<Position, Stack>, working: [Position]) -> Pattern {
   claim result.keys.all_distinct(key => key.at)
+  claim result.keys.map(key => key.at) == stacks.keys() and result.working == working
 
   Pattern { keys: stacks.map((at, stack) => Probe { at, outermost: stack.outermost() }), working }
 }

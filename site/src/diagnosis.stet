@@ -3,10 +3,14 @@
 // A pattern usually has several explanations, so the search is told which repairs have been tried
 // without success, and moves on to the next most likely.
 import ./faults { Fault, Pattern, Probe }
-import ./matrix { Axis, Line }
+import ./matrix { Axis, Line, Position }
 import ./parts { Part }
 
+part proofs/diagnosis
+
 pub fn diagnose(pattern: Pattern, tried: [Fault]) -> List<Fault> {
+  proved require pattern.keys.all_distinct(key => key.at)
+
   // Every dead key is explained, and nothing is blamed that would have silenced a working key.
   claim explains(result, pattern)
 
@@ -29,21 +33,33 @@ pub fn diagnose(pattern: Pattern, tried: [Fault]) -> List<Fault> {
 
   // A part is only blamed if its key's signal went through it.
   claim every fault in result { is_in_circuit(fault, pattern.keys) }
-  claim if pattern.keys.all_distinct(key => key.at) { blames_keys_once(result) }
+  claim blames_keys_once(result)
+
+  // Until a repair has failed, no smaller set of faults explains the pattern.
+  claim if tried.is_empty() and not pattern.keys.is_empty() { is_smallest(result, pattern) }
 
   if pattern.working.is_empty() and not tried.has(:controller) { return [:controller] }
 
   // Once it's settled which rows to blame, the rest follows. Boards have few rows, so try every
   // choice.
   columns = line_suspects(pattern, :column, tried)
+  all_rows = line_suspects(pattern, :row, tried)
+  choices = subsets(all_rows)
   var best = complete([], columns, pattern, tried)
-  for rows in subsets(line_suspects(pattern, :row, tried)) {
+  for i, rows in choices {
     invariant explains(best, pattern)
     invariant every fault in best { is_in_circuit(fault, pattern.keys) }
-    invariant if pattern.keys.all_distinct(key => key.at) { blames_keys_once(best) }
+    invariant blames_keys_once(best)
+    invariant if is_first_search(pattern, tried) {
+      every earlier in choices[..i] { beats_rivals(best.size, earlier, columns, pattern) }
+    }
 
     found = complete(rows, columns, pattern, tried)
     if cost(found) < cost(best) { best = found }
+  }
+
+  prove if is_first_search(pattern, tried) { is_smallest(best, pattern) } by {
+    best_choice_is_smallest(best, choices, all_rows, columns, pattern)
   }
 
   best
@@ -56,6 +72,12 @@ pub spec fn explains(faults: [Fault], pattern: Pattern) -> Bool {
     and (every fault in faults {
       every at in pattern.working { not fault.silences(at) }
     })
+}
+
+pub spec fn is_smallest(faults: [Fault], pattern: Pattern) -> Bool {
+  every rival: List<Fault> {
+    if explains(rival, pattern) { faults.size <= rival.size }
+  }
 }
 
 // The fault is in the wiring, in one of these keys' outermost parts, or in a socket or a diode that
@@ -89,15 +111,19 @@ fn cost(faults: [Fault]) -> (Int, Int) { (faults.size, faults.count(fault => fau
 
 // Blames each of these rows and columns that explains several more keys, and then single keys.
 fn complete(rows: [Fault], columns: [Fault], pattern: Pattern, tried: [Fault]) -> List<Fault> {
-  proved require every fault in rows + columns { fault.line() is not none }
+  proved require pattern.keys.all_distinct(key => key.at)
+  proved require is_one_per_line(rows, :row) and is_one_per_line(columns, :column)
   claim explains(result, pattern)
   claim every fault in result { is_in_circuit(fault, pattern.keys) }
-  claim if pattern.keys.all_distinct(key => key.at) { blames_keys_once(result) }
+  claim blames_keys_once(result)
+  claim if is_first_search(pattern, tried) { beats_rivals(result.size, rows, columns, pattern) }
 
   var blamed = List<Fault>()
-  for fault in rows + columns {
-    invariant every other in blamed { other.line() is not none }
+  for i, fault in rows + columns {
+    invariant every other in blamed { (rows + columns)[..i].has(other) }
+    invariant is_thrifty(blamed, (rows + columns)[..i], pattern)
 
+    proof weighing_stays_thrifty(blamed, rows, columns, i, pattern)
     if pattern.allows(fault)
         and unexplained(pattern, blamed).count(key => fault.silences(key.at)) >= 2 {
       blamed.push(fault)
@@ -105,10 +131,19 @@ fn complete(rows: [Fault], columns: [Fault], pattern: Pattern, tried: [Fault]) -
   }
 
   singles = unexplained(pattern, blamed).map(key => next_suspect(pattern, key, tried))
+  prove if is_first_search(pattern, tried) {
+    beats_rivals(blamed.size + singles.size, rows, columns, pattern)
+  } by {
+    singles_stay_thrifty(blamed, singles, rows + columns, pattern)
+    thrifty_beats_rivals(blamed + singles, rows, columns, pattern)
+  }
+
   blamed + singles
 }
 
 fn unexplained(pattern: Pattern, blamed: [Fault]) -> List<Probe> {
+  claim if pattern.keys.all_distinct(key => key.at) { result.all_distinct(key => key.at) }
+
   pattern.dead().filter(key => not blamed.any(fault => fault.silences(key.at)))
 }
 
@@ -117,14 +152,22 @@ fn subsets(faults: [Fault]) -> List<List<Fault>> {
     every fault in subset { faults.has(fault) }
   }
 
+  claim has_every_subset(result, faults)
+
   var found: List<List<Fault>> = [[]]
-  for fault in faults { found += found.map(subset => subset + [fault]) }
+  for i, fault in faults {
+    invariant has_every_subset(found, faults[..i])
+
+    found += found.map(subset => subset + [fault])
+  }
+
   found
 }
 
 // The likeliest untried fault of each row, or of each column, that could have one.
 fn line_suspects(pattern: Pattern, axis: Axis, tried: [Fault]) -> List<Fault> {
-  claim every fault in result { fault.line()?.axis == axis }
+  claim is_one_per_line(result, axis)
+  claim if tried.is_empty() { reach_furthest(result, axis, pattern) }
 
   lines = matrix.lines_through(pattern.keys.map(key => key.at), axis)
   lines.filter_map(line => wiring_faults(pattern, line).first_where(fault => not tried.has(fault)))
@@ -132,19 +175,29 @@ fn line_suspects(pattern: Pattern, axis: Axis, tried: [Fault]) -> List<Fault> {
 
 // A line's pin if all its keys are dead, and then a gap just past its last working key.
 fn wiring_faults(pattern: Pattern, line: Line) -> List<Fault> {
-  claim every fault in result { fault.line() == line }
+  claim every fault in result { fault.line() == line and pattern.allows(fault) }
+  claim every key in pattern.keys {
+    if line.has(key.at) and pattern.allows(:gap(line.axis, key.at)) {
+      result.size > 0 and result[0].silences(key.at)
+    }
+  }
 
   var found = List<Fault>()
   if pattern.allows(:pin(line)) { found.push(:pin(line)) }
-  cut_off =
-    pattern.keys.first_where(key => line.has(key.at) and pattern.allows(:gap(line.axis, key.at)))
-  if cut_off is some(key) { found.push(:gap(line.axis, key.at)) }
+  cut_off = pattern.keys.filter(key => line.has(key.at) and pattern.allows(:gap(line.axis, key.at)))
+  if cut_off.min_by(key => key.at.along(line.axis)) is some(key) {
+    found.push(:gap(line.axis, key.at))
+  }
+
   found
 }
 
 fn next_suspect(pattern: Pattern, key: Probe, tried: [Fault]) -> Fault {
   claim result.silences(key.at) and is_in_circuit(result, [key])
   claim pattern.working.has(key.at) or pattern.allows(result)
+  claim if tried.is_empty() and not pattern.working.has(key.at) {
+    result == :joint(key.outermost, key.at)
+  }
 
   key_suspects(pattern, key).first_where(fault => not tried.has(fault))
     else :joint(key.outermost, key.at)

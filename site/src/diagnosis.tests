@@ -2,7 +2,6 @@ import random
 import ./build { Build }
 import ./helpers { at, column_pin, row_pin }
 import ./layouts { Layout }
-import ./matrix { Position }
 
 // Reads a picture such as "x.. ...", which has a word for each row and an x for each dead key.
 fn drawn(picture: Str, outermost: Part = :diode) -> Pattern {
@@ -32,6 +31,12 @@ expect blamed("... xx. ...") == [:joint(:diode, at(1, 0)), :joint(:diode, at(1, 
 
 // A gap in the column would explain the upper key too, but its own diode is likelier.
 expect blamed("... .x. xxx") == [row_pin(2), :joint(:diode, at(1, 1))]
+
+test "a break is found whatever order the keys are listed in" {
+  pattern = drawn("..xxx .....")
+  expect diagnose(Pattern { ..pattern, keys: pattern.keys.reversed() }, [])
+    == [:gap(:row, at(0, 2))]
+}
 
 // The first fault that's blamed in each round, when no repair ever helps.
 fn rounds(pattern: Pattern, count: Int) -> List<Fault> {
