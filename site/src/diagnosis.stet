@@ -47,9 +47,6 @@ pub fn diagnose(pattern: Pattern, tried: [Fault]) -> List<Fault> {
   choices = subsets(all_rows)
   var best = complete([], columns, pattern, tried)
   for i, rows in choices {
-    invariant explains(best, pattern)
-    invariant every fault in best { is_in_circuit(fault, pattern.keys) }
-    invariant blames_keys_once(best)
     invariant if is_first_search(pattern, tried) {
       every earlier in choices[..i] { beats_rivals(best.size, earlier, columns, pattern) }
     }

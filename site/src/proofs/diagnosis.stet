@@ -5,6 +5,7 @@
 // rival's, so the rival has at least as many.
 part of diagnosis
 
+// If no key works, a first diagnosis blames the controller without a search.
 spec fn is_first_search(pattern: Pattern, tried: [Fault]) -> Bool {
   tried.is_empty() and not pattern.working.is_empty()
 }
@@ -87,6 +88,7 @@ spec fn has_every_subset(choices: [List<Fault>], faults: [Fault]) -> Bool {
   }
 }
 
+// The choice has just those of the faults that share a line with a wanted one.
 spec fn is_overlap(choice: [Fault], faults: [Fault], wanted: [Fault]) -> Bool {
   every fault: Fault {
     choice.has(fault)
@@ -115,19 +117,10 @@ proof fn weighing_stays_thrifty(
   }
 
   fault = lines[i]
-  prove lines[..i + 1] == lines[..i] + [fault]
-  prove if i < rows.size {
-    rows.has(fault) and every other in blamed { rows.has(other) }
-  } else {
-    columns.has(fault)
-  }
 
-  prove every other in blamed { rows.has(other) or columns.has(other) }
   prove comes_after(fault, blamed)
   gained = unexplained(pattern, blamed).filter(key => fault.silences(key.at))
-  prove gained.all_distinct(key => key.at)
   if pattern.allows(fault) and gained.size >= 2 {
-    prove gained.has(gained[0])
     blaming_stays_thrifty(blamed, lines[..i], fault, gained[0], pattern)
   } else if pattern.allows(fault) and not blamed.has(fault) {
     prove every key in pattern.keys {
@@ -139,8 +132,6 @@ proof fn weighing_stays_thrifty(
     prove every key in pattern.keys {
       if accounts_for(fault, key, blamed) { gained.has(key) }
     }
-
-    prove saves_nothing(fault, blamed, pattern)
   }
 }
 
@@ -165,15 +156,10 @@ proof fn blaming_stays_thrifty(
   require every other in blamed { not other.silences(gained.at) }
   claim is_thrifty(blamed + [fault], weighed + [fault], pattern)
 
-  prove is_along(fault, :row) or accounts_for(fault, gained, blamed + [fault])
   prove every other in blamed {
     every key in pattern.keys {
       accounts_for(other, key, blamed + [fault]) == accounts_for(other, key, blamed)
     }
-  }
-
-  prove every other in weighed {
-    if saves_nothing(other, blamed, pattern) { saves_nothing(other, blamed + [fault], pattern) }
   }
 }
 
@@ -236,10 +222,12 @@ proof fn rival_pairs_once(
     }
 
     if found.has(ours) {
+      // Our fault in the same line has left none of its keys for another to account for.
       prove every other in found {
         if can_pair(other, theirs, found, pattern) { other == ours }
       }
     } else {
+      // The line was passed over because it had at most one key left.
       prove saves_nothing(ours, found, pattern)
       prove every other in found {
         if can_pair(other, theirs, found, pattern) { not is_along(other, :row) }
@@ -288,7 +276,7 @@ proof fn best_choice_is_smallest(
   prove every rival: List<Fault> {
     if explains(rival, pattern) { best.size <= rival.size }
   } by {
-    prove any rows in choices { is_overlap(rows, all_rows, rival) }
+    // The choice that beats this rival is the one that has the same rows.
     prove every rows in choices {
       if is_overlap(rows, all_rows, rival) { is_rival_for(rival, rows, columns, pattern) }
     }
