@@ -147,6 +147,21 @@ pub fn Build.advance(edit self) {
     }
   }
 
+  // A stabilizer only passes by the step that tries it.
+  claim every at, stack in @stacks {
+    if stack.condition(:stabilizer) == :tested {
+      (old @stacks)[at].condition(:stabilizer) == :tested
+        or (old self).next() == :try_stabilizer(at)
+    }
+  }
+
+  // Nothing happens to the keys that the step isn't about.
+  claim every at, stack in @stacks {
+    stack == (old @stacks)[at]
+      or (old self).next().key() == at
+      or (old self).next() == :place_diodes(at.row)
+  }
+
   // A part that has just been fitted, reflowed or replaced has to be tested, even if it had passed.
   claim if (old self).next() is :fit(part, at) | :repair(:joint(part, at) | :dud(part, at)) {
     @stacks[at].condition(part) == :fitted

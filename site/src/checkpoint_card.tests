@@ -81,6 +81,20 @@ test "when a repair doesn't help, the switch comes off for a look at the socket"
   expect heading(tab) == "Press in the switch for “S”"
 }
 
+test "keys that had passed, and then stop, hold up the finish until they're tried again" {
+  set_time_limit(120s)
+  tab = resumed(:macropad, :checkpoint(:switch))
+  for dead in ["C", "Q W E"] {
+    mark_dead(tab, dead.words().list())
+    for label in ["Start repairs", "Done"] { tab.click(label) }
+  }
+
+  expect tab.texts(css(".up .tile-untried")) == ["Q", "W", "E"] and tab.is_disabled("Continue")
+  mark_dead(tab, [])
+  tab.click("Continue")
+  expect heading(tab) == "Every key works"
+}
+
 test "a board with no life in it is one fault" {
   tab = resumed(:numpad, :checkpoint(:diode))
   tab.click("The rest are dead")

@@ -48,6 +48,14 @@ pub fn holes_for(board: Pcb, step: Step) -> List<Hole> {
     }
   }
 
+  claim if step is :place_diodes(row) {
+    every hole: Hole {
+      result.has(hole) == any key in board.layout.keys() {
+        key.at.row == row and (hole == :pad(key.at, :anode) or hole == :pad(key.at, :cathode))
+      }
+    }
+  }
+
   // The power comes in by two of the controller's pins that no row or column uses.
   claim if step == :repair(:controller) {
     result.size == 2

@@ -3,6 +3,12 @@ expect Layout.all.map(layout => layout.lines(:row).size) == [3, 5, 4, 5]
 expect Layout.all.map(layout => layout.lines(:column).size) == [3, 4, 12, 14]
 expect Layout.all.map(layout => layout.keys().count(key => key.needs_stabilizer())) == [0, 3, 1, 5]
 
+test "each key that's at least two wide or tall has a stabilizer" {
+  stabilized = Layout.all.map(layout => layout.keys().filter(key => key.needs_stabilizer()))
+  expect stabilized.map(keys => keys.map(key => key.legend).join(" "))
+    == ["", "+ Enter 0", "Space", "Bksp Enter Shift RShift Space"]
+}
+
 test "no two keys share a position, a legend or a code" {
   keys = each(Layout.all).keys()
   expect Set.of(keys.map(key => key.at)).size == keys.size

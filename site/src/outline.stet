@@ -36,12 +36,16 @@ pub fn chapters(done: [Step], to_come: [Step]) -> List<Chapter> {
 // The steps that fit the rest of one kind of part, for someone who has worked ahead of the page.
 // Stabilizers are left out, since each has a test that mustn't be ticked off along with the rest.
 pub fn rest_of_layer(to_come: [Step]) -> List<Step> {
+  claim result.all(step => step is :place_diodes(_) | :fit(_, _))
+
   topic = topic_of(to_come.first() else return [])
   if topic is not some(:parts(:diode | :socket | :switch)) { return [] }
   leading(to_come, step => topic_of(step) == topic)
 }
 
 pub fn rest_of_row(to_come: [Step]) -> List<Step> {
+  claim result.all(step => step is :fit(_, _))
+
   some(:fit(_, first)) = to_come.first() else return []
   leading(rest_of_layer(to_come), step => step.key()?.row == first.row)
 }
