@@ -20,6 +20,8 @@ It's written in Stet, whose pages are experimental, and has only been tried in C
    and **Undo** (Ctrl+Z) goes back. If you work ahead, tick off a row or a whole layer at once.
 3. At a checkpoint, click a key once if it types and again if it's dead. Or plug the kit into this
    computer and turn on **Mark keys as they type**, which works if its keymap matches the legends.
+   Until that's on, the page can't tell the kit's Tab and Enter from yours, and they can press its
+   buttons.
 4. Do the repairs and test again. If one didn't help, the next suspect is tried, and whatever covers
    it comes off first.
 
@@ -33,31 +35,52 @@ shorts, which make a key type too much.
 
 ## The rules
 
+The proofs run from the entries in a build's journal to the next step, its side and its rings. They
+stop at the page, so how a click or a key press becomes an entry, and all that's drawn or said, is
+only tested.
+
 **No part is prompted while something it would cover is unfitted or untested** (`parts.stet`,
-`build.stet`).
+`build.stet`, `journal.stet`).
 
 - Proved: that holds for each step that fits or repairs a key's part, and none of those is asked
   for while another part is on top of it.
-- Proved: a diode, socket or switch only becomes tested when its key is recorded as responding, and
-  a board isn't called finished until every key's parts are tested. A stabilizer is tested by hand.
-- Only tested: that your clicks and keys become the right marks, that every key has to be marked,
-  and that following the repairs always got to the end on simulated boards with hidden faults.
+- Proved: a checkpoint can't end until every key is marked, and it passes just those that are marked
+  as responding. Nothing else makes a diode, socket or switch tested, and one that's reflowed or
+  replaced has to pass again. A stabilizer only passes by its own step, where it's tried by hand.
+- Proved: a key that's marked dead, even one that had passed, has to respond again before an
+  uncovered part of it is covered. The part that's already on top may still be reseated or replaced.
+- Proved: a board isn't called finished until every key of the layout has all its parts tested, and
+  was marked as responding at the latest checkpoint. A key starts a checkpoint with that mark only
+  if it has passed with the parts that it has now. You can mark it dead if it has stopped.
+- Only tested: that a click marks the right key, that a typed key marks itself and no other, and
+  which keys have stabilizers. The tests can't press the numpad's keys, Caps or the right-hand
+  modifiers, so they only compare those keys' codes with a list.
+- Only tested: that following the repairs always got to the end on simulated boards with hidden
+  faults.
 
 **A highlight marks the same physical hole from either side** (`highlights.stet`).
 
 - Proved: on both sides, each ring is as far from the USB edge and the top edge as its hole is.
-- Only tested: which holes a step rings, where the holes are, and that the page draws them there.
+- Proved: a step that fits, tries, repairs or takes off a key's part rings that part's holes, and no
+  others. A pin's repair rings that pin, a bridge rings two holes of the broken line, one of them at
+  the first key that's cut off, and the power check rings two pins that no row or column uses.
+- Proved: which side each step is done from. All work on a socket is from the back, for instance.
+- Only tested: where the holes are, which two spare pins carry the power, that a bridge starts at
+  the nearest key or pin, and that fitting the controller rings all its pins.
+- Only tested: that the drawing turns to the step's side, and puts the rings on the holes.
 
 **A whole row or column is never blamed if a key on it works** (`diagnosis.stet`, `build.stet`).
 
 - Proved: a line's pin is never blamed if a key on it responded, nor a break if a key beyond it did.
-  A checkpoint's repairs reach every dead key, and no working one.
-- Only tested: that a first diagnosis has the fewest faults possible. It's compared with a plain
-  search on every macropad pattern, and on random numpad ones. The order of later suspects is only
-  tested too.
+  A checkpoint's repairs reach every dead key, and no working one. They never blame a stabilizer, or
+  a part that isn't on the board, and nothing else is asked for while one is waiting.
+- Proved: until a repair has failed, a diagnosis has the fewest faults that can explain the dead
+  keys, for any pattern on any layout. The argument is in site/src/proofs/diagnosis.stet.
+- Only tested: which is chosen among explanations of the same size, and the order of later suspects.
 
-After a repair, keys that had passed stay marked as working, and you can mark one dead if it has
-stopped. The plan, the totals, the wording, saving and Undo are only tested.
+The plan, the totals, the wording, saving and Undo are only tested. It isn't proved that the code
+never panics or always ends. Its sums and lookups are checked at run time, but none of the three
+rules is left to such a check.
 
 ## The code
 
