@@ -210,9 +210,11 @@ proof fn rival_pairs_once(
   require is_rival_for(rival, rows, columns, pattern) and rival.has(theirs)
   claim pairs_once(theirs, found, pattern)
 
+  // Some key works, so the rival doesn't blame the controller.
   prove not theirs.silences(pattern.working[0])
 
   if (rows + columns).first_where(fault => fault.line() == theirs.line()) is some(ours) {
+    // We weighed only one fault in that line.
     prove every other in rows + columns {
       if other.line() == theirs.line() { other == ours }
     }
