@@ -47,8 +47,8 @@ only tested.
 - Proved: a checkpoint can't end until every key is marked, and it passes just those that are marked
   as responding. Nothing else makes a diode, socket or switch tested, and one that's reflowed or
   replaced has to pass again. A stabilizer only passes by its own step, where it's tried by hand.
-- Proved: a key that's marked dead, even one that had passed, has to respond again before an
-  uncovered part of it is covered. The part that's already on top may still be reseated or replaced.
+- Proved: a key that's marked dead, even one that had passed, has to respond again before a socket
+  or a switch is added to it. A repair may still replace one that it already has.
 - Proved: a board isn't called finished until every key of the layout has all its parts tested, and
   was marked as responding at the latest checkpoint. A key starts a checkpoint with that mark only
   if it has passed with the parts that it has now. You can mark it dead if it has stopped.

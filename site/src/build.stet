@@ -217,7 +217,14 @@ pub fn Build.record(edit self, working: [Position]) {
   }
 
   claim if (old self).next() is :checkpoint(_) { @repairs == (old self).suspects(working) }
-  claim every fault in @tried { (old @tried).has(fault) }
+
+  // A repair is forgotten once it has brought a key back, so only those that failed are remembered.
+  claim if (old self).next() is :checkpoint(_) {
+    every fault in @tried {
+      (old @tried).has(fault) and not working.any(at => fault.silences(at))
+    }
+  }
+
   claim every at: Position { @stacks.has(at) == (old @stacks).has(at) }
 
   if @next() is not :checkpoint(_) { return }
