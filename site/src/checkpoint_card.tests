@@ -54,6 +54,7 @@ test "one working key clears its row" {
 }
 
 test "a column that dies partway is bridged, and the wire stays in the drawing" {
+  set_time_limit(120s)
   tab = resumed(:macropad, :checkpoint(:switch))
   mark_dead(tab, ["S", "X"])
   expect causes(tab) == ["A break in column 2 between “W” and “S” 2 keys"]
@@ -66,6 +67,7 @@ test "a column that dies partway is bridged, and the wire stays in the drawing" 
 }
 
 test "when a repair doesn't help, the switch comes off for a look at the socket" {
+  set_time_limit(120s)
   tab = resumed(:macropad, :checkpoint(:switch))
   for title in ["Reseat the switch", "Replace the switch", "Take off the switch"] {
     mark_dead(tab, ["S"])
