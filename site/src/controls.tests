@@ -102,3 +102,9 @@ test "a kit with no Enter or Space leaves them free to mark the key that has the
   tab.press_in("S, not tried", "space")
   expect working(tab) == ["Q", "S"]
 }
+
+test "trying the kit's Tab twice and then its Enter doesn't pass every key" {
+  tab = resumed(:ortho, :checkpoint(:diode))
+  for key in ["tab", "tab", "enter"] { tab.press(key) }
+  expect working(tab) == []
+}
