@@ -108,3 +108,28 @@ test "trying the kit's Tab twice and then its Enter doesn't pass every key" {
   for key in ["tab", "tab", "enter"] { tab.press(key) }
   expect working(tab) == []
 }
+
+const checkpoint_controls: List<Text> = [
+  "Undo",
+  "New build",
+  "Flip",
+  "Mark keys as they type",
+  "The rest respond",
+  "The rest are dead",
+]
+
+test "no key of the kit works the page, whichever control has the focus" {
+  set_time_limit(120s)
+  layout = each(Layout.macropad, Layout.ortho, Layout.sixty)
+  tab = resumed(layout, :checkpoint(:diode))
+  before = tab.screen()
+  for control in checkpoint_controls {
+    tab.focus(control)
+    for key in layout.keys() {
+      tab.press(press_for(key.legend) else continue)
+      expect tab.is_focused(control)
+    }
+
+    expect tab.screen() == before
+  }
+}
