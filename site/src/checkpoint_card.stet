@@ -1,6 +1,6 @@
 // The card for a checkpoint, which stays until every key is marked.
 import ./bare_board { Footprint }
-import ./controls
+import ./controls { KitKeys }
 import ./faults { Fault }
 import ./findings { Findings }
 import ./marks { Mark, Marks }
@@ -21,7 +21,14 @@ pub view CheckpointCard(board: Pcb, part: Part, marks: Marks, suspects: List<Fau
     if is_on { Window.focus("checkpoint") }
   }
 
-  <section id="checkpoint" class="panel" aria-label="Checkpoint" tabindex="-1" autofocus>
+  <section
+    id="checkpoint"
+    class="panel"
+    aria-label="Checkpoint"
+    aria-describedby="keys-hint"
+    tabindex="-1"
+    autofocus
+  >
     <div class="words">
       <div>
         <p class="eyebrow" role="status">
@@ -36,14 +43,12 @@ pub view CheckpointCard(board: Pcb, part: Part, marks: Marks, suspects: List<Fau
             <input
               type="checkbox"
               role="switch"
-              checked={controls.is_listening}
+              checked={controls.kit_keys == :mark_themselves}
               on.change={listen(checked)}
             />
             "Mark keys as they type"
           </label>
-          if controls.is_listening {
-            <small class="muted">"Any keyboard counts. F2 stops."</small>
-          }
+          <small id="keys-hint" class="muted" role="status">{hint(controls.kit_keys)}</small>
         </div>
       </div>
       <div class="row">
@@ -68,6 +73,12 @@ pub view CheckpointCard(board: Pcb, part: Part, marks: Marks, suspects: List<Fau
       <Tweezers board={board}/>
     }
   </section>
+}
+
+table hint(kit_keys: KitKeys) -> Str {
+  :do_nothing      => "To work this page by keyboard, press F2."
+  :mark_themselves => "Any keyboard counts. F2 stops."
+  :work_the_page   => "The kit can press buttons now. Press F2 before you test it."
 }
 
 // Shows which two holes to bridge.

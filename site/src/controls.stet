@@ -5,9 +5,13 @@ import ./session
 
 type Shortcut = done | flip | undo
 
+// What the keys that the kit has do at a checkpoint. The page can't tell which keyboard they're
+// from.
+pub type KitKeys = do_nothing | mark_themselves | work_the_page
+
 // Whether the drawing shows the opposite side from the one that the step is done from.
 pub var is_peeking = false
-pub var is_listening = false
+pub var kit_keys = KitKeys.do_nothing
 var listener = shortcuts.Listener()
 
 live step = session.progress.map(progress => progress.build.next())
@@ -16,16 +20,18 @@ task start_each_step_afresh {
   restart on @step
 
   @is_peeking = false
-  @is_listening = false
+  @kit_keys = :do_nothing
 }
 
 pub fn flip() { @is_peeking = not @is_peeking }
 
-pub fn set_listening(is_on: Bool) { @is_listening = is_on }
+pub fn set_listening(is_on: Bool) {
+  @kit_keys = if is_on { :mark_themselves } else { :do_nothing }
+}
 
 pub fn press(event: KeyEvent) {
   due = @step else return
-  if @is_listening and not is_chord(event) { return hear(event) }
+  if due is :checkpoint(_) and not is_chord(event) { return hear(event) }
   if event.repeat { return }
 
   // At a checkpoint the kit itself is typing, so a plain letter mustn't do anything.
@@ -47,15 +53,20 @@ fn is_chord(event: KeyEvent) -> Bool { (event.ctrl or event.meta) and event.key.
 
 // Tab and Escape are keys to be tested, so the way out is F2, which no layout has.
 fn hear(event: KeyEvent) {
-  if event.key == "F2" { return set_listening(false) }
+  if event.key == "F2" and not event.repeat {
+    @kit_keys = if @kit_keys == :work_the_page { :do_nothing } else { :work_the_page }
+  }
+
   at = key_under_test(event) else return
   event.prevent_default()
-  if session.progress?.marks.of(at) != :responds { session.note(:marked([at], :responds)) }
+  if @kit_keys == :mark_themselves and session.progress?.marks.of(at) != :responds {
+    session.note(:marked([at], :responds))
+  }
 }
 
-// The kit's key that this press is a test of, if the page is listening.
+// The kit's key that this press is a test of, unless it's meant for the page.
 pub fn key_under_test(event: KeyEvent) -> Position? {
-  if not @is_listening { return none }
+  if @kit_keys == :work_the_page { return none }
   progress = try session.progress
   progress.build.layout.keys().first_where(key => key.code == event.code)?.at
 }

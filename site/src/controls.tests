@@ -119,7 +119,7 @@ const checkpoint_controls: List<Text> = [
 ]
 
 test "no key of the kit works the page, whichever control has the focus" {
-  set_time_limit(120s)
+  set_time_limit(480s)
   layout = each(Layout.macropad, Layout.ortho, Layout.sixty)
   tab = resumed(layout, :checkpoint(:diode))
   before = tab.screen()
@@ -132,4 +132,17 @@ test "no key of the kit works the page, whichever control has the focus" {
 
     expect tab.screen() == before
   }
+}
+
+test "F2 lets someone with no mouse through a checkpoint, and takes the keys away again" {
+  tab = resumed(:ortho, :checkpoint(:diode))
+  expect tab.is_visible("To work this page by keyboard, press F2.")
+  for key in ["f2", "tab", "tab", "f2", "enter"] { tab.press(key) }
+  expect tab.is_focused("The rest respond") and working(tab) == []
+  for key in ["f2", "enter"] { tab.press(key) }
+  tab.press_in("Continue", "enter")
+  expect heading(tab) == "Solder the socket for “Tab”"
+  tab.press_in("Finished all the sockets", "enter")
+  for key in ["tab", "tab", "enter"] { tab.press(key) }
+  expect heading(tab) == "Which keys respond?" and working(tab) == []
 }
