@@ -146,3 +146,12 @@ test "F2 lets someone with no mouse through a checkpoint, and takes the keys awa
   for key in ["tab", "tab", "enter"] { tab.press(key) }
   expect heading(tab) == "Which keys respond?" and working(tab) == []
 }
+
+test "keys that also zoom and pan still mark themselves after a click on the board" {
+  set_time_limit(120s)
+  tab = resumed(:ortho, :checkpoint(:diode))
+  tab.click("Mark keys as they type")
+  tab.click(css(".up .stamp"))
+  for key in ["=", "down", "-"] { tab.press(key) }
+  expect working(tab) == ["-", "=", "↓"]
+}
