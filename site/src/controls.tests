@@ -155,3 +155,20 @@ test "keys that also zoom and pan still mark themselves after a click on the boa
   for key in ["=", "down", "-"] { tab.press(key) }
   expect working(tab) == ["-", "=", "↓"]
 }
+
+test "wherever the pointer has been, the kit's typing still reaches the checkpoint" {
+  set_time_limit(240s)
+  tab = resumed(:macropad, :checkpoint(:diode))
+  tab.click("Mark keys as they type")
+  for target in [
+    css(".up .stamp"), "Q, not tried", "The rest are dead", "Likely causes", css("aside h2"),
+    "Zoom in",
+  ] {
+    tab.click(target)
+    expect tab.is_focused(css("#checkpoint"))
+  }
+
+  test_tabs.wait(1s)
+  tab.drag("S, dead", "W, dead")
+  expect tab.is_focused(css("#checkpoint"))
+}
