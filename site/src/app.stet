@@ -6,7 +6,7 @@ import ./welcome { Welcome }
 import ./workshop { Workshop }
 
 view Page() {
-  <div class="page" on.keydown={controls.press(event)}>
+  <div class="page" on.keydown={controls.press(event)} on.mousedown={controls.point(event)}>
     <header>
       <img src="/icon.svg" alt="" width="28" height="28"/>
       <strong>"Keyboard Soldering Guide"</strong>

@@ -48,6 +48,12 @@ pub fn press(event: KeyEvent) {
   }
 }
 
+// While keys mark themselves, a click doesn't move the focus. Whatever had it could keep some of
+// them for itself, as the zoomable board does.
+pub fn point(event: PointerEvent) {
+  if @kit_keys == :mark_themselves { event.prevent_default() }
+}
+
 // Keys are tested one at a time, so something like Ctrl+Z is meant for the page or the browser.
 fn is_chord(event: KeyEvent) -> Bool { (event.ctrl or event.meta) and event.key.char_count() == 1 }
 
