@@ -172,3 +172,17 @@ test "wherever the pointer has been, the kit's typing still reaches the checkpoi
   tab.drag("S, dead", "W, dead")
   expect tab.is_focused(css("#checkpoint"))
 }
+
+test "Ctrl+Z undoes a mark on a kit that has a Ctrl key" {
+  tab = resumed(:ortho, :checkpoint(:diode))
+  tab.click("Mark keys as they type")
+  for key in ["q", "w", "ctrl+z"] { tab.press(key) }
+  expect working(tab) == ["Q"]
+}
+
+test "a shortcut doesn't pass a Ctrl key that's marked dead" {
+  tab = resumed(:ortho, :checkpoint(:diode))
+  for label in ["The rest are dead", "Mark keys as they type"] { tab.click(label) }
+  tab.press("ctrl+m")
+  expect working(tab) == []
+}
