@@ -186,3 +186,27 @@ test "a shortcut doesn't pass a Ctrl key that's marked dead" {
   tab.press("ctrl+m")
   expect working(tab) == []
 }
+
+test "a modifier is only tested by a press that has nothing else in it" {
+  set_time_limit(240s)
+  legend = each("Ctrl", "Shift", "Alt", "Meta")
+  modifier = legend.lower_ascii()
+  tab = resumed(:ortho, :checkpoint(:diode))
+  tab.click("Mark keys as they type")
+  for partner in ["m", "f9", "click", "wheel", "focus"] {
+    tab.key_down(modifier)
+    match partner {
+      "click" => tab.click(css("h1"))
+      "wheel" => tab.scroll_by(css(".stage"), 0, 10)
+      "focus" => tab.focus("Flip")
+      else => tab.press(partner)
+    }
+
+    tab.key_repeat(modifier)
+    tab.key_up(modifier)
+    expect not working(tab).has(legend)
+  }
+
+  tab.press(modifier)
+  expect working(tab).has(legend)
+}
