@@ -20,6 +20,7 @@ It's written in Stet, whose pages are experimental, and has only been tried in C
    and **Undo** (Ctrl+Z) goes back. If you work ahead, tick off a row or a whole layer at once.
 3. At a checkpoint, click a key once if it types and again if it's dead. Or plug the kit into this
    computer and turn on **Mark keys as they type**, which works if its keymap matches the legends.
+   Ctrl, Shift, Alt and Meta count when they're let go, unless they were part of a shortcut.
    The page can't tell the kit's Tab, Enter and Space from yours, so keys that the kit has don't work
    its buttons here. If you need them, press F2, and press it again before you test the kit.
 4. Do the repairs and test again. If one didn't help, the next suspect is tried, and whatever covers

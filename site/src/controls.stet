@@ -14,6 +14,9 @@ pub var is_peeking = false
 pub var kit_keys = KitKeys.do_nothing
 var listener = shortcuts.Listener()
 
+// A key such as Ctrl that's down, and hasn't been part of a shortcut so far.
+var lone_modifier: Position? = none
+
 live step = session.progress.map(progress => progress.build.next())
 
 task start_each_step_afresh {
@@ -31,6 +34,7 @@ pub fn set_listening(is_on: Bool) {
 
 pub fn press(event: KeyEvent) {
   due = @step else return
+  if not event.repeat { forget_modifier() }
   if due is :checkpoint(_) and not is_chord(event) { return hear(event) }
   if event.repeat { return }
 
@@ -48,9 +52,18 @@ pub fn press(event: KeyEvent) {
   }
 }
 
+// Until a modifier comes up, there's no telling a test of it from the start of a shortcut.
+pub fn release(event: KeyEvent) {
+  if @lone_modifier is some(at) and key_under_test(event) == at { note_response(at) }
+  forget_modifier()
+}
+
+pub fn forget_modifier() { @lone_modifier = none }
+
 // While keys mark themselves, a click doesn't move the focus. Whatever had it could keep some of
 // them for itself, as the zoomable board does.
 pub fn point(event: PointerEvent) {
+  forget_modifier()
   if @kit_keys == :mark_themselves { event.prevent_default() }
 }
 
@@ -65,6 +78,12 @@ fn hear(event: KeyEvent) {
 
   at = key_under_test(event) else return
   event.prevent_default()
+  if event.key is not ("Control" | "Shift" | "Alt" | "Meta") { return note_response(at) }
+  held = [event.ctrl, event.shift, event.alt, event.meta].count(is_down => is_down)
+  if held <= 1 and not event.repeat { @lone_modifier = at }
+}
+
+fn note_response(at: Position) {
   if @kit_keys == :mark_themselves and session.progress?.marks.of(at) != :responds {
     session.note(:marked([at], :responds))
   }
