@@ -210,3 +210,14 @@ test "a modifier is only tested by a press that has nothing else in it" {
   tab.press(modifier)
   expect working(tab).has(legend)
 }
+
+test "leaning on Enter or Space to mark a key dead doesn't go on to pass it" {
+  set_time_limit(120s)
+  key = each("enter", "space")
+  tab = resumed(:macropad, :checkpoint(:diode))
+  tab.press_in("Q, not tried", key)
+  tab.key_down(key)
+  tab.key_repeat(key)
+  tab.key_up(key)
+  expect tab.texts(css(".up .tile-dead")) == ["Q"]
+}
