@@ -117,11 +117,11 @@ fn part_words(part: Part) -> PartWords {
     }
     :stabilizer => PartWords {
       verb: "Clip in",
-      fitting: "Hook it into the two holes on the wire's side, and press until it clicks into the other two. It can't go in once the switch is there.",
+      fitting: "With USB unplugged, hook it into the two holes on the wire's side, and press until it clicks into the other two. It can't go in once the switch is there.",
     }
     :switch => PartWords {
       verb: "Press in",
-      fitting: "Check that both pins are straight. Hold the socket from behind, and push the switch in square. It needs no solder.",
+      fitting: "With USB unplugged, check that both pins are straight. Hold the socket from behind, and push the switch in square. It needs no solder.",
       testing: "Plug in USB, and press each switch.",
       mending: "Pull the switch, straighten any pin that has folded under, and press it back in.",
       removing: "Pull it straight up.",
