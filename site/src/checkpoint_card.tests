@@ -151,3 +151,10 @@ test "the marked keys and the blamed track are mirrored on the back" {
   expect tab.attribute(css(".up [aria-label='A, dead'] rect"), "x") == "422"
   expect tab.count(css(".up .cut-off[points='568,88 568,46 642,46 642,610 468,610']")) == 1
 }
+
+test "a socket is tested by its own contacts, and not by the copper that worked without it" {
+  part = each(Part.diode, Part.socket)
+  tab = resumed(:macropad, :checkpoint(part))
+  expect tab.count(css(".close-up .contact")) == if part == :socket { 2 } else { 0 }
+  expect tab.has_text(css(".advice"), "off the copper rings") == (part == :socket)
+}
