@@ -35,7 +35,7 @@ fn ghost_at(key: Position, due: Step) -> Part? {
 }
 
 // Its children are measured from a point of the board, and are mirrored along with the board.
-view Anchored(board: Pcb, side: Side, origin: Point, children: view()) {
+pub view Anchored(board: Pcb, side: Side, origin: Point, children: view()) {
   spot = origin.seen_from(side, board.width)
   direction = origin.moved(1, 0).seen_from(side, board.width).x - spot.x
 
@@ -72,7 +72,7 @@ view Diode(side: Side, condition: Condition) {
   }
 }
 
-view Socket(side: Side) {
+pub view Socket(side: Side) {
   if side == :back {
     <rect class="solder" x="-84" y="-37" width="26" height="24" rx="5"/>
     <rect class="solder" x="54" y="-63" width="26" height="24" rx="5"/>

@@ -1,4 +1,5 @@
 // The card for a checkpoint, which stays until every key is marked.
+import ./assembly { Anchored, Socket }
 import ./bare_board { Footprint }
 import ./controls { KitKeys }
 import ./faults { Fault }
@@ -70,7 +71,7 @@ pub view CheckpointCard(board: Pcb, part: Part, marks: Marks, suspects: List<Fau
     if not suspects.is_empty() {
       <Findings layout={board.layout} suspects={suspects}/>
     } else if part != :switch {
-      <Tweezers board={board}/>
+      <Tweezers board={board} has_socket={part == :socket}/>
     }
   </section>
 }
@@ -82,18 +83,25 @@ table hint(kit_keys: KitKeys) -> Str {
 }
 
 // Shows which two holes to bridge.
-view Tweezers(board: Pcb) {
+view Tweezers(board: Pcb, has_socket: Bool) {
   site = board.layout.keys().first() else return
   middle = board.center(site.at).seen_from(:front, board.width)
 
   <figure class="close-up" aria-hidden="true">
     <svg viewBox="{middle.x - 120} {middle.y - 142} 240 240" style.background-color="#12523b">
       <Footprint board={board} side={:front} site={site}/>
+      if has_socket {
+        <Anchored board={board} side={:front} origin={board.center(site.at)}>
+          <Socket side={:front}/>
+        </Anchored>
+      }
       for pad in [Pad.switch_in, Pad.switch_out] {
         tip = board.spot(:pad(site.at, pad), :front)
         <path fill="#dfe5ea" d="M{tip.x} {tip.y} L{middle.x - 78} {middle.y - 170} h30 Z"/>
       }
     </svg>
-    <figcaption>"Touch both at once"</figcaption>
+    <figcaption>
+      if has_socket { "Touch just the contacts" } else { "Touch both at once" }
+    </figcaption>
   </figure>
 }

@@ -111,7 +111,7 @@ fn part_words(part: Part) -> PartWords {
     :socket => PartWords {
       verb: "Solder",
       fitting: "With USB unplugged, lay it in the ringed holes, clear of the big middle one. Hold it flat with tweezers, and solder the tab at each end.",
-      testing: "Plug in USB, and bridge the two contacts of each socket with tweezers, or press its switch if it has one.",
+      testing: "Plug in USB, and bridge the two contacts of each socket with tweezers, or press its switch if it has one. Keep the tips off the copper rings, which type even if the socket is loose.",
       mending: "Press the socket flat with tweezers, and melt the joint at each of its tabs.",
       removing: "Melt one tab at a time, and lift it gently.",
     }
