@@ -1,6 +1,6 @@
 import test_tabs { css, open_tab, wait }
-import ./helpers { at }
-import ./page_helpers { heading, resumed, ring_centers, started }
+import ./helpers { at, journal_with_dead }
+import ./page_helpers { heading, opened, resumed, ring_centers, started }
 import ./steps { Step }
 
 with test_tabs
@@ -121,4 +121,15 @@ test "a diode is drawn with its band toward the square pad, which is the lower o
   tab = resumed(:macropad, :place_diodes(0))
   expect tab.count(css(".up .square-pad[y='{418 - 11}']")) == 3
   expect tab.count(css(".up .glass[y='2'][height='40'] + .band[y='28']")) == 3
+}
+
+test "a new diode goes in from the back, and the drawing turns over for it to be soldered" {
+  swap = Step.repair(:dud(:diode, at(0, 0)))
+  tab = opened(journal_with_dead(:macropad, :diode, [at(0, 0)], swap))
+  expect tab.texts(css(".up .stamp")) == ["Back"]
+  for (title, must_turn) in [("Solder the diode for “Q”", true), ("Which keys respond?", false)] {
+    tab.click("Done")
+    expect heading(tab) == title and tab.texts(css(".up .stamp")) == ["Front"]
+    expect tab.is_visible("Turn the board over, like a page") == must_turn
+  }
 }
