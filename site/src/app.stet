@@ -6,7 +6,14 @@ import ./welcome { Welcome }
 import ./workshop { Workshop }
 
 view Page() {
-  <div class="page" on.keydown={controls.press(event)} on.keyup={controls.release(event)} on.mousedown={controls.point(event)} on.wheel={controls.forget_modifier()} on.focusout={controls.forget_modifier()}>
+  <div
+    class="page"
+    on.keydown={controls.press(event)}
+    on.keyup={controls.release(event)}
+    on.mousedown={controls.point(event)}
+    on.wheel={controls.forget_modifier()}
+    on.focusout={controls.forget_modifier()}
+  >
     <header>
       <img src="/icon.svg" alt="" width="28" height="28"/>
       <strong>"Keyboard Soldering Guide"</strong>

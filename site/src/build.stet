@@ -4,6 +4,7 @@
 // that a repair has taken off is asked for again by the same rule that asked for it the first time.
 import ./diagnosis
 import ./faults { Fault, Pattern, Probe }
+import ./highlights
 import ./layouts { Layout }
 import ./matrix { Position }
 import ./parts { Condition, Part, Stack }
@@ -165,6 +166,19 @@ pub fn Build.advance(edit self) {
   // A part that has just been fitted, reflowed or replaced has to be tested, even if it had passed.
   claim if (old self).next() is :fit(part, at) | :repair(:joint(part, at) | :dud(part, at)) {
     @stacks[at].condition(part) == :fitted
+  }
+
+  // No step needs both sides of the board. A diode that's worked on from the back is left loose,
+  // and stays so until a step on the front.
+  spec side = highlights.side_for((old self).next())
+  claim if (old self).next() is :fit(:diode, at) | :repair(:joint(:diode, at) | :dud(:diode, at)) {
+    (@stacks[at].condition(:diode) == :loose) == (side == :back)
+  }
+
+  claim every at, stack in @stacks {
+    if side == :back and (old @stacks)[at].condition(:diode) is :missing | :loose {
+      stack.condition(:diode) is :missing | :loose
+    }
   }
 
   // Only a repair that has been done counts as tried.
