@@ -165,7 +165,7 @@ pub fn Build.advance(edit self) {
 
   // A part that has just been fitted, reflowed or replaced has to be tested, even if it had passed.
   claim if (old self).next() is :fit(part, at) | :repair(:joint(part, at) | :dud(part, at)) {
-    @stacks[at].condition(part) == :fitted
+    @stacks[at].condition(part) is :loose | :fitted
   }
 
   // No step needs both sides of the board. A diode that's worked on from the back is left loose,
@@ -197,7 +197,10 @@ pub fn Build.advance(edit self) {
     :try_stabilizer(at) => @stacks[at].set(:stabilizer, :tested)
     :remove(part, at) => @stacks[at].set(part, :missing)
     :repair(fault) => {
-      if fault.culprit() is some((part, at)) { @stacks[at].set(part, :fitted) }
+      if fault.culprit() is some((part, at)) {
+        @stacks[at].set(part, if fault is :dud(:diode, _) { :loose } else { :fitted })
+      }
+
       @repairs.retain(other => other != fault)
       @tried.push(fault)
     }

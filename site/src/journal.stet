@@ -5,6 +5,7 @@ import ./build { Build }
 import ./layouts { Layout }
 import ./marks { Mark, Marks }
 import ./matrix { Position }
+import ./old_journals { JournalV1 }
 import ./steps { Step }
 import ./faults { Fault }
 
@@ -12,7 +13,14 @@ pub type Entry = did(List<Step>) | marked(keys: List<Position>, mark: Mark) | en
 pub Entry is Json
 
 pub data Journal { layout: Layout, entries: List<Entry> = [] }
-Journal is Json
+
+pub Journal is Json {
+  // Entries are replayed by today's rules, so a change to which steps come up needs a new version.
+  version = 2
+  fn upgrade(take old: JournalV1) -> Journal {
+    Journal { layout: old.layout, entries: old_journals.filled_in(old) }
+  }
+}
 
 pub type Progress {
   pub readonly build: Build,

@@ -3,6 +3,7 @@ import test_tabs { BrowserTab, css, open_tab }
 import ./helpers
 import ./journal { Journal }
 import ./layouts { Layout }
+import ./session { Saved }
 import ./steps { Step }
 
 // Opens the page on a saved build that has reached this step without a fault.
@@ -12,7 +13,7 @@ pub fn resumed(layout: Layout, step: Step) -> BrowserTab {
 
 pub fn opened(log: Journal) -> BrowserTab {
   tab = open_tab("/")
-  tab.store(:local, "build", "\{\"journal\":{json.encode(log)}}")
+  tab.store(:local, "build", json.encode(Saved { journal: log }))
   tab.reload()
   tab
 }

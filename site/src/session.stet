@@ -4,8 +4,8 @@ import storage
 import ./journal { Entry, Journal }
 import ./layouts { Layout }
 
-data Saved { journal: Journal? = none }
-Saved is Json
+pub data Saved { journal: Journal? = none }
+pub Saved is Json { is_saved = true }
 
 live saved = storage.slot("build", Saved {})
 pub live progress = @saved.value.journal.map(log => log.replay())

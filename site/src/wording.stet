@@ -87,7 +87,7 @@ fn repair_advice(fault: Fault) -> Text {
     :pin(line) => "Every key of this {line.axis.name} is dead, and they all go through the ringed pin. Melt its joint, and feed in a little fresh solder."
     :gap(axis, _) => "The {axis.name} is dead from here on. Solder a piece of insulated wire from one ringed hole to the other."
     :joint(part, _) => part_words(part).mending
-    :dud(:diode, _) => "A reflow didn't help, so it may be backwards or cracked. Solder in a new one with its band at the square pad, and snip its legs flush."
+    :dud(:diode, _) => "A reflow didn't help, so it may be backwards or cracked. Unsolder it, drop in a new one with its band at the square pad, and tape that down."
     :dud(part, _) => "Its contacts weren't the trouble, so the {part.name} itself may be faulty. Swap it for a spare."
   }
 }
