@@ -1,4 +1,4 @@
-import ./helpers { at, journal_up_to }
+import ./helpers { at, journal_up_to, journal_with_dead }
 
 test "a step that's reported twice is only done once" {
   var journal = Journal { layout: :macropad }
@@ -37,4 +37,11 @@ test "after a repair, only the keys that were dead have to be tried" {
 test "any journal reads back as it was saved, and can be replayed" (journal: Journal) {
   expect json.try_decode<Journal>(json.encode(journal)) == journal
   expect journal.replay().build.layout == journal.layout
+}
+
+test "the key that a wire is soldered to has to be tried again" {
+  var journal =
+    journal_with_dead(:macropad, :diode, [at(1, 1), at(1, 2)], :repair(:gap(:row, at(1, 1))))
+  journal.add(:did([:repair(:gap(:row, at(1, 1)))]))
+  expect journal.replay().marks.keys(:untried) == [at(1, 0), at(1, 1), at(1, 2)]
 }
