@@ -8,6 +8,7 @@ import ./highlights
 import ./layouts { Layout }
 import ./matrix { Position }
 import ./parts { Condition, Part, Stack }
+import ./pcb { Pcb }
 import ./steps { Step }
 
 pub type Build {
@@ -166,6 +167,17 @@ pub fn Build.advance(edit self) {
   // A part that has just been fitted, reflowed or replaced has to be tested, even if it had passed.
   claim if (old self).next() is :fit(part, at) | :repair(:joint(part, at) | :dud(part, at)) {
     @stacks[at].condition(part) is :loose | :fitted
+  }
+
+  // So has any key whose holes a repair rings, whichever key the repair is meant for.
+  claim every board: Pcb {
+    if board.layout == @layout
+        and (old self).next() is :repair(fault)
+        and highlights.holes_for(board, :repair(fault)) returns holes {
+      every hole in holes {
+        if hole is :pad(at, _) and @stacks.has(at) { not @stacks[at].has_passed() }
+      }
+    }
   }
 
   // No step needs both sides of the board. A diode that's worked on from the back is left loose,
