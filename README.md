@@ -26,7 +26,9 @@ It's written in Stet, whose pages are experimental, and has only been tried in C
 4. Do the repairs and test again. If one didn't help, the next suspect is tried, and whatever covers
    it comes off first.
 
-Your place is saved in the browser.
+Your place is saved in the browser. A build from the page's first version is brought along, unless it
+put a part back on a key between soldering a wire there and testing it. Such a build goes back to that
+part.
 
 The boards are typical kits, and not any maker's: a controller, through-hole diodes, hot-swap
 sockets, clip-in stabilizers and no plate. A socket covers one leg of its diode, and a switch covers

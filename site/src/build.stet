@@ -162,6 +162,7 @@ pub fn Build.advance(edit self) {
     stack == (old @stacks)[at]
       or (old self).next().key() == at
       or (old self).next() == :place_diodes(at.row)
+      or is_wired(@layout, (old self).next(), at)
   }
 
   // A part that has just been fitted, reflowed or replaced has to be tested, even if it had passed.
@@ -213,11 +214,21 @@ pub fn Build.advance(edit self) {
         @stacks[at].set(part, if fault is :dud(:diode, _) { :loose } else { :fitted })
       }
 
+      for at, edit stack in @stacks {
+        if is_wired(@layout, :repair(fault), at) and stack.has_passed() { stack.record_test(false) }
+      }
+
       @repairs.retain(other => other != fault)
       @tried.push(fault)
     }
     :checkpoint(_) | :finished => {}
   }
+}
+
+// Whether this step solders one end of a wire to this key.
+fn is_wired(layout: Layout, step: Step, at: Position) -> Bool {
+  step is :repair(:gap(axis, before))
+    and (at == before or layout.key_before(axis, before)?.at == at)
 }
 
 // Ends a checkpoint at which these keys responded, and lines up repairs for the others.

@@ -39,3 +39,15 @@ test "a build whose diodes were replaced in one step each keeps its place" {
   tab.reload()
   expect heading(tab) == "Solder the socket for “E”"
 }
+
+test "a build that didn't try the key at the start of a wire keeps its place" {
+  tab = opened_after([at(1, 1), at(1, 2)], [[:gap(:row, at(1, 1))]])
+  expect heading(tab) == "Solder the socket for “W”"
+}
+
+test "that key's mark waits for the checkpoint, if another key's part went back on first" {
+  (wire, refit) = (Entry.did([:repair(:gap(:row, at(1, 1)))]), Entry.did([:fit(:switch, at(0, 0))]))
+  mark = Entry.marked([at(1, 0)], :dead)
+  expect filled_in(JournalV1 { layout: :macropad, entries: [wire, refit, mark] })
+    == [wire, refit, :marked([at(1, 0)], :responds), mark]
+}
