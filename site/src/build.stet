@@ -194,6 +194,11 @@ pub fn Build.advance(edit self) {
     }
   }
 
+  // A repair waits until it's done.
+  claim every fault: Fault {
+    @repairs.has(fault) == ((old @repairs).has(fault) and (old self).next() != :repair(fault))
+  }
+
   // Only a repair that has been done counts as tried.
   claim @tried
     == if (old self).next() is :repair(fault) { old @tried + [fault] } else { old @tried }
@@ -237,7 +242,7 @@ pub fn Build.record(edit self, working: [Position]) {
   claim every at, stack in @stacks {
     every part: Part {
       if stack.condition(part) == :tested and (old @stacks)[at].condition(part) != :tested {
-        working.has(at) and (old @stacks)[at].has(part)
+        working.has(at) and (old @stacks)[at].has(part) and part != :stabilizer
       }
     }
   }

@@ -6,6 +6,7 @@ import ./layouts { Layout }
 import ./marks { Mark, Marks }
 import ./matrix { Position }
 import ./old_journals { JournalV1 }
+import ./parts { Part }
 import ./steps { Step }
 import ./faults { Fault }
 
@@ -30,10 +31,51 @@ pub type Progress {
   claim every at: Position { @marks.by_key.has(at) == @build.stacks.has(at) }
 
 pub fn Journal.replay(self) -> Progress {
+  claim result.build.layout == @layout
+
+  // Nothing counts as tested unless the builder has said so.
+  claim every at, stack in result.build.stacks {
+    every part: Part {
+      if stack.condition(part) == :tested {
+        any entry in @entries { vouches_for(entry, part, at) }
+      }
+    }
+  }
+
   bare = Build(@layout)
   var progress = Progress { marks: opening_marks(bare), build: bare, done: [] }
-  for entry in @entries { _ = progress.apply(entry) }
+  for entry in @entries {
+    invariant every at, stack in progress.build.stacks {
+      every part: Part {
+        if stack.condition(part) == :tested
+            or (part != :stabilizer and progress.marks.of(at) == :responds) {
+          any said in @entries { vouches_for(said, part, at) }
+        }
+      }
+    }
+
+    spec before = progress
+    _ = progress.apply(entry)
+
+    // A mark is either the builder's own, or stands for a test that the key has passed.
+    prove every at, _ in progress.build.stacks {
+      if progress.marks.of(at) == :responds {
+        before.marks.of(at) == :responds
+          or vouches_for(entry, :diode, at)
+          or before.build.stacks[at].condition(:diode) == :tested
+      }
+    }
+  }
+
   progress
+}
+
+spec fn vouches_for(entry: Entry, part: Part, at: Position) -> Bool {
+  match entry {
+    :did(steps) => part == :stabilizer and steps.has(:try_stabilizer(at))
+    :marked(keys, mark) => part != :stabilizer and mark == :responds and keys.has(at)
+    :ended_checkpoint => false
+  }
 }
 
 // An entry is dropped if it doesn't apply, as when another tab has already done that step.
@@ -59,6 +101,7 @@ pub fn Progress.suspects(self) -> List<Fault> {
 // Returns whether the entry applied.
 fn Progress.apply(edit self, entry: Entry) -> Bool {
   claim result or identical(self, old self)
+  claim every at: Position { @build.stacks.has(at) == (old @build).stacks.has(at) }
 
   // A mark goes on just the keys that it names, and passes nothing by itself.
   claim if entry is :marked(keys, mark) {
@@ -83,6 +126,20 @@ fn Progress.apply(edit self, entry: Entry) -> Bool {
     @build.working == (old @build).working
   }
 
+  // A stabilizer passes only by an entry that tries it, and any other part only as a checkpoint
+  // ends.
+  claim every at, stack in @build.stacks {
+    every part: Part {
+      if stack.condition(part) == :tested and (old @build).stacks[at].condition(part) != :tested {
+        if part == :stabilizer {
+          vouches_for(entry, part, at)
+        } else {
+          entry == :ended_checkpoint and (old @marks).of(at) == :responds
+        }
+      }
+    }
+  }
+
   // No mark is carried over to the next step, unless its key has passed as it is now.
   claim if result and entry is not :marked(_, _) { are_fresh(@marks, @build) }
 
@@ -105,7 +162,15 @@ fn Progress.apply(edit self, entry: Entry) -> Bool {
 // Does these steps for as long as each is the one that's due, and returns whether any was.
 fn Progress.work_through(edit self, steps: [Step]) -> Bool {
   claim if result { are_fresh(@marks, @build) } else { identical(self, old self) }
-  claim @build.working == (old @build).working
+  claim @build.working == (old @build).working and @build.layout == (old @build).layout
+  claim every at: Position { @build.stacks.has(at) == (old @build).stacks.has(at) }
+  claim every at, stack in @build.stacks {
+    every part: Part {
+      if stack.condition(part) == :tested and (old @build).stacks[at].condition(part) != :tested {
+        part == :stabilizer and steps.has(:try_stabilizer(at))
+      }
+    }
+  }
 
   done_before = @done.size
   for step in steps {
