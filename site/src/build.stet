@@ -181,8 +181,7 @@ pub fn Build.advance(edit self) {
     }
   }
 
-  // No step needs both sides of the board. A diode that's worked on from the back is left loose,
-  // and stays so until a step on the front.
+  // A diode that's worked on from the back is left loose, and stays so until a step on the front.
   spec side = highlights.side_for((old self).next())
   claim if (old self).next() is :fit(:diode, at) | :repair(:joint(:diode, at) | :dud(:diode, at)) {
     (@stacks[at].condition(:diode) == :loose) == (side == :back)
