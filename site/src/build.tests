@@ -72,8 +72,7 @@ fn is_felt(build: Build, fault: Fault) -> Bool {
   part != :stabilizer and build.stacks[key].has(part)
 }
 
-test "following the steps mends whatever is really wrong" (layout: Layout, mishaps: [Mishap; 6]) {
-  set_time_limit(120s)
+fn expect_mended(layout: Layout, mishaps: [Mishap]) {
   var build = Build(layout), hidden = List<Fault>(), round = 0
   while build.next() != :finished {
     step = build.next()
@@ -94,4 +93,25 @@ test "following the steps mends whatever is really wrong" (layout: Layout, misha
   }
 
   expect not hidden.any(fault => is_felt(build, fault))
+}
+
+test "following the steps mends whatever is really wrong" (layout: Layout, mishaps: [Mishap; 6]) {
+  set_time_limit(120s)
+  expect_mended(layout, mishaps)
+}
+
+fn mishap_at(kind: Fault, key: u8, round: u8 = 0) -> Mishap {
+  Mishap { kind, key, round, is_stubborn: false }
+}
+
+test "a bad diode is found, though its row and its column are both broken just beyond it" {
+  expect_mended(:macropad, [
+    mishap_at(:joint(:diode, at(0, 1)), 1),
+    mishap_at(:gap(:row, at(0, 2)), 2),
+    mishap_at(:gap(:column, at(1, 1)), 4),
+    // These put the searches along the row and the column out of step.
+    mishap_at(:controller, 0),
+    mishap_at(:gap(:row, at(0, 0)), 0),
+    mishap_at(:gap(:row, at(1, 0)), 3, round: 2),
+  ])
 }
