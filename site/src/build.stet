@@ -269,6 +269,14 @@ pub fn Build.record(edit self, working: [Position]) {
     }
   }
 
+  // The search doesn't go back over old ground while any dead key has yet to be searched right down
+  // to its diode.
+  claim every at, _ in old @stacks {
+    if not working.has(at) and not (old @tried).has(:dud(:diode, at)) {
+      every fault in old @tried { @tried.has(fault) or working.any(key => fault.silences(key)) }
+    }
+  }
+
   claim every at: Position { @stacks.has(at) == (old @stacks).has(at) }
 
   if @next() is not :checkpoint(_) { return }
