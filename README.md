@@ -36,11 +36,12 @@ It's written in Stet, whose pages are experimental, and has only been tried in C
    page can't tell the kit's Tab, Enter and Space from yours, so keys that the kit has don't work
    its buttons here. If you need them, press F2, and press it again before you test the kit.
 4. Do the repairs and test again. If one didn't help, the next suspect is tried, and whatever covers
-   it comes off first.
+   it comes off first. A key that has run out of suspects has its joints redone until the others
+   have too, and then the search starts over.
 
-Your place is saved in the browser. A build from the page's first version is brought along, unless
-it put a part back on a key between soldering a wire there and testing it. Such a build goes back to
-that part.
+Your place is saved in the browser. A build from the page's first version is brought along, as far
+as today's rules allow its steps. It stops short if it put a part on a key between soldering a wire
+there and testing it, or started one key's search over while another's was unfinished.
 
 The boards are typical kits, and not any maker's: a controller, through-hole diodes, hot-swap
 sockets, clip-in stabilizers and no plate. A socket covers one leg of its diode, and a switch covers
@@ -96,6 +97,7 @@ only tested.
   a part that isn't on the board, and nothing else is asked for until they've all been done.
 - Proved: until a repair has failed, a diagnosis has the fewest faults that can explain the dead
   keys, for any pattern on any layout. The argument is in site/src/proofs/diagnosis.stet.
+- Proved: no failed repair is forgotten while some dead key has yet to have its diode replaced.
 - Only tested: which is chosen among explanations of the same size, and the order of later suspects.
 
 The plan, the totals, the wording, saving, old saves and Undo are only tested. It isn't proved that

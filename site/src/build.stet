@@ -319,6 +319,10 @@ pub fn Build.suspects(self, working: [Position]) -> List<Fault> {
 
 fn pattern_of(stacks: Map<Position, Stack>, working: [Position]) -> Pattern {
   claim result.keys.all_distinct(key => key.at)
+  claim every at, _ in stacks {
+    any key in result.keys { key.at == at and key.outermost != :stabilizer }
+  }
+
   claim result.keys.map(key => key.at) == stacks.keys() and result.working == working
 
   Pattern { keys: stacks.map((at, stack) => Probe { at, outermost: stack.outermost() }), working }

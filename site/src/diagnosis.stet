@@ -97,10 +97,19 @@ pub spec fn blames_keys_once(faults: [Fault]) -> Bool {
 }
 
 // The repairs to keep in mind after a checkpoint. One is forgotten when a key that it affects works
-// again. And if a dead key has no suspects left then some repair didn't take, so it starts over.
+// again. If no dead key has a suspect left then some repair didn't take, so the search starts over.
+// It mustn't do so sooner, since one key's fault can hide behind a dead key nearer the controller.
 pub fn worth_remembering(pattern: Pattern, tried: [Fault]) -> List<Fault> {
-  stumped = pattern.dead().filter(key => key_suspects(pattern, key).all(fault => tried.has(fault)))
-  tried.filter(fault => pattern.allows(fault) and not stumped.any(key => fault.silences(key.at)))
+  claim every key in pattern.keys {
+    if not pattern.working.has(key.at)
+        and key.outermost != :stabilizer
+        and not tried.has(:dud(:diode, key.at)) {
+      every fault in tried { result.has(fault) == pattern.allows(fault) }
+    }
+  }
+
+  is_stumped = pattern.dead().all(key => key_suspects(pattern, key).all(fault => tried.has(fault)))
+  if is_stumped { [] } else { tried.filter(fault => pattern.allows(fault)) }
 }
 
 // Fewer faults are likelier. Among as many, a bad joint is likelier than a broken track.
@@ -205,6 +214,9 @@ fn next_suspect(pattern: Pattern, key: Probe, tried: [Fault]) -> Fault {
 fn key_suspects(pattern: Pattern, key: Probe) -> List<Fault> {
   claim every fault in result { fault.silences(key.at) and pattern.allows(fault) }
   claim every fault in result { is_in_circuit(fault, [key]) }
+  claim if not pattern.working.has(key.at) and key.outermost != :stabilizer {
+    result.has(:dud(:diode, key.at))
+  }
 
   var found: List<Fault> = [:joint(key.outermost, key.at), :dud(key.outermost, key.at)]
   for axis in Axis.all { found += wiring_faults(pattern, key.at.line(axis)) }
