@@ -1,8 +1,8 @@
-import test_tabs { BrowserTab, css, open_tab }
+import test_tabs { BrowserTab, css }
 import ./faults { Fault }
 import ./helpers { at, journal_up_to }
 import ./matrix { Position }
-import ./page_helpers { heading }
+import ./page_helpers { heading, opened_from }
 
 with test_tabs
 
@@ -18,14 +18,7 @@ fn opened_after(dead: [Position], rounds: [List<Fault>]) -> BrowserTab {
   entries.push(:marked(Layout.macropad.positions(), :responds))
   for repairs in rounds { entries += round(dead, repairs) }
   entries += [:marked(dead, :responds), :ended_checkpoint, :did([:fit(:socket, at(0, 0))])]
-  tab = open_tab("/")
-  tab.store(
-    :local,
-    "build",
-    "\{\"journal\":{json.encode(JournalV1 { layout: :macropad, entries })}}",
-  )
-  tab.reload()
-  tab
+  opened_from("\{\"journal\":{json.encode(JournalV1 { layout: :macropad, entries })}}")
 }
 
 test "a build whose diodes were replaced in one step each keeps its place" {
@@ -50,4 +43,20 @@ test "that key's mark waits for the checkpoint, if another key's part went back 
   mark = Entry.marked([at(1, 0)], :dead)
   expect filled_in(JournalV1 { layout: :macropad, entries: [wire, refit, mark] })
     == [wire, refit, :marked([at(1, 0)], :responds), mark]
+}
+
+// The second version of the page wrote these, byte for byte.
+const finished_macropad: Str = embed "old_saves/finished_macropad.json"
+const sixty_at_a_repair: Str = embed "old_saves/sixty_at_a_repair.json"
+
+test "a macropad that was finished after S alone was tried again stays finished" {
+  tab = opened_from(finished_macropad)
+  expect heading(tab) == "Every key works"
+  expect tab.texts(css(".tally")) == ["37 of 37 steps done"]
+}
+
+test "a repair that was chosen after F alone was tried again is still due" {
+  tab = opened_from(sixty_at_a_repair)
+  expect heading(tab) == "Replace the diode for “F”"
+  expect tab.texts(css(".tally")) == ["71 of 208 steps done"]
 }

@@ -11,9 +11,11 @@ pub fn resumed(layout: Layout, step: Step) -> BrowserTab {
   opened(helpers.journal_up_to(layout, step))
 }
 
-pub fn opened(log: Journal) -> BrowserTab {
+pub fn opened(log: Journal) -> BrowserTab { opened_from(json.encode(Saved { journal: log })) }
+
+pub fn opened_from(saved: Str) -> BrowserTab {
   tab = open_tab("/")
-  tab.store(:local, "build", json.encode(Saved { journal: log }))
+  tab.store(:local, "build", saved)
   tab.reload()
   tab
 }
