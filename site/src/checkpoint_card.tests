@@ -1,9 +1,10 @@
 import test_tabs { BrowserTab, css }
-import ./page_helpers { causes, heading, mark_dead, resumed, ring_centers }
+import ./helpers { at, journal_with_dead }
+import ./layouts { Layout }
+import ./matrix { Position }
+import ./page_helpers { causes, heading, mark_dead, opened, resumed, ring_centers, tally }
 
 with test_tabs
-
-fn tally(tab: BrowserTab) -> List<Text> { tab.texts(css(".words .eyebrow")) }
 
 test "nothing is blamed, and nothing goes on, until every key is marked" {
   set_time_limit(120s)
@@ -157,4 +158,26 @@ test "a socket is tested by its own contacts, and not by the copper that worked 
   tab = resumed(:macropad, :checkpoint(part))
   expect tab.count(css(".close-up .contact")) == if part == :socket { 2 } else { 0 }
   expect tab.has_text(css(".advice"), "off the copper rings") == (part == :socket)
+}
+
+// Only this key was dead at a part's checkpoint, and its first repair has just been done.
+fn at_retest(layout: Layout, part: Part, key: Position) -> BrowserTab {
+  tab = opened(journal_with_dead(layout, part, [key], :repair(:joint(part, key))))
+  tab.click("Done")
+  tab
+}
+
+test "a pin that fails while a diode is reflowed is found" {
+  set_time_limit(120s)
+  tab = at_retest(:sixty, :diode, at(2, 4))
+  tab.click("The rest are dead")
+  expect tally(tab) == ["Checkpoint · 45 working · 1 dead · 15 to try"]
+  for legend in ["4", "R", "V"] { tab.click("{legend}, not tried") }
+  tab.click("The rest are dead")
+  expect tally(tab) == ["Checkpoint · 5 working · 13 dead · 43 to try"]
+  expect tab.texts(css(".up .tile-responds")) == ["4", "=", "R", "]", "V"]
+  tab.click("The rest respond")
+  expect causes(tab) == ["The controller's pin for row 3 13 keys"]
+  tab.click("Start repairs")
+  expect heading(tab) == "Reflow the pin for row 3"
 }

@@ -37,6 +37,8 @@ pub fn ring_centers(tab: BrowserTab) -> List<Text> {
   })
 }
 
+pub fn tally(tab: BrowserTab) -> List<Text> { tab.texts(css(".words .eyebrow")) }
+
 pub fn causes(tab: BrowserTab) -> List<Text> { tab.texts(css(".findings li")) }
 
 // Marks these keys as dead at a checkpoint, and all the others as working.
