@@ -1,4 +1,4 @@
-import ./helpers { at, journal_up_to, row_pin }
+import ./helpers { Mishap, appearing, at, is_felt, journal_up_to, mishap_at, row_pin }
 
 // Builds without a fault, as far as the checkpoint for this part.
 fn built_up_to(layout: Layout, part: Part) -> Build {
@@ -51,27 +51,6 @@ test "a key that had passed, and is then marked dead, has to respond again" {
   expect build.forecast()[..2] == [:repair(row_pin(0)), :checkpoint(part)]
 }
 
-// A fault that appears just before one of the first checkpoints, and whose first repair may not
-// take.
-data Mishap { kind: Fault, key: u8, round: u8, is_stubborn: Bool }
-
-fn Mishap.fault(self, layout: Layout) -> Fault {
-  key = layout.positions()[Int(@key) % layout.keys().size]
-  match @kind {
-    :controller => :controller
-    :pin(line) => :pin(key.line(line.axis))
-    :gap(axis, _) => :gap(axis, key)
-    :joint(part, _) => :joint(part, key)
-    :dud(part, _) => :dud(part, key)
-  }
-}
-
-// A part can only silence its key while it's on the board, and a stabilizer never does.
-fn is_felt(build: Build, fault: Fault) -> Bool {
-  (part, key) = fault.culprit() else return true
-  part != :stabilizer and build.stacks[key].has(part)
-}
-
 fn expect_mended(layout: Layout, mishaps: [Mishap]) {
   var build = Build(layout), hidden = List<Fault>(), round = 0
   while build.next() != :finished {
@@ -82,10 +61,7 @@ fn expect_mended(layout: Layout, mishaps: [Mishap]) {
       continue
     }
 
-    for mishap in mishaps.filter(it => Int(it.round) % 8 == round) {
-      hidden += List.filled(if mishap.is_stubborn { 2 } else { 1 }, mishap.fault(layout))
-    }
-
+    hidden += appearing(mishaps, layout, round)
     felt = hidden.filter(fault => is_felt(build, fault))
     build.record(layout.positions().filter(key => not felt.any(fault => fault.silences(key))))
     round += 1
@@ -98,10 +74,6 @@ fn expect_mended(layout: Layout, mishaps: [Mishap]) {
 test "following the steps mends whatever is really wrong" (layout: Layout, mishaps: [Mishap; 6]) {
   set_time_limit(120s)
   expect_mended(layout, mishaps)
-}
-
-fn mishap_at(kind: Fault, key: u8, round: u8 = 0) -> Mishap {
-  Mishap { kind, key, round, is_stubborn: false }
 }
 
 test "a bad diode is found, though its row and its column are both broken just beyond it" {

@@ -1,3 +1,4 @@
+import ./build { Build }
 import ./faults { Fault }
 import ./journal { Journal }
 import ./layouts { Layout }
@@ -42,4 +43,35 @@ pub fn journal_with_dead(layout: Layout, part: Part, dead: [Position], stop: Ste
   }
 
   panic("the repairs never came to that step")
+}
+
+// A fault that appears just before one of the first checkpoints, and whose first repair may not
+// take.
+pub data Mishap { kind: Fault, key: u8, round: u8, is_stubborn: Bool }
+
+pub fn mishap_at(kind: Fault, key: u8, round: u8 = 0) -> Mishap {
+  Mishap { kind, key, round, is_stubborn: false }
+}
+
+fn Mishap.fault(self, layout: Layout) -> Fault {
+  key = layout.positions()[Int(@key) % layout.keys().size]
+  match @kind {
+    :controller => :controller
+    :pin(line) => :pin(key.line(line.axis))
+    :gap(axis, _) => :gap(axis, key)
+    :joint(part, _) => :joint(part, key)
+    :dud(part, _) => :dud(part, key)
+  }
+}
+
+// The faults that appear before this round. A stubborn one is listed twice.
+pub fn appearing(mishaps: [Mishap], layout: Layout, round: Int) -> List<Fault> {
+  mishaps.filter(it => Int(it.round) % 8 == round)
+    .flat_map(it => List.filled(if it.is_stubborn { 2 } else { 1 }, it.fault(layout)))
+}
+
+// A part can only silence its key while it's on the board, and a stabilizer never does.
+pub fn is_felt(build: Build, fault: Fault) -> Bool {
+  (part, key) = fault.culprit() else return true
+  part != :stabilizer and build.stacks[key].has(part)
 }

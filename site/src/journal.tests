@@ -1,4 +1,6 @@
-import ./helpers { at, journal_up_to, journal_with_dead }
+import ./helpers {
+  Mishap, appearing, at, is_felt, journal_up_to, journal_with_dead, mishap_at, row_pin,
+}
 
 test "a step that's reported twice is only done once" {
   var journal = Journal { layout: :macropad }
@@ -44,4 +46,67 @@ test "the key that a wire is soldered to has to be tried again" {
     journal_with_dead(:macropad, :diode, [at(1, 1), at(1, 2)], :repair(:gap(:row, at(1, 1))))
   journal.add(:did([:repair(:gap(:row, at(1, 1)))]))
   expect journal.replay().marks.keys(:untried) == [at(1, 0), at(1, 1), at(1, 2)]
+}
+
+// Tries the keys that the checkpoint asks for, and no others.
+fn try_as_asked(edit progress: Progress, dead: [Position]) {
+  while not progress.marks.is_complete() {
+    asked = progress.marks.keys(:untried)
+    expect progress.apply(:marked(asked.filter(key => dead.has(key)), :dead))
+    expect progress.apply(:marked(asked.filter(key => not dead.has(key)), :responds))
+  }
+}
+
+fn expect_found(layout: Layout, mishaps: [Mishap]) {
+  var progress = Journal { layout }.replay(), hidden = List<Fault>(), round = 0
+  while progress.build.next() != :finished {
+    step = progress.build.next()
+    if step is :repair(fault) and hidden.find(fault) is some(index) { _ = hidden.remove(index) }
+    if step is not :checkpoint(_) {
+      expect progress.apply(:did([step]))
+      continue
+    }
+
+    hidden += appearing(mishaps, layout, round)
+    felt = hidden.filter(fault => is_felt(progress.build, fault))
+    dead = layout.positions().filter(key => felt.any(fault => fault.silences(key)))
+    try_as_asked(edit progress, dead)
+    expect progress.apply(:ended_checkpoint)
+
+    // The repairs rest on how the rows and the columns of the dead keys really are.
+    working = progress.build.working
+    found = layout.positions().filter(key => not working.has(key))
+    for key in layout.positions() {
+      if found.any(other => other.row == key.row or other.column == key.column) {
+        expect working.has(key) != dead.has(key)
+      }
+    }
+
+    round += 1
+    expect round < 100
+  }
+}
+
+test "trying only what's asked finds a fault that appears during a repair" (
+  layout: Layout,
+  mishaps: [Mishap; 6],
+) {
+  set_time_limit(120s)
+  expect_found(layout, mishaps)
+}
+
+test "any wiring of a dead key can fail while any of its parts is repaired" {
+  (part, retest): (Part, u8) = each((Part.diode, 1), (Part.socket, 2), (Part.switch, 3))
+  wiring = each(
+    Fault.controller,
+    row_pin(0),
+    helpers.column_pin(0),
+    Fault.gap(:row, at(0, 0)),
+    Fault.gap(:column, at(0, 0)),
+  )
+
+  expect_found(:macropad, [
+    mishap_at(:joint(part, at(0, 0)), 4),
+    mishap_at(wiring, 4, round: retest),
+  ])
 }
