@@ -292,6 +292,15 @@ pub fn Build.record(edit self, working: [Position]) {
   }
 }
 
+// The keys that have passed, and have had nothing done to them since.
+pub fn Build.passed(self) -> List<Position> {
+  claim every at: Position {
+    result.has(at) == (@stacks.has(at) and @stacks[at].has_passed())
+  }
+
+  @stacks.keys().filter(at => @stacks[at].has_passed())
+}
+
 // What would be blamed, if just these keys responded.
 pub fn Build.suspects(self, working: [Position]) -> List<Fault> {
   claim every at, _ in @stacks {

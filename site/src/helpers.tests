@@ -66,7 +66,8 @@ fn Mishap.fault(self, layout: Layout) -> Fault {
 
 // The faults that appear before this round. A stubborn one is listed twice.
 pub fn appearing(mishaps: [Mishap], layout: Layout, round: Int) -> List<Fault> {
-  mishaps.filter(it => Int(it.round) % 8 == round)
+  mishaps
+    .filter(it => Int(it.round) % 8 == round)
     .flat_map(it => List.filled(if it.is_stubborn { 2 } else { 1 }, it.fault(layout)))
 }
 

@@ -5,30 +5,37 @@ import ./build { Build }
 import ./layouts { Layout }
 import ./marks { Mark, Marks }
 import ./matrix { Position }
-import ./old_journals { JournalV1 }
-import ./parts { Part }
+import ./old_journals { JournalV2 }
+import ./parts { Part, Stack }
 import ./steps { Step }
 import ./faults { Fault }
 
-pub type Entry = did(List<Step>) | marked(keys: List<Position>, mark: Mark) | ended_checkpoint
+pub type Entry =
+  | did(List<Step>)
+  | marked(keys: List<Position>, mark: Mark)
+  | ended_checkpoint
+  // An earlier version of the page ended a checkpoint, and trusted every key that had passed.
+  | ended_on_old_marks
+
 pub Entry is Json
 
 pub data Journal { layout: Layout, entries: List<Entry> = [] }
 
 pub Journal is Json {
   // Entries are replayed by today's rules, so a change to which steps come up needs a new version.
-  version = 2
-  fn upgrade(take old: JournalV1) -> Journal {
-    Journal { layout: old.layout, entries: old_journals.filled_in(old) }
+  version = 3
+  fn upgrade(take old: JournalV2) -> Journal {
+    Journal { layout: old.layout, entries: old_journals.with_old_endings(old) }
   }
 }
 
 pub type Progress {
   pub readonly build: Build,
   pub readonly done: List<Step>,
-  pub readonly marks: Marks,
+  // The marks that the builder has made at this checkpoint. Every other key is untried here.
+  pub readonly new_marks: Marks,
 }
-  claim every at: Position { @marks.by_key.has(at) == @build.stacks.has(at) }
+  claim every at: Position { @new_marks.by_key.has(at) == @build.stacks.has(at) }
 
 pub fn Journal.replay(self) -> Progress {
   claim result.build.layout == @layout
@@ -43,28 +50,18 @@ pub fn Journal.replay(self) -> Progress {
   }
 
   bare = Build(@layout)
-  var progress = Progress { marks: opening_marks(bare), build: bare, done: [] }
+  var progress = Progress { new_marks: no_marks(bare), build: bare, done: [] }
   for entry in @entries {
     invariant every at, stack in progress.build.stacks {
       every part: Part {
         if stack.condition(part) == :tested
-            or (part != :stabilizer and progress.marks.of(at) == :responds) {
+            or (part != :stabilizer and progress.new_marks.of(at) == :responds) {
           any said in @entries { vouches_for(said, part, at) }
         }
       }
     }
 
-    spec before = progress
     _ = progress.apply(entry)
-
-    // A mark is either the builder's own, or stands for a test that the key has passed.
-    prove every at, _ in progress.build.stacks {
-      if progress.marks.of(at) == :responds {
-        before.marks.of(at) == :responds
-          or vouches_for(entry, :diode, at)
-          or before.build.stacks[at].condition(:diode) == :tested
-      }
-    }
   }
 
   progress
@@ -74,28 +71,59 @@ spec fn vouches_for(entry: Entry, part: Part, at: Position) -> Bool {
   match entry {
     :did(steps) => part == :stabilizer and steps.has(:try_stabilizer(at))
     :marked(keys, mark) => part != :stabilizer and mark == :responds and keys.has(at)
-    :ended_checkpoint => false
+    :ended_checkpoint | :ended_on_old_marks => false
   }
 }
 
 // An entry is dropped if it doesn't apply, as when another tab has already done that step.
 pub fn Journal.add(edit self, entry: Entry) {
+  // Nothing that's done from now on goes by an earlier version's rules.
+  claim @entries == old @entries
+    or (@entries == old @entries + [entry] and entry != :ended_on_old_marks)
+
   var progress = @replay()
-  if progress.apply(entry) { @entries.push(entry) }
+  if entry != :ended_on_old_marks and progress.apply(entry) { @entries.push(entry) }
 }
 
 pub fn Journal.undo(edit self) { _ = @entries.pop() }
 
+// What the checkpoint shows: the new marks, and the old ones that still stand.
+pub fn Progress.marks(self) -> Marks {
+  claim every at: Position { result.by_key.has(at) == @build.stacks.has(at) }
+  claim every at, stack in @build.stacks {
+    result.of(at)
+      == if @new_marks.of(at) == :untried and is_tested(stack) {
+        :responds
+      } else {
+        @new_marks.of(at)
+      }
+  }
+
+  @new_marks.trusting(@old_marks())
+}
+
+// The keys that the checkpoint started with as responding. They have passed, and have had nothing
+// done to them since.
+fn Progress.old_marks(self) -> List<Position> { @build.passed() }
+
+// A key's diode is tested, as are its socket and its switch if it has them.
+spec fn is_tested(stack: Stack) -> Bool {
+  stack.condition(:diode) == :tested
+    and stack.condition(:socket) is (:missing | :tested)
+    and stack.condition(:switch) is (:missing | :tested)
+}
+
 // What the marks point to. Nothing is blamed until every key has been tried.
 pub fn Progress.suspects(self) -> List<Fault> {
-  claim @marks.is_complete() or result.is_empty()
-  claim if @marks.is_complete() {
-    every at, mark in @marks.by_key {
+  claim @marks().is_complete() or result.is_empty()
+  claim if @marks().is_complete() {
+    every at, mark in @marks().by_key {
       (mark == :dead) == any fault in result { fault.silences(at) }
     }
   }
 
-  if @marks.is_complete() { @build.suspects(@marks.keys(:responds)) } else { [] }
+  shown = @marks()
+  if shown.is_complete() { @build.suspects(shown.keys(:responds)) } else { [] }
 }
 
 // Returns whether the entry applied.
@@ -107,61 +135,74 @@ fn Progress.apply(edit self, entry: Entry) -> Bool {
   claim if entry is :marked(keys, mark) {
     result == ((old @build).next() is :checkpoint(_))
       and identical(@build, old @build)
-      and every at, was in (old @marks).by_key {
-        @marks.of(at) == if result and keys.has(at) { mark } else { was }
+      and every at, was in (old @new_marks).by_key {
+        @new_marks.of(at) == if result and keys.has(at) { mark } else { was }
       }
   }
 
   // A checkpoint ends once every key is marked, and passes just those that are marked as
   // responding.
-  claim if entry == :ended_checkpoint {
-    result
-      == ((old @build).next() is :checkpoint(_)
-        and every at, _ in (old @build).stacks { (old @marks).of(at) != :untried })
+  spec is_ending = entry is :ended_checkpoint | :ended_on_old_marks
+  spec last_marks = if entry == :ended_on_old_marks {
+    (old self).earlier_marks()
+  } else {
+    (old self).marks()
   }
 
-  claim if result and entry == :ended_checkpoint {
-    every at: Position { @build.working.has(at) == ((old @marks).of(at) == :responds) }
+  claim if is_ending {
+    result
+      == ((old @build).next() is :checkpoint(_)
+        and every at, _ in (old @build).stacks { last_marks.of(at) != :untried })
+  }
+
+  claim if result and is_ending {
+    every at: Position { @build.working.has(at) == (last_marks.of(at) == :responds) }
   } else {
     @build.working == (old @build).working
   }
 
   // A stabilizer passes only by an entry that tries it, and any other part only as a checkpoint
-  // ends.
+  // ends, by a new mark.
   claim every at, stack in @build.stacks {
     every part: Part {
       if stack.condition(part) == :tested and (old @build).stacks[at].condition(part) != :tested {
         if part == :stabilizer {
           vouches_for(entry, part, at)
         } else {
-          entry == :ended_checkpoint and (old @marks).of(at) == :responds
+          is_ending and (old @new_marks).of(at) == :responds
         }
       }
     }
   }
 
-  // No mark is carried over to the next step, unless its key has passed as it is now.
-  claim if result and entry is not :marked(_, _) { are_fresh(@marks, @build) }
+  // No mark is new once anything else has been done.
+  claim if result and entry is not :marked(_, _) { is_blank(@new_marks) }
 
-  due = @build.next()
   match entry {
     :did(steps) => return @work_through(steps)
-    _ if due is not :checkpoint(_) => return false
-    :marked(keys, mark) => @marks.set(keys, mark)
-    :ended_checkpoint => {
-      if not @marks.is_complete() { return false }
-      @build.record(@marks.keys(:responds))
-      @done.push(due)
-      @marks = opening_marks(@build)
-    }
+    _ if @build.next() is not :checkpoint(_) => return false
+    :marked(keys, mark) => @new_marks.set(keys, mark)
+    :ended_checkpoint => return @end_checkpoint(@marks())
+    :ended_on_old_marks => return @end_checkpoint(@earlier_marks())
   }
 
   true
 }
 
+// What an earlier version of the page would show.
+fn Progress.earlier_marks(self) -> Marks { @new_marks.trusting(@build.passed()) }
+
+fn Progress.end_checkpoint(edit self, take last_marks: Marks) -> Bool {
+  if not last_marks.is_complete() { return false }
+  @done.push(@build.next())
+  @build.record(last_marks.keys(:responds))
+  @new_marks = no_marks(@build)
+  true
+}
+
 // Does these steps for as long as each is the one that's due, and returns whether any was.
 fn Progress.work_through(edit self, steps: [Step]) -> Bool {
-  claim if result { are_fresh(@marks, @build) } else { identical(self, old self) }
+  claim if result { is_blank(@new_marks) } else { identical(self, old self) }
   claim @build.working == (old @build).working and @build.layout == (old @build).layout
   claim every at: Position { @build.stacks.has(at) == (old @build).stacks.has(at) }
   claim every at, stack in @build.stacks {
@@ -180,30 +221,17 @@ fn Progress.work_through(edit self, steps: [Step]) -> Bool {
   }
 
   if @done.size == done_before { return false }
-  @marks = opening_marks(@build)
+  @new_marks = no_marks(@build)
   true
 }
 
-// A key needn't be tried again if it has passed, and has had nothing done to it since.
-fn opening_marks(board: Build) -> Marks {
-  claim are_fresh(result, board)
+fn no_marks(board: Build) -> Marks {
+  claim is_blank(result)
   claim every at: Position { result.by_key.has(at) == board.stacks.has(at) }
 
-  var by_key = Map<Position, Mark>()
-  for at, stack in board.stacks {
-    by_key[at] = if stack.has_passed() { :responds } else { :untried }
-  }
-
-  Marks { by_key }
+  Marks { by_key: Map.of(board.stacks.keys(), at => (at, Mark.untried)) }
 }
 
-// A key is marked as responding if its diode is tested, as are its socket and its switch if it has
-// them. Any other key is untried.
-spec fn are_fresh(marks: Marks, board: Build) -> Bool {
-  every at, stack in board.stacks {
-    is_tested = stack.condition(:diode) == :tested
-      and stack.condition(:socket) is (:missing | :tested)
-      and stack.condition(:switch) is (:missing | :tested)
-    marks.of(at) == if is_tested { :responds } else { :untried }
-  }
+spec fn is_blank(marks: Marks) -> Bool {
+  every at: Position { marks.of(at) == :untried }
 }

@@ -1,6 +1,7 @@
 import ./helpers {
   Mishap, appearing, at, is_felt, journal_up_to, journal_with_dead, mishap_at, row_pin,
 }
+import ./session { Saved }
 
 test "a step that's reported twice is only done once" {
   var journal = Journal { layout: :macropad }
@@ -24,7 +25,7 @@ test "a checkpoint can't end while a key is untried" {
 
 test "each new layer has every key tried again" {
   journal = journal_up_to(:numpad, :checkpoint(each(:diode, :socket, :switch)))
-  expect journal.replay().marks.keys(:untried).size == 17
+  expect journal.replay().marks().keys(:untried).size == 17
 }
 
 test "after a repair, only the keys that were dead have to be tried" {
@@ -33,7 +34,7 @@ test "after a repair, only the keys that were dead have to be tried" {
   journal.add(:marked([at(0, 1)], :dead))
   journal.add(:ended_checkpoint)
   journal.add(:did([:repair(:joint(:socket, at(0, 1)))]))
-  expect journal.replay().marks.keys(:untried) == [at(0, 1)]
+  expect journal.replay().marks().keys(:untried) == [at(0, 1)]
 }
 
 test "any journal reads back as it was saved, and can be replayed" (journal: Journal) {
@@ -45,13 +46,13 @@ test "the key that a wire is soldered to has to be tried again" {
   var journal =
     journal_with_dead(:macropad, :diode, [at(1, 1), at(1, 2)], :repair(:gap(:row, at(1, 1))))
   journal.add(:did([:repair(:gap(:row, at(1, 1)))]))
-  expect journal.replay().marks.keys(:untried) == [at(1, 0), at(1, 1), at(1, 2)]
+  expect journal.replay().marks().keys(:untried) == [at(1, 0), at(1, 1), at(1, 2)]
 }
 
 // Tries the keys that the checkpoint asks for, and no others.
 fn try_as_asked(edit progress: Progress, dead: [Position]) {
-  while not progress.marks.is_complete() {
-    asked = progress.marks.keys(:untried)
+  while not progress.marks().is_complete() {
+    asked = progress.marks().keys(:untried)
     expect progress.apply(:marked(asked.filter(key => dead.has(key)), :dead))
     expect progress.apply(:marked(asked.filter(key => not dead.has(key)), :responds))
   }
@@ -109,4 +110,41 @@ test "any wiring of a dead key can fail while any of its parts is repaired" {
     mishap_at(:joint(part, at(0, 0)), 4),
     mishap_at(wiring, 4, round: retest),
   ])
+}
+
+// The second version of the page asked for just the keys that hadn't passed.
+test "a build that the second version saved opens as it was left" (
+  layout: Layout,
+  mishaps: [Mishap; 4],
+  rounds: u8,
+) {
+  set_time_limit(120s)
+  var board = Build(layout), entries = List<Entry>(), hidden = List<Fault>(), round = 0
+  while board.next() != :finished and round <= Int(rounds) % 16 {
+    step = board.next()
+    if step is :repair(fault) and hidden.find(fault) is some(index) { _ = hidden.remove(index) }
+    if step is not :checkpoint(_) {
+      entries.push(:did([step]))
+      board.advance()
+      continue
+    }
+
+    hidden += appearing(mishaps, layout, round)
+    asked = layout.positions().filter(key => not board.stacks[key].has_passed())
+    dead = asked.filter(key => hidden.any(fault => is_felt(board, fault) and fault.silences(key)))
+    entries += [:marked(asked, :responds), :marked(dead, :dead), :ended_checkpoint]
+    board.record(layout.positions().filter(key => not dead.has(key)))
+    round += 1
+  }
+
+  fields = json.encode(JournalV2 { layout, entries })[1..]
+  saved = json.decode_saved<Saved>("\{\"journal\":\{\"stet_version\":2,{fields}}")
+  expect saved.journal?.replay().build == board
+}
+
+test "a checkpoint can't be ended by an earlier version's rules from now on" {
+  var journal = journal_up_to(:macropad, :checkpoint(:diode))
+  journal.add(:marked(Layout.macropad.positions(), :responds))
+  journal.add(:ended_on_old_marks)
+  expect journal.replay().build.next() == :checkpoint(:diode)
 }

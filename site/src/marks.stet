@@ -40,3 +40,15 @@ pub fn Marks.set(edit self, keys: [Position], new: Mark) {
     if keys.has(at) { mark = new }
   }
 }
+
+// These marks, with each of the given keys taken to respond unless it has been tried.
+pub fn Marks.trusting(self, keys: [Position]) -> Marks {
+  claim every at: Position { result.by_key.has(at) == @by_key.has(at) }
+  claim every at, mark in @by_key {
+    result.of(at) == if mark == :untried and keys.has(at) { :responds } else { mark }
+  }
+
+  var filled = copy self
+  filled.set(keys.filter(at => @of(at) == :untried), :responds)
+  filled
+}

@@ -1,4 +1,4 @@
-// Brings along a build that was saved by the first version of the page, which asked for less.
+// Brings along a build that was saved by an earlier version of the page, which asked for less.
 import json { Json }
 import ./journal { Entry }
 import ./layouts { Layout }
@@ -6,8 +6,17 @@ import ./layouts { Layout }
 pub data JournalV1 { layout: Layout, entries: List<Entry> = [] }
 pub JournalV1 is Json
 
-// That version took it for granted that a replaced diode was soldered, and that the key where a
-// wire starts still responded. This says so, as the next checkpoint begins.
+pub data JournalV2 { layout: Layout, entries: List<Entry> = [] }
+
+pub JournalV2 is Json {
+  version = 2
+  fn upgrade(take old: JournalV1) -> JournalV2 {
+    JournalV2 { layout: old.layout, entries: filled_in(old) }
+  }
+}
+
+// The first version took it for granted that a replaced diode was soldered, and that the key where
+// a wire starts still responded. This says so, as the next checkpoint begins.
 pub fn filled_in(saved: JournalV1) -> List<Entry> {
   var entries = List<Entry>(), soldered = List<Entry>(), passed = List<Entry>()
   for entry in saved.entries {
@@ -17,7 +26,7 @@ pub fn filled_in(saved: JournalV1) -> List<Entry> {
         passed.push(:marked([key.at], :responds))
       }
       :did(_) => {}
-      :marked(_, _) | :ended_checkpoint =>
+      :marked(_, _) | :ended_checkpoint | :ended_on_old_marks =>
         entries += replace(edit soldered, []) + replace(edit passed, [])
     }
 
@@ -25,4 +34,10 @@ pub fn filled_in(saved: JournalV1) -> List<Entry> {
   }
 
   entries
+}
+
+// A checkpoint that the second version ended stands. No marks are made up for it, so one that's
+// unfinished, or that Undo goes back to, has just the builder's own and goes by today's rules.
+pub fn with_old_endings(saved: JournalV2) -> List<Entry> {
+  saved.entries.map(entry => if entry == :ended_checkpoint { :ended_on_old_marks } else { entry })
 }

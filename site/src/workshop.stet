@@ -19,14 +19,13 @@ pub view Workshop(progress: Progress) {
   live board = Pcb(@layout)
   live step = progress.build.next()
   live to_come = progress.build.forecast()
+  live marks = progress.marks()
   live suspects = progress.suspects()
   live work_side = highlights.side_for(@step)
   live side = if controls.is_peeking { @work_side.other() } else { @work_side }
   live must_turn = progress.done.last() is some(last) and highlights.side_for(last) != @work_side
 
-  fn click_key(at: Position) {
-    session.note(:marked([at], progress.marks.of(at).after_click()))
-  }
+  fn click_key(at: Position) { session.note(:marked([at], @marks.of(at).after_click())) }
 
   <main>
     <div class="work">
@@ -51,7 +50,7 @@ pub view Workshop(progress: Progress) {
             <Tiles
               board={@board}
               side={drawn}
-              marks={progress.marks}
+              marks={@marks}
               suspects={@suspects}
               on.pick={click_key(value)}
             />
@@ -75,7 +74,7 @@ pub view Workshop(progress: Progress) {
         :checkpoint(part) => <CheckpointCard
           board={@board}
           part={part}
-          marks={progress.marks}
+          marks={@marks}
           suspects={@suspects}
         />
         :finished => <FinishCard layout={@layout} done={progress.done}/>
