@@ -10,11 +10,20 @@ import ./pcb { Pad, Pcb }
 import ./session
 import ./wording
 
-pub view CheckpointCard(board: Pcb, part: Part, marks: Marks, suspects: List<Fault>) {
+pub view CheckpointCard(
+  board: Pcb,
+  part: Part,
+  marks: Marks,
+  is_asking_again: Bool,
+  suspects: List<Fault>,
+) {
   live untried = marks.keys(:untried)
   live dead_count = marks.keys(:dead).size
 
-  fn mark_the_rest(mark: Mark) { session.note(:marked(@untried, mark)) }
+  // Dead keys can bring up more to try, which the second half of a double click mustn't mark too.
+  fn mark_the_rest(mark: Mark, click: PointerEvent) {
+    if click.click_count < 2 { session.note(:marked(@untried, mark)) }
+  }
 
   // The switch gives up the focus, so that the kit's space bar can't turn it off.
   fn listen(is_on: Bool) {
@@ -60,16 +69,20 @@ pub view CheckpointCard(board: Pcb, part: Part, marks: Marks, suspects: List<Fau
         >
           if @dead_count == 0 { "Continue" } else { "Start repairs" }
         </button>
-        <button disabled={marks.is_complete()} on.click={mark_the_rest(:responds)}>
+        <button disabled={marks.is_complete()} on.click={mark_the_rest(:responds, event)}>
           "The rest respond"
         </button>
-        <button disabled={marks.is_complete()} on.click={mark_the_rest(:dead)}>
+        <button disabled={marks.is_complete()} on.click={mark_the_rest(:dead, event)}>
           "The rest are dead"
         </button>
       </div>
     </div>
     if not suspects.is_empty() {
       <Findings layout={board.layout} suspects={suspects}/>
+    } else if is_asking_again {
+      <p class="again" role="status">
+        "A repair can break the wiring that keys share, so try each dead key's row and column again."
+      </p>
     } else if part != :switch {
       <Tweezers board={board} has_socket={part == :socket}/>
     }

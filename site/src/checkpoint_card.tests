@@ -181,3 +181,62 @@ test "a pin that fails while a diode is reflowed is found" {
   tab.click("Start repairs")
   expect heading(tab) == "Reflow the pin for row 3"
 }
+
+fn to_try(tab: BrowserTab) -> Text { tab.texts(css(".up .tile-untried")).join(" ") }
+
+const why_again =
+  "A repair can break the wiring that keys share, so try each dead key's row and column again."
+
+test "a key that its repair brought back is the only one that's asked for" {
+  tab = at_retest(:sixty, :diode, at(2, 4))
+  expect tally(tab) == ["Checkpoint · 60 working · 0 dead · 1 to try"]
+  expect not tab.is_visible(why_again)
+  for label in ["F, not tried", "Continue"] { tab.click(label) }
+  expect heading(tab) == "Solder the socket for “Esc”"
+}
+
+test "a key that's still dead has its row and its column tried again" {
+  set_time_limit(120s)
+  tab = at_retest(:sixty, :diode, at(2, 4))
+  tab.click("The rest are dead")
+  for _ in 0..2 {
+    expect tally(tab) == ["Checkpoint · 45 working · 1 dead · 15 to try"]
+    expect to_try(tab) == "4 R Caps A S D G H J K L ; ' Enter V"
+    expect causes(tab) == [] and tab.is_disabled("Start repairs") and tab.is_visible(why_again)
+    tab.reload()
+  }
+
+  tab.click("F, dead")
+  expect tally(tab) == ["Checkpoint · 61 working · 0 dead · 0 to try"]
+  tab.click("Undo")
+  expect tally(tab) == ["Checkpoint · 45 working · 1 dead · 15 to try"]
+  tab.click("The rest respond")
+  expect causes(tab) == ["A faulty diode at “F” 1 key"] and not tab.is_visible(why_again)
+}
+
+test "a key that's typed isn't asked for again, though it already showed as working" {
+  tab = at_retest(:macropad, :diode, at(1, 1))
+  tab.click("Mark keys as they type")
+  for key in ["a", "w"] { tab.press(key) }
+  tab.click("The rest are dead")
+  expect tally(tab) == ["Checkpoint · 6 working · 1 dead · 2 to try"] and to_try(tab) == "D X"
+}
+
+test "only the old marks that one dead key took away come back with it" {
+  tab = at_retest(:macropad, :diode, at(1, 1))
+  for label in ["The rest are dead", "Q, responds"] { tab.click(label) }
+  expect to_try(tab) == "W E A D Z X"
+  tab.click("S, dead")
+  expect to_try(tab) == "W E A Z"
+  for label in ["Q, dead", "E, responds"] { tab.click(label) }
+  expect to_try(tab) == "W D C"
+  tab.click("Undo")
+  expect to_try(tab) == ""
+}
+
+test "a double click on “The rest are dead” leaves the keys that it brings up to be tried" {
+  set_time_limit(120s)
+  tab = at_retest(:macropad, :diode, at(1, 1))
+  tab.double_click("The rest are dead")
+  expect tally(tab) == ["Checkpoint · 4 working · 1 dead · 4 to try"]
+}

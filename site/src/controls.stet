@@ -84,7 +84,7 @@ fn hear(event: KeyEvent) {
 }
 
 fn note_response(at: Position) {
-  if @kit_keys == :mark_themselves and session.progress?.marks().of(at) != :responds {
+  if @kit_keys == :mark_themselves and session.progress?.new_marks.of(at) != :responds {
     session.note(:marked([at], :responds))
   }
 }

@@ -87,19 +87,26 @@ pub fn Journal.add(edit self, entry: Entry) {
 
 pub fn Journal.undo(edit self) { _ = @entries.pop() }
 
-// What the checkpoint shows: the new marks, and the old ones that still stand.
+// What the checkpoint shows: the new marks, and the old ones that no dead key casts doubt on.
 pub fn Progress.marks(self) -> Marks {
   claim every at: Position { result.by_key.has(at) == @build.stacks.has(at) }
   claim every at, stack in @build.stacks {
-    result.of(at)
-      == if @new_marks.of(at) == :untried and is_tested(stack) {
-        :responds
-      } else {
-        @new_marks.of(at)
-      }
+    if @new_marks.of(at) != :untried {
+      result.of(at) == @new_marks.of(at)
+    } else if is_tested(stack) and not @new_marks.casts_doubt_on(at) {
+      result.of(at) == :responds
+    } else {
+      result.of(at) == :untried
+    }
   }
 
-  @new_marks.trusting(@old_marks())
+  @new_marks.trusting(@old_marks().filter(at => not @new_marks.casts_doubt_on(at)))
+}
+
+// Whether a key that had an old mark is waiting to be tried again.
+pub fn Progress.is_asking_again(self) -> Bool {
+  shown = @marks()
+  @old_marks().any(at => shown.of(at) == :untried)
 }
 
 // The keys that the checkpoint started with as responding. They have passed, and have had nothing
@@ -122,8 +129,21 @@ pub fn Progress.suspects(self) -> List<Fault> {
     }
   }
 
+  claim rest_on_new_marks(result, @new_marks)
+
   shown = @marks()
   if shown.is_complete() { @build.suspects(shown.keys(:responds)) } else { [] }
+}
+
+// The whole row and the whole column of each key that these faults would silence have been tried.
+spec fn rest_on_new_marks(blamed: [Fault], new_marks: Marks) -> Bool {
+  every at, _ in new_marks.by_key {
+    if any fault in blamed { fault.silences(at) } {
+      every other, mark in new_marks.by_key {
+        if other.row == at.row or other.column == at.column { mark != :untried }
+      }
+    }
+  }
 }
 
 // Returns whether the entry applied.
@@ -159,6 +179,11 @@ fn Progress.apply(edit self, entry: Entry) -> Bool {
     every at: Position { @build.working.has(at) == (last_marks.of(at) == :responds) }
   } else {
     @build.working == (old @build).working
+  }
+
+  // No repair is chosen on the strength of an old mark in a dead key's row or column.
+  claim if result and entry == :ended_checkpoint {
+    rest_on_new_marks(@build.repairs, old @new_marks)
   }
 
   // A stabilizer passes only by an entry that tries it, and any other part only as a checkpoint

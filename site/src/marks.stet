@@ -52,3 +52,12 @@ pub fn Marks.trusting(self, keys: [Position]) -> Marks {
   filled.set(keys.filter(at => @of(at) == :untried), :responds)
   filled
 }
+
+// Whether a key of this one's row or column is dead, in which case their shared wiring may be too.
+pub fn Marks.casts_doubt_on(self, at: Position) -> Bool {
+  claim result == any other, mark in @by_key {
+    mark == :dead and (other.row == at.row or other.column == at.column)
+  }
+
+  @keys(:dead).any(other => at.line(:row).has(other) or at.line(:column).has(other))
+}

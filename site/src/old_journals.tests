@@ -2,7 +2,7 @@ import test_tabs { BrowserTab, css }
 import ./faults { Fault }
 import ./helpers { at, journal_up_to }
 import ./matrix { Position }
-import ./page_helpers { heading, opened_from }
+import ./page_helpers { heading, opened_from, tally }
 
 with test_tabs
 
@@ -48,6 +48,7 @@ test "that key's mark waits for the checkpoint, if another key's part went back 
 // The second version of the page wrote these, byte for byte.
 const finished_macropad: Str = embed "old_saves/finished_macropad.json"
 const sixty_at_a_repair: Str = embed "old_saves/sixty_at_a_repair.json"
+const sixty_in_a_retest: Str = embed "old_saves/sixty_in_a_retest.json"
 
 test "a macropad that was finished after S alone was tried again stays finished" {
   tab = opened_from(finished_macropad)
@@ -59,4 +60,14 @@ test "a repair that was chosen after F alone was tried again is still due" {
   tab = opened_from(sixty_at_a_repair)
   expect heading(tab) == "Replace the diode for “F”"
   expect tab.texts(css(".tally")) == ["71 of 208 steps done"]
+}
+
+test "a retest that was left open keeps its marks, and has more keys to try" {
+  expect tally(opened_from(sixty_in_a_retest)) == ["Checkpoint · 45 working · 1 dead · 15 to try"]
+}
+
+test "a retest that Undo goes back to doesn't trust the old marks that once ended it" {
+  tab = opened_from(sixty_at_a_repair)
+  tab.click("Undo")
+  expect tally(tab) == ["Checkpoint · 45 working · 1 dead · 15 to try"]
 }

@@ -44,5 +44,8 @@ pub fn causes(tab: BrowserTab) -> List<Text> { tab.texts(css(".findings li")) }
 // Marks these keys as dead at a checkpoint, and all the others as working.
 pub fn mark_dead(tab: BrowserTab, legends: [Str]) {
   tab.click("The rest respond")
-  for legend in legends { tab.click(css(".up [aria-label='{legend}, responds']")) }
+  for legend in legends {
+    tab.click(css(".up [aria-label='{legend}, responds']"))
+    if not tab.is_disabled("The rest respond") { tab.click("The rest respond") }
+  }
 }

@@ -75,6 +75,7 @@ pub view Workshop(progress: Progress) {
           board={@board}
           part={part}
           marks={@marks}
+          is_asking_again={progress.is_asking_again()}
           suspects={@suspects}
         />
         :finished => <FinishCard layout={@layout} done={progress.done}/>
