@@ -240,3 +240,11 @@ test "a double click on “The rest are dead” leaves the keys that it brings u
   tab.double_click("The rest are dead")
   expect tally(tab) == ["Checkpoint · 4 working · 1 dead · 4 to try"]
 }
+
+test "a socket that's knocked loose while another key's switch is reseated is found" {
+  tab = at_retest(:macropad, :switch, at(1, 1))
+  expect tally(tab) == ["Checkpoint · 0 working · 0 dead · 9 to try"]
+  mark_dead(tab, ["E"])
+  tab.click("Start repairs")
+  expect heading(tab) == "Reseat the switch for “E”"
+}
