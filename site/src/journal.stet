@@ -186,6 +186,13 @@ fn Progress.apply(edit self, entry: Entry) -> Bool {
     rest_on_new_marks(@build.repairs, old @new_marks)
   }
 
+  // A board is only finished by a checkpoint at which every key got a new mark that it responds.
+  claim if result and entry != :ended_on_old_marks and @build.next() == :finished {
+    every at, _ in @build.stacks {
+      entry == :ended_checkpoint and (old @new_marks).of(at) == :responds
+    }
+  }
+
   // A stabilizer passes only by an entry that tries it, and any other part only as a checkpoint
   // ends, by a new mark.
   claim every at, stack in @build.stacks {

@@ -86,6 +86,8 @@ fn expect_found(layout: Layout, mishaps: [Mishap]) {
     round += 1
     expect round < 100
   }
+
+  expect not hidden.any(fault => is_felt(progress.build, fault))
 }
 
 test "trying only what's asked finds a fault that appears during a repair" (
