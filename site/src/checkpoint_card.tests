@@ -92,7 +92,7 @@ test "keys that had passed, and then stop, hold up the finish until they're trie
     for label in ["Start repairs", "Done"] { tab.click(label) }
   }
 
-  expect tab.texts(css(".up .tile-untried")) == ["Q", "W", "E"] and tab.is_disabled("Continue")
+  expect to_try(tab) == "Q W E A S D Z X C" and tab.is_disabled("Continue")
   mark_dead(tab, [])
   tab.click("Continue")
   expect heading(tab) == "Every key works"
@@ -247,4 +247,17 @@ test "a socket that's knocked loose while another key's switch is reseated is fo
   mark_dead(tab, ["E"])
   tab.click("Start repairs")
   expect heading(tab) == "Reseat the switch for “E”"
+}
+
+test "old marks stand while a switch is off, and not once it's back" {
+  tab = opened(
+    journal_with_dead(:macropad, :switch, [at(1, 1)], :repair(:joint(:socket, at(1, 1))))
+  )
+  tab.click("Done")
+  expect tally(tab) == ["Checkpoint · 8 working · 0 dead · 1 to try"]
+  for label in ["S, not tried", "Continue"] { tab.click(label) }
+  expect heading(tab) == "Press in the switch for “S”"
+  tab.click("Done")
+  expect tally(tab) == ["Checkpoint · 0 working · 0 dead · 9 to try"]
+    and not tab.is_visible(why_again)
 }

@@ -90,10 +90,11 @@ pub fn Journal.undo(edit self) { _ = @entries.pop() }
 // What the checkpoint shows: the new marks, and the old ones that no dead key casts doubt on.
 pub fn Progress.marks(self) -> Marks {
   claim every at: Position { result.by_key.has(at) == @build.stacks.has(at) }
+  spec lacks_a_switch = any _, stack in @build.stacks { stack.condition(:switch) == :missing }
   claim every at, stack in @build.stacks {
     if @new_marks.of(at) != :untried {
       result.of(at) == @new_marks.of(at)
-    } else if is_tested(stack) and not @new_marks.casts_doubt_on(at) {
+    } else if lacks_a_switch and is_tested(stack) and not @new_marks.casts_doubt_on(at) {
       result.of(at) == :responds
     } else {
       result.of(at) == :untried
@@ -109,9 +110,11 @@ pub fn Progress.is_asking_again(self) -> Bool {
   @old_marks().any(at => shown.of(at) == :untried)
 }
 
-// The keys that the checkpoint started with as responding. They have passed, and have had nothing
-// done to them since.
-fn Progress.old_marks(self) -> List<Position> { @build.passed() }
+// The keys that the checkpoint started with as responding. Pressing switches is quick, and no later
+// test would catch what the last repair broke, so there are none once every key has its switch.
+fn Progress.old_marks(self) -> List<Position> {
+  if @build.stacks.all((_, stack) => stack.has(:switch)) { [] } else { @build.passed() }
+}
 
 // A key's diode is tested, as are its socket and its switch if it has them.
 spec fn is_tested(stack: Stack) -> Bool {

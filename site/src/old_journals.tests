@@ -71,3 +71,10 @@ test "a retest that Undo goes back to doesn't trust the old marks that once ende
   tab.click("Undo")
   expect tally(tab) == ["Checkpoint · 45 working · 1 dead · 15 to try"]
 }
+
+test "a finish that's undone takes a new mark on every key" {
+  tab = opened_from(finished_macropad)
+  tab.click("Undo")
+  expect tally(tab) == ["Checkpoint · 1 working · 0 dead · 8 to try"]
+    and tab.is_disabled("Continue")
+}
