@@ -221,3 +221,13 @@ test "leaning on Enter or Space to mark a key dead doesn't go on to pass it" {
   tab.key_up(key)
   expect tab.texts(css(".up .tile-dead")) == ["Q"]
 }
+
+test "a kit that sends a Tab, an Enter or a Space that it doesn't show can't pass its own keys" {
+  set_time_limit(120s)
+  tab = resumed(each(Layout.macropad, Layout.numpad), :checkpoint(:diode))
+  if each(false, true) { tab.click("Mark keys as they type") }
+  for key in ["tab", "tab", "enter", "tab", "tab", "space"] {
+    tab.press(key)
+    expect working(tab) == []
+  }
+}
