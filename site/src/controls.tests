@@ -231,3 +231,42 @@ test "a kit that sends a Tab, an Enter or a Space that it doesn't show can't pas
     expect working(tab) == []
   }
 }
+
+// What moves the focus, or presses whatever has it.
+const page_keys: List<Text> = [
+  "tab", "shift+tab", "enter", "shift+enter", "ctrl+enter", "space", "shift+space", "ctrl+space",
+]
+
+fn expect_deaf(tab: BrowserTab, control: Str) {
+  before = tab.screen()
+  tab.focus(control)
+  for key in page_keys {
+    tab.press(key)
+    expect tab.is_focused(control) and tab.screen() == before
+  }
+}
+
+test "Tab, Enter and Space work nothing on any layout, whichever control has the focus" {
+  set_time_limit(480s)
+  tab = resumed(each(Layout.all), :checkpoint(:diode))
+  for control in checkpoint_controls { expect_deaf(tab, control) }
+  tab.click("The rest are dead")
+  for control in ["Start repairs", "Likely causes"] { expect_deaf(tab, control) }
+}
+
+test "Tab, Enter and Space work nothing on the board" {
+  set_time_limit(480s)
+  tab = resumed(:macropad, :checkpoint(:diode))
+  if each(false, true) { tab.click("Mark keys as they type") }
+  for control in ["Q, not tried", "Board", "Zoom in"] { expect_deaf(tab, control) }
+  expect tab.is_disabled("Zoom out")
+}
+
+test "Tab, Enter and Space don't answer the question about a new build until F2" {
+  set_time_limit(120s)
+  tab = resumed(:macropad, :checkpoint(:diode))
+  tab.click("New build")
+  for control in ["Discard this build", "Cancel"] { expect_deaf(tab, control) }
+  for key in ["f2", "tab", "enter"] { tab.press(key) }
+  expect tab.is_visible("Start building")
+}
