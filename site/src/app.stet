@@ -6,6 +6,8 @@ import ./welcome { Welcome }
 import ./workshop { Workshop }
 
 view Page() {
+  var is_asking = false
+
   <div
     class="page"
     on.keydown={controls.press(event)}
@@ -21,23 +23,36 @@ view Page() {
         <button class="ghost" disabled={progress.done.is_empty()} on.click={session.undo()}>
           <Icon name={icons.undo_2}/>"Undo"
         </button>
-        <button class="ghost" on.click={ask_to_discard()}>"New build"</button>
+        <button class="ghost" on.click={@is_asking = true}>"New build"</button>
       }
     </header>
     if session.progress is some(progress) { <Workshop progress={progress}/> } else { <Welcome/> }
-    <dialog.ConfirmDialog/>
+    if @is_asking { <DiscardDialog on.close={@is_asking = false}/> }
   </div>
 }
 
-action ask_to_discard() {
-  skip if running
-
-  if await dialog.confirm(
-    "Start a new build?",
-    detail: "Your place in this one will be lost.",
-    accept: "Discard this build",
-    is_destructive: true,
-  ) {
+// A key press never leaves a dialog, so this one has to keep the kit off its own buttons.
+view DiscardDialog(on.close) {
+  fn discard() {
     session.discard()
+    on.close()
   }
+
+  <dialog.AlertDialog
+    class="confirm"
+    aria-labelledby="discard-title"
+    aria-describedby="discard-detail"
+    on.close={on.close()}
+    on.keydown={controls.guard_buttons(event)}
+  >
+    <h2 id="discard-title">"Start a new build?"</h2>
+    <p id="discard-detail">
+      "Your place in this one will be lost."
+      if controls.is_guarding { " To answer by keyboard, press F2." }
+    </p>
+    <div class="confirm-buttons">
+      <button type="button" autofocus on.click={on.close()}>"Cancel"</button>
+      <button type="button" class="danger" on.click={discard()}>"Discard this build"</button>
+    </div>
+  </dialog.AlertDialog>
 }

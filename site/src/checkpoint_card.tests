@@ -15,6 +15,7 @@ test "nothing is blamed, and nothing goes on, until every key is marked" {
   expect tab.is_disabled("Start repairs") and causes(tab) == []
   tab.click("The rest respond")
   expect causes(tab) == ["A bad diode joint at “W” 1 key"]
+  tab.press("f2")
   tab.press_in("W, dead", "enter")
   tab.click("Continue")
   expect heading(tab) == "Solder the socket for “Q”"

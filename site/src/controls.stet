@@ -5,7 +5,7 @@ import ./session
 
 type Shortcut = done | flip | undo
 
-// What the keys that the kit has do at a checkpoint. The page can't tell which keyboard they're
+// What the keys that a kit may send do at a checkpoint. The page can't tell which keyboard they're
 // from.
 pub type KitKeys = do_nothing | mark_themselves | work_the_page
 
@@ -18,6 +18,8 @@ var listener = shortcuts.Listener()
 var lone_modifier: Position? = none
 
 live step = session.progress.map(progress => progress.build.next())
+live is_at_checkpoint = @step is some(:checkpoint(_))
+pub live is_guarding = @is_at_checkpoint and @kit_keys != :work_the_page
 
 task start_each_step_afresh {
   restart on @step
@@ -35,6 +37,7 @@ pub fn set_listening(is_on: Bool) {
 pub fn press(event: KeyEvent) {
   due = @step else return
   if not event.repeat { forget_modifier() }
+  guard_buttons(event)
   if due is :checkpoint(_) and not is_chord(event) { return hear(event) }
   if event.repeat { return }
 
@@ -71,11 +74,18 @@ pub fn point(event: PointerEvent) {
 fn is_chord(event: KeyEvent) -> Bool { (event.ctrl or event.meta) and event.key.char_count() == 1 }
 
 // Tab and Escape are keys to be tested, so the way out is F2, which no layout has.
-fn hear(event: KeyEvent) {
-  if event.key == "F2" and not event.repeat {
+pub fn guard_buttons(event: KeyEvent) {
+  if @is_at_checkpoint and event.key == "F2" and not event.repeat {
     @kit_keys = if @kit_keys == :work_the_page { :do_nothing } else { :work_the_page }
   }
 
+  if is_held_back(event) { event.prevent_default() }
+}
+
+// Any kit may send these, whatever its legends say. The numpad's Enter is also named "Enter".
+pub fn is_held_back(event: KeyEvent) -> Bool { @is_guarding and event.key is "Tab" | "Enter" | " " }
+
+fn hear(event: KeyEvent) {
   at = key_under_test(event) else return
   event.prevent_default()
   if event.key is not ("Control" | "Shift" | "Alt" | "Meta") { return note_response(at) }
@@ -90,7 +100,7 @@ fn note_response(at: Position) {
 }
 
 // The kit's key that this press is a test of, unless it's meant for the page.
-pub fn key_under_test(event: KeyEvent) -> Position? {
+fn key_under_test(event: KeyEvent) -> Position? {
   if @kit_keys == :work_the_page { return none }
   progress = try session.progress
   progress.build.layout.keys().first_where(key => key.code == event.code)?.at

@@ -1,4 +1,4 @@
-import test_tabs { BrowserTab, css }
+import test_tabs { BrowserTab, css, open_tab }
 import ./layouts { Layout }
 import ./page_helpers { heading, resumed, started }
 
@@ -94,10 +94,11 @@ test "testing Enter or Space doesn't also pass the key that has the focus" {
   expect working(tab) == [legend]
 }
 
-test "a kit with no Enter or Space leaves them free to mark the key that has the focus" {
+test "after F2, Enter and Space mark the key that has the focus" {
   set_time_limit(120s)
   tab = resumed(:macropad, :checkpoint(:diode))
   tab.click("Mark keys as they type")
+  tab.press("f2")
   tab.press_in("Q, not tried", "enter")
   tab.press_in("S, not tried", "space")
   expect working(tab) == ["Q", "S"]
@@ -215,6 +216,7 @@ test "leaning on Enter or Space to mark a key dead doesn't go on to pass it" {
   set_time_limit(120s)
   key = each("enter", "space")
   tab = resumed(:macropad, :checkpoint(:diode))
+  tab.press("f2")
   tab.press_in("Q, not tried", key)
   tab.key_down(key)
   tab.key_repeat(key)
@@ -269,4 +271,44 @@ test "Tab, Enter and Space don't answer the question about a new build until F2"
   for control in ["Discard this build", "Cancel"] { expect_deaf(tab, control) }
   for key in ["f2", "tab", "enter"] { tab.press(key) }
   expect tab.is_visible("Start building")
+}
+
+test "Enter doesn't press a key that was just clicked" {
+  set_time_limit(120s)
+  tab = resumed(:macropad, :checkpoint(:diode))
+  tab.click("Q, not tried")
+  tab.press("enter")
+  expect working(tab) == ["Q"]
+}
+
+test "after F2, Tab and Enter work a small kit's checkpoint" {
+  layout = each(Layout.macropad, Layout.numpad)
+  tab = resumed(layout, :checkpoint(:diode))
+  for key in ["f2", "tab", "tab", "enter"] { tab.press(key) }
+  expect working(tab).size == layout.keys().size
+}
+
+test "away from a checkpoint, the keyboard needs no F2" {
+  set_time_limit(120s)
+  tab = open_tab("/")
+  tab.press_in("G, responds", "enter")
+  expect tab.is_visible("G, dead")
+  tab.press_in("Start building", "enter")
+  for key in ["escape", "space"] {
+    tab.press_in("New build", "enter")
+    expect tab.is_visible("Your place in this one will be lost.")
+    tab.press(key)
+    expect tab.is_focused("New build")
+  }
+
+  for key in ["enter", "tab", "enter"] { tab.press(key) }
+  expect tab.is_visible("Start building")
+}
+
+test "the keys are still held back once the button that had the focus is disabled" {
+  tab = resumed(:macropad, :checkpoint(:diode))
+  tab.click("The rest respond")
+  before = tab.screen()
+  for key in ["shift+tab", "enter", "space"] { tab.press(key) }
+  expect tab.screen() == before and not tab.is_focused("Continue")
 }

@@ -57,7 +57,7 @@ view Tile(board: Pcb, side: Side, site: Key, mark: Mark, on.pick) {
 
   // A test of the kit's own Enter or Space says nothing about the key that has the focus.
   fn press(event: KeyEvent) {
-    if controls.key_under_test(event) is none and not event.repeat { on.pick() }
+    if not controls.is_held_back(event) and not event.repeat { on.pick() }
   }
 
   // A click doesn't focus the tile, or testing the kit's space bar would press it again.
