@@ -30,6 +30,11 @@ pub type Build {
     every at in @working { not fault.silences(at) }
   }
 
+  // Nor is one waiting unless some key is dead.
+  claim @repairs.is_empty() or any at, _ in @stacks { not @working.has(at) }
+
+  claim if @controller is :missing | :loose { @working.is_empty() }
+
   // A stabilizer carries no signal, so it's never blamed.
   claim every fault in @repairs { fault is not (:joint(:stabilizer, _) | :dud(:stabilizer, _)) }
 
@@ -193,6 +198,9 @@ pub fn Build.advance(edit self) {
     }
   }
 
+  // No work finishes a board, since whatever was done has still to be tested.
+  claim if (old self).next() != :finished and not @stacks.is_empty() { @next() != :finished }
+
   // A repair waits until it's done.
   claim every fault: Fault {
     @repairs.has(fault) == ((old @repairs).has(fault) and (old self).next() != :repair(fault))
@@ -309,6 +317,7 @@ pub fn Build.suspects(self, working: [Position]) -> List<Fault> {
 
   claim every fault in result { fault is not (:joint(:stabilizer, _) | :dud(:stabilizer, _)) }
   claim diagnosis.blames_keys_once(result)
+  claim result.is_empty() or @stacks.is_empty() or any at, _ in @stacks { not working.has(at) }
   claim every fault in result {
     if fault.culprit() is some((part, at)) {
       @stacks.has(at) and (part == :diode or @stacks[at].has(part))

@@ -14,6 +14,9 @@ pub fn diagnose(pattern: Pattern, tried: [Fault]) -> List<Fault> {
   // Every dead key is explained, and nothing is blamed that would have silenced a working key.
   claim explains(result, pattern)
 
+  // Nothing is blamed if every key works.
+  claim if pattern.dead().is_empty() and not pattern.keys.is_empty() { result.is_empty() }
+
   // A whole row or column is never blamed if a key on it works.
   claim every at in pattern.working {
     not result.has(:pin(Line { axis: :row, index: at.row }))
@@ -122,6 +125,7 @@ fn complete(rows: [Fault], columns: [Fault], pattern: Pattern, tried: [Fault]) -
   claim explains(result, pattern)
   claim every fault in result { is_in_circuit(fault, pattern.keys) }
   claim blames_keys_once(result)
+  claim if pattern.dead().is_empty() { result.is_empty() }
   claim if is_first_search(pattern, tried) { beats_rivals(result.size, rows, columns, pattern) }
 
   var blamed = List<Fault>()

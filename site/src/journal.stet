@@ -101,6 +101,12 @@ pub fn Progress.marks(self) -> Marks {
     }
   }
 
+  claim if result.is_complete() {
+    every at, _ in @build.stacks {
+      if result.of(at) == :dead { are_lines_tried(at, @new_marks) }
+    }
+  }
+
   @new_marks.trusting(@old_marks().filter(at => not @new_marks.casts_doubt_on(at)))
 }
 
@@ -141,11 +147,13 @@ pub fn Progress.suspects(self) -> List<Fault> {
 // The whole row and the whole column of each key that these faults would silence have been tried.
 spec fn rest_on_new_marks(blamed: [Fault], new_marks: Marks) -> Bool {
   every at, _ in new_marks.by_key {
-    if any fault in blamed { fault.silences(at) } {
-      every other, mark in new_marks.by_key {
-        if other.row == at.row or other.column == at.column { mark != :untried }
-      }
-    }
+    if any fault in blamed { fault.silences(at) } { are_lines_tried(at, new_marks) }
+  }
+}
+
+spec fn are_lines_tried(at: Position, tried: Marks) -> Bool {
+  every other, mark in tried.by_key {
+    if other.row == at.row or other.column == at.column { mark != :untried }
   }
 }
 
@@ -225,9 +233,34 @@ fn Progress.apply(edit self, entry: Entry) -> Bool {
 }
 
 // What an earlier version of the page would show.
-fn Progress.earlier_marks(self) -> Marks { @new_marks.trusting(@build.passed()) }
+fn Progress.earlier_marks(self) -> Marks {
+  claim every at: Position { result.by_key.has(at) == @build.stacks.has(at) }
+  claim every at, stack in @build.stacks {
+    result.of(at)
+      == if @new_marks.of(at) == :untried and is_tested(stack) {
+        :responds
+      } else {
+        @new_marks.of(at)
+      }
+  }
+
+  @new_marks.trusting(@build.passed())
+}
 
 fn Progress.end_checkpoint(edit self, take last_marks: Marks) -> Bool {
+  proved require @build.next() is :checkpoint(_)
+  proved require every at: Position { last_marks.by_key.has(at) == @build.stacks.has(at) }
+  claim result == every at, _ in (old @build).stacks { last_marks.of(at) != :untried }
+  claim if result {
+    every at, _ in (old @build).stacks {
+      (last_marks.of(at) == :dead) == any fault in @build.repairs { fault.silences(at) }
+    }
+  }
+
+  claim if result and @build.next() == :finished {
+    every at, stack in (old @build).stacks { stack.has(:switch) and last_marks.of(at) == :responds }
+  }
+
   if not last_marks.is_complete() { return false }
   @done.push(@build.next())
   @build.record(last_marks.keys(:responds))
@@ -238,6 +271,7 @@ fn Progress.end_checkpoint(edit self, take last_marks: Marks) -> Bool {
 // Does these steps for as long as each is the one that's due, and returns whether any was.
 fn Progress.work_through(edit self, steps: [Step]) -> Bool {
   claim if result { is_blank(@new_marks) } else { identical(self, old self) }
+  claim if result and not @build.stacks.is_empty() { @build.next() != :finished }
   claim @build.working == (old @build).working and @build.layout == (old @build).layout
   claim every at: Position { @build.stacks.has(at) == (old @build).stacks.has(at) }
   claim every at, stack in @build.stacks {
