@@ -59,5 +59,6 @@ pub fn Marks.casts_doubt_on(self, at: Position) -> Bool {
     mark == :dead and (other.row == at.row or other.column == at.column)
   }
 
-  @keys(:dead).any(other => at.line(:row).has(other) or at.line(:column).has(other))
+  (row, column) = (at.line(:row), at.line(:column))
+  @by_key.any((other, mark) => mark == :dead and (row.has(other) or column.has(other)))
 }
