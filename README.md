@@ -12,18 +12,6 @@ It's written in Stet, whose pages are experimental, and has only been tried in C
     stet prove          # proves the claims
     stet release        # writes the site to site/dist
 
-## Questions for the owner
-
-- **Should every key be tried again after a repair?** Only those that were dead or were worked on
-  are asked for, which saves up to 60 tries a round. But if a pin or a wire fails after its other
-  keys have passed, their old marks rule it out, and the page goes on blaming one key's own parts
-  until they're marked dead. A key that a slip of the iron kills in the last round isn't noticed
-  either.
-- **Should a kit whose keymap differs from the legends be supported?** The page only knows a kit's
-  keys by their legends. So a macropad that's set to send Tab and Enter can still press buttons at a
-  checkpoint. Holding those keys back on every layout would stop that, and would make keyboard users
-  press F2 there too.
-
 ## Using it
 
 1. Choose a macropad, a numpad, an ortho 40% or a 60%. The first screen has a fault finder to play
@@ -32,16 +20,30 @@ It's written in Stet, whose pages are experimental, and has only been tried in C
    and **Undo** (Ctrl+Z) goes back. If you work ahead, tick off a row or a whole layer at once.
 3. At a checkpoint, click a key once if it types and again if it's dead. Or plug the kit into this
    computer and turn on **Mark keys as they type**, which works if its keymap matches the legends.
-   Ctrl, Shift, Alt and Meta count when they're let go, unless they were part of a shortcut. The
-   page can't tell the kit's Tab, Enter and Space from yours, so keys that the kit has don't work
-   its buttons here. If you need them, press F2, and press it again before you test the kit.
+   Ctrl, Shift, Alt and Meta count when they're let go, unless they were part of a shortcut.
 4. Do the repairs and test again. If one didn't help, the next suspect is tried, and whatever covers
    it comes off first. A key that has run out of suspects has its joints redone until the others
    have too, and then the search starts over.
 
-Your place is saved in the browser. A build from the page's first version is brought along, as far
-as today's rules allow its steps. It stops short if it put a part on a key between soldering a wire
-there and testing it, or started one key's search over while another's was unfinished.
+**Old marks.** After a repair, a key that has passed and wasn't worked on starts the checkpoint as
+working. That mark is *old*, and clicking the key, or typing it while keys mark themselves, gives it
+a new one. While a key is marked dead, the old marks in its row and its column go back to "not
+tried", since the repair may have broken the wiring that they share. **The rest respond** and **The
+rest are dead** mark just the keys that are to try at that moment, and a double click counts once.
+When every key has its switch, there are no old marks, and you press them all.
+
+**The kit's keys and yours.** The page can't tell them apart. So at a checkpoint, Tab, Shift+Tab,
+Space, either Enter and the keys on the kit's legends don't work its buttons, even in the question
+about a new build. If you need them, press F2, and press it again before you test the kit. The page
+knows a key only by its legend, so a kit that sends something else is marked by clicking, and the
+page can't tell a kit's F2 or Ctrl+Z from yours.
+
+**Saved builds.** Your place is saved in the browser. A checkpoint that an earlier version of the
+page ended stays ended, and a finished board stays finished. One that was left open, or that Undo
+goes back to, keeps your marks and may have more keys to try. A build from the page's first version
+stops short if it put a part on a key between soldering a wire there and testing it, or started one
+key's search over while another's was unfinished. Its marks include one for the key where each wire
+starts, which that version didn't ask for.
 
 The boards are typical kits, and not any maker's: a controller, through-hole diodes, hot-swap
 sockets, clip-in stabilizers and no plate. A socket covers one leg of its diode, and a switch covers
@@ -68,15 +70,17 @@ only tested.
   stabilizer, the step that tried it.
 - Proved: a key that's marked dead, even one that had passed, has to respond again before a socket
   or a switch is added to it. A repair may still replace one that it already has.
+- Proved: a key shows as responding without a new mark just when it has passed with the parts that
+  it has now, some key has no switch, and no key in its row or its column is marked dead.
 - Proved: a board isn't called finished until every key of the layout has all its parts tested, and
-  was marked as responding at the latest checkpoint. A key starts a checkpoint with that mark only
-  if it has passed with the parts that it has now. You can mark it dead if it has stopped.
+  was marked as responding after the last step of work. A board that an earlier version finished
+  may have had old marks among those.
 - Only tested: that a click marks the right key, that a typed key marks itself and no other, that
-  the kit's keys don't work the page at a checkpoint, and which keys have stabilizers. The tests
-  can't press the numpad's keys, Caps or the right-hand modifiers, so they only compare those keys'
-  codes with a list.
-- Only tested: that following the repairs always got to the end on simulated boards with hidden
-  faults.
+  the kit's keys, Tab, Enter and Space don't work the page at a checkpoint, and which keys have
+  stabilizers. The tests can't press the numpad's keys, Caps or the right-hand modifiers, so they
+  only compare those keys' codes with a list.
+- Only tested: that following the repairs, and trying only the keys that are asked for, always got
+  to the end with no fault left on simulated boards, whose faults appear between checkpoints.
 
 **A highlight marks the same physical hole from either side** (`highlights.stet`).
 
@@ -90,11 +94,14 @@ only tested.
   the nearest key or pin, and that fitting the controller rings all its pins.
 - Only tested: that the drawing turns to the step's side, and puts the rings on the holes.
 
-**A whole row or column is never blamed if a key on it works** (`diagnosis.stet`, `build.stet`).
+**A whole row or column is never blamed if a key on it works** (`diagnosis.stet`, `build.stet`,
+`journal.stet`).
 
 - Proved: a line's pin is never blamed if a key on it responded, nor a break if a key beyond it did.
   A checkpoint's repairs reach every dead key, and no working one. They never blame a stabilizer, or
   a part that isn't on the board, and nothing else is asked for until they've all been done.
+- Proved: no cause is listed, and no repair is chosen, until every key in each dead key's row and
+  column has a new mark. Repairs that an earlier version chose are kept as they were.
 - Proved: until a repair has failed, a diagnosis has the fewest faults that can explain the dead
   keys, for any pattern on any layout. The argument is in site/src/proofs/diagnosis.stet.
 - Proved: no failed repair is forgotten while some dead key has yet to have its diode replaced.
@@ -120,3 +127,4 @@ It's all in site/src.
 
 The page uses Stet's look, icons, dialog, shortcuts and extra/zoomable. It leaves extra/undo, whose
 history is kept in memory, because a build takes several evenings and Undo should outlast a reload.
+It asks about a new build in an `AlertDialog`, since `dialog.confirm` has no way to hold back keys.
