@@ -21,9 +21,37 @@ It's written in Stet, whose pages are experimental, and has only been tried in C
 3. At a checkpoint, click a key once if it types and again if it's dead. Or plug the kit into this
    computer and turn on **Mark keys as they type**, which works if its keymap matches the legends.
    Ctrl, Shift, Alt and Meta count when they're let go, unless they were part of a shortcut.
-4. Do the repairs and test again. If one didn't help, the next suspect is tried, and whatever covers
-   it comes off first. A key that has run out of suspects has its joints redone until the others
-   have too, and then the search starts over.
+4. Check each suspect, do its repair if it's bad, and test again. If one didn't help, the next
+   suspect is tried, and whatever covers it comes off first. A key that has run out of suspects has
+   its joints redone until the others have too, and then the search starts over.
+
+**Check first.** A *suspect* is the cause that a repair is for, and *its keys* are those that it
+would silence. Every repair card, "Take off" included, names its suspect and says how to check it
+without soldering. No card speaks of a repair that you didn't do. A diode's square pad has a square
+ring.
+
+**It's fine** clears the suspect, and a double click clears only one. The search counts it as a
+repair that failed, but it isn't a step or a repair, and nothing is drawn. If you've only cleared
+suspects since the checkpoint, and every dead key has one left, all the repairs are chosen again
+from the same marks. Otherwise just that repair is dropped, and its keys wait for the retest, which
+comes even if no work was done. A cleared suspect isn't asked for again until you choose it, one of
+its keys responds, or one of its keys runs out of suspects.
+
+**It's something else** lists the other causes, even those that were tried or cleared:
+
+- No power, a line's pin, or the break just past a line's last working key, if it would silence all
+  of the suspect's keys and none that responded.
+- For each of switch, socket and diode that all of those keys have, a bad joint at every one of
+  them, and a faulty part at every one. A key is left out of all these if any of its own parts has
+  been repaired since the checkpoint.
+
+The repairs for the cause that you choose come next, in soldering order. They replace the suspect's,
+and any waiting repair whose keys the cause would all silence. The suspect that you passed over may
+come up again, and so may one that you chose and then passed over, even if it had been cleared.
+
+Whatever you clear or choose, a dead key whose switch or socket has come off is tried again before
+that goes back on. "Turn the board over" goes by the card that you've just left. Undo takes back one
+clearing or choice, and shows the card before as it was.
 
 **Old marks.** After a repair, a key that has passed and wasn't worked on starts the checkpoint as
 working. That mark is *old*, and clicking the key, or typing it while keys mark themselves, gives it
