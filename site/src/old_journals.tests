@@ -78,3 +78,15 @@ test "a finish that's undone takes a new mark on every key" {
   expect tally(tab) == ["Checkpoint · 1 working · 0 dead · 8 to try"]
     and tab.is_disabled("Continue")
 }
+
+// The page wrote this before a suspect could be cleared or a cause chosen.
+const macropad_with_a_switch_off: Str = embed "old_saves/macropad_with_a_switch_off.json"
+
+test "a build that was left between taking a switch off and its repair goes on from there" {
+  tab = opened_from(macropad_with_a_switch_off)
+  expect heading(tab) == "Reflow the socket for “S”"
+  expect tab.texts(css(".tally")) == ["40 of 44 steps done"]
+  expect tab.is_visible("Turn the board over, like a page")
+  tab.click("Done")
+  expect tally(tab) == ["Checkpoint · 8 working · 0 dead · 1 to try"]
+}
