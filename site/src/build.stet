@@ -115,6 +115,9 @@ pub fn Build.next(self) -> Step {
     else :finished
 }
 
+// The cause that the next step is meant to repair, or to uncover.
+pub fn Build.suspect(self) -> Fault? { @repairs.first() }
+
 // This is none once every key that takes this part has a tested one.
 fn Build.next_for(self, part: Part) -> Step? {
   if @first_key(part, :loose) is some(at) { return :fit(part, at) }

@@ -1,5 +1,6 @@
 // What to do now, and the button that says it's done.
 import icons { Icon }
+import ./faults { Fault }
 import ./highlights
 import ./layouts { Layout }
 import ./outline
@@ -8,7 +9,7 @@ import ./session
 import ./steps { Step }
 import ./wording
 
-pub view StepCard(board: Pcb, step: Step, to_come: List<Step>) {
+pub view StepCard(board: Pcb, step: Step, suspect: Fault?, to_come: List<Step>) {
   live row = outline.rest_of_row(to_come)
   live layer = outline.rest_of_layer(to_come)
 
@@ -28,7 +29,18 @@ pub view StepCard(board: Pcb, step: Step, to_come: List<Step>) {
           }
         </p>
         <h1>{wording.title(board.layout, step)}</h1>
-        <p class="advice">{wording.advice(step)}</p>
+        if suspect is some(fault) {
+          <dl>
+            <dt>"Suspect"</dt>
+            <dd class="suspect">{wording.cause(board.layout, fault)}</dd>
+            <dt>"Check first"</dt>
+            <dd class="check">{wording.check(fault)}</dd>
+            <dt>"If it's bad"</dt>
+            <dd class="advice">{wording.advice(step)}</dd>
+          </dl>
+        } else {
+          <p class="advice">{wording.advice(step)}</p>
+        }
       </div>
       <div class="row" on.keydown.enter={if event.repeat { event.prevent_default() }}>
         <button class="primary" autofocus on.click={tick_off([step], event)}>

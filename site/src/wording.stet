@@ -58,6 +58,7 @@ pub fn cause(layout: Layout, fault: Fault) -> Text {
     :gap(axis, at) => "A break in {line_name(at.line(axis))} {stretch(layout, axis, at)}"
     :joint(:switch, at) => "A bent switch pin at {key_name(layout, at)}"
     :joint(part, at) => "A bad {part.name} joint at {key_name(layout, at)}"
+    :dud(:diode, at) => "A backwards or faulty diode at {key_name(layout, at)}"
     :dud(part, at) => "A faulty {part.name} at {key_name(layout, at)}"
   }
 }
@@ -75,7 +76,7 @@ pub fn advice(step: Step) -> Text {
     :fit(part, _) => part_words(part).fitting
     :try_stabilizer(_) => "Lift one stem. The other should rise with it, and both should drop by themselves. If they don't, reseat the wire now."
     :checkpoint(part) => part_words(part).testing
-    :remove(part, _) => "It covers the part that needs repair. Unplug USB. {part_words(part).removing} It goes back on once that part passes."
+    :remove(part, _) => "It covers the suspect part. Unplug USB. {part_words(part).removing} It goes back on once that part passes."
     :repair(fault) => "Unplug USB. {repair_advice(fault)}"
     :finished => "Press on the keycaps, and go and type something."
   }
@@ -87,8 +88,21 @@ fn repair_advice(fault: Fault) -> Text {
     :pin(line) => "Every key of this {line.axis.name} is dead, and they all go through the ringed pin. Melt its joint, and feed in a little fresh solder."
     :gap(axis, _) => "The {axis.name} is dead from here on. Solder a piece of insulated wire from one ringed hole to the other."
     :joint(part, _) => part_words(part).mending
-    :dud(:diode, _) => "A reflow didn't help, so it may be backwards or cracked. Unsolder it, drop in a new one with its band at the square pad, and tape that down."
-    :dud(part, _) => "Its contacts weren't the trouble, so the {part.name} itself may be faulty. Swap it for a spare."
+    :dud(:diode, _) =>
+      "Unsolder the diode, drop in a new one with its band at the square pad, and tape that down."
+    :dud(part, _) => "Swap the {part.name} for a spare."
+  }
+}
+
+// How to tell, without soldering, whether this is really the fault. A part's check is also shown
+// while that part is covered and another's holes are ringed, so it mustn't rely on the rings.
+pub fn check(fault: Fault) -> Text {
+  match fault {
+    :controller => "Plug in a cable that you know is good. The computer should list a keyboard, and a meter should show 3 to 5 volts between the ringed pins."
+    :pin(_) => "Look for a dull or cracked joint. With USB unplugged, a meter should beep between the top of the ringed pin and its pad."
+    :gap(_, _) => "With USB unplugged, test between the ringed holes with a meter. If it beeps, the track is whole."
+    :joint(part, _) => part_words(part).checking_joint
+    :dud(part, _) => part_words(part).checking_part
   }
 }
 
@@ -96,6 +110,8 @@ data PartWords {
   verb: Text,
   fitting: Text,
   testing: Text = "",
+  checking_joint: Text = "",
+  checking_part: Text = "",
   mending: Text = "",
   removing: Text = "",
 }
@@ -106,12 +122,16 @@ fn part_words(part: Part) -> PartWords {
       verb: "Solder",
       fitting: "Solder both legs, then snip them flush, because a switch will sit on these joints.",
       testing: "Plug in USB, and bridge each key's two switch holes with tweezers, or press its switch if it has one.",
+      checking_joint: "Look for a dull or cracked joint on either leg. If they're covered, unplug USB: a meter's diode test should read about 0.6 V from the socket's nearer tab to the row's pin.",
+      checking_part: "Look at the back: its black band should point at the square pad. With USB unplugged, a meter's diode test should conduct toward that pad, and not away from it.",
       mending: "Melt both joints with a touch of flux, until the solder wets the whole pad.",
     }
     :socket => PartWords {
       verb: "Solder",
       fitting: "With USB unplugged, lay it in the ringed holes, clear of the big middle one. Hold it flat with tweezers, and solder the tab at each end.",
       testing: "Plug in USB, and bridge the two contacts of each socket with tweezers, or press its switch if it has one. Keep the tips off the copper rings, which type even if the socket is loose.",
+      checking_joint: "Look at the socket's two tabs, on the back. Each should lie flat in its solder, and not move when you nudge it.",
+      checking_part: "Look for a cracked body, or contacts that have spread. With USB unplugged, a meter should beep between each contact and its tab.",
       mending: "Press the socket flat with tweezers, and melt the joint at each of its tabs.",
       removing: "Melt one tab at a time, and lift it gently.",
     }
@@ -123,6 +143,8 @@ fn part_words(part: Part) -> PartWords {
       verb: "Press in",
       fitting: "With USB unplugged, check that both pins are straight. Hold the socket from behind, and push the switch in square. It needs no solder.",
       testing: "Plug in USB, and press each switch.",
+      checking_joint: "Look into the socket from the back. Both of the switch's pins should show in it.",
+      checking_part: "With USB unplugged, hold a meter on the socket's two tabs. It should beep while you press the switch.",
       mending: "Pull the switch, straighten any pin that has folded under, and press it back in.",
       removing: "Pull it straight up.",
     }

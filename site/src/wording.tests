@@ -13,3 +13,10 @@ test "whatever work can follow a checkpoint says to unplug the board" (
     expect advice(step).contains("Unplug USB") or advice(step).contains("With USB unplugged")
   }
 }
+
+test "a part's replacement doesn't take an earlier repair for granted" {
+  expect advice(:repair(:dud(:diode, at(0, 0))))
+    == "Unplug USB. Unsolder the diode, drop in a new one with its band at the square pad, and tape that down."
+  expect advice(:repair(:dud(:socket, at(0, 0)))) == "Unplug USB. Swap the socket for a spare."
+  expect advice(:repair(:dud(:switch, at(0, 0)))) == "Unplug USB. Swap the switch for a spare."
+}
