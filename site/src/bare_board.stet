@@ -57,7 +57,7 @@ pub view KeyRect(board: Pcb, side: Side, at: Position, ...rect) {
 view Drilled(board: Pcb, side: Side, hole: Hole) {
   spot = board.spot(hole, side)
 
-  if hole is :pad(_, :cathode) {
+  if hole.has_square_pad() {
     <rect class="square-pad" x={spot.x - 11} y={spot.y - 11} width="22" height="22"/>
   }
 

@@ -128,7 +128,8 @@ fn holes_of(board: Pcb, part: Part, at: Position) -> List<Hole> {
   }
 }
 
-pub data Ring { center: Spot, radius: Int }
+// A round ring would hide a square pad's corners, so that pad's ring is square too.
+pub data Ring { center: Spot, radius: Int, is_square: Bool }
 
 pub fn rings(board: Pcb, step: Step, side: Side) -> List<Ring> {
   // A highlight marks the same physical hole from either side.
@@ -137,8 +138,11 @@ pub fn rings(board: Pcb, step: Step, side: Side) -> List<Ring> {
     is_over(result[i].center, board.locate(hole), side, board.width)
   }
 
-  holes_for(board, step)
-    .map(hole => Ring { center: board.spot(hole, side), radius: hole.radius() + 9 })
+  holes_for(board, step).map(hole => Ring {
+    center: board.spot(hole, side),
+    radius: hole.radius() + if hole.has_square_pad() { 12 } else { 9 },
+    is_square: hole.has_square_pad(),
+  })
 }
 
 // The spot is as far from the top edge and from the USB edge as the point is. The USB edge is on

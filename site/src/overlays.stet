@@ -7,7 +7,7 @@ import ./layouts { Key }
 import ./marks { Mark, Marks }
 import ./matrix { Position }
 import ./pcb { Pcb }
-import ./sides { Side }
+import ./sides { Side, Spot }
 import ./steps { Step }
 
 pub view Highlight(board: Pcb, side: Side, step: Step) {
@@ -19,12 +19,22 @@ pub view Highlight(board: Pcb, side: Side, step: Step) {
     <g class="rings">
       for i, ring in highlights.rings(board, step, side) key i {
         <g>
-          <circle class="halo" cx={ring.center.x} cy={ring.center.y} r={ring.radius + 6}/>
-          <circle class="ring" cx={ring.center.x} cy={ring.center.y} r={ring.radius}/>
+          if ring.is_square {
+            // A wider halo would tint the diode's band.
+            <Square class="halo" center={ring.center} reach={ring.radius}/>
+            <Square class="ring" center={ring.center} reach={ring.radius}/>
+          } else {
+            <circle class="halo" cx={ring.center.x} cy={ring.center.y} r={ring.radius + 6}/>
+            <circle class="ring" cx={ring.center.x} cy={ring.center.y} r={ring.radius}/>
+          }
         </g>
       }
     </g>
   </g>
+}
+
+view Square(center: Spot, reach: Int, ...rect) {
+  <rect x={center.x - reach} y={center.y - reach} width={reach * 2} height={reach * 2} .../>
 }
 
 // The track that a fault cuts off, to each key that it silences.

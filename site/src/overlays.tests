@@ -17,10 +17,8 @@ fn expect_rings(tab: BrowserTab, side: Side, board_width: Int, holes: [(Int, Int
     expect tab.texts(css(".up .stamp")) == [shown.title]
     expect tab.attribute(css(".up .substrate"), "width") == "{board_width}"
     expect ring_centers(tab) == spots.map(((x, y)) => "{x},{y}")
-    for (x, y) in spots {
-      expect tab.count(css(".up .hole[cx='{x}'][cy='{y}']")) == 1
-      expect tab.count(css(".up .halo[cx='{x}'][cy='{y}']")) == 1
-    }
+    expect ring_centers(tab, layer: "halo") == ring_centers(tab)
+    for (x, y) in spots { expect tab.count(css(".up .hole[cx='{x}'][cy='{y}']")) == 1 }
 
     tab.click("Flip")
   }
@@ -85,4 +83,28 @@ test "all of the controller's pins are ringed while it's seated and soldered" {
   (step, side) = each((Step.place_controller, Side.front), (Step.solder_controller, Side.back))
   pins = [88, 208].flat_map(y => List.filled_by(12, slot => (92 + 28 * slot, y)))
   expect_rings(resumed(:macropad, step), side, narrow, pins)
+}
+
+test "a diode's square pad has a square ring, which leaves the pad in view" {
+  key = at(0, 0)
+  (step, diodes) = each(
+    (Step.place_diodes(0), 3),
+    (Step.fit(:diode, key), 1),
+    (Step.repair(:joint(:diode, key)), 1),
+    (Step.repair(:dud(:diode, key)), 1),
+  )
+
+  tab = if step.is_repair() {
+    opened(journal_with_dead(:macropad, :diode, [key], step))
+  } else {
+    resumed(:macropad, step)
+  }
+
+  for _ in Side.all {
+    expect tab.count(css(".up .square-pad[y='{418 - 11}'][height='22']")) == 3
+    expect tab.count(css(".up rect.ring[y='{418 - 18}'][height='36']")) == diodes
+    expect tab.count(css(".up circle.ring[cy='342']")) == diodes
+    expect tab.count(css(".up .ring")) == 2 * diodes
+    tab.click("Flip")
+  }
 }

@@ -30,11 +30,19 @@ pub fn started(layout: Str) -> BrowserTab {
 pub fn heading(tab: BrowserTab) -> Text { tab.texts(css("h1")).join(" and ") }
 
 // Where the rings are on the side that's facing up.
-pub fn ring_centers(tab: BrowserTab) -> List<Text> {
-  List.filled_by(tab.count(css(".up .ring")), i => {
-    ring = css(".up .rings > g:nth-child({i + 1}) .ring")
-    ["cx", "cy"].map(name => tab.attribute(ring, name) else "?").join(",")
+pub fn ring_centers(tab: BrowserTab, layer: Str = "ring") -> List<Text> {
+  List.filled_by(tab.count(css(".up .{layer}")), i => {
+    shape = ".up .rings > g:nth-child({i + 1}) .{layer}"
+    if measure(tab, shape, "width") is some(width) {
+      ["x", "y"].map(name => "{(measure(tab, shape, name) else 0) + width / 2}").join(",")
+    } else {
+      ["cx", "cy"].map(name => tab.attribute(css(shape), name) else "?").join(",")
+    }
   })
+}
+
+fn measure(tab: BrowserTab, shape: Str, name: Str) -> Int? {
+  (try tab.attribute(css(shape), name)).to_int()
 }
 
 pub fn tally(tab: BrowserTab) -> List<Text> { tab.texts(css(".words .eyebrow")) }

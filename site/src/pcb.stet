@@ -37,6 +37,9 @@ pub fn Hole.radius(self) -> Int {
   }
 }
 
+// A diode's band goes at its square pad.
+pub fn Hole.has_square_pad(self) -> Bool { self is :pad(_, :cathode) }
+
 pub type Pcb {
   pub readonly layout: Layout,
   pub readonly width: Int,

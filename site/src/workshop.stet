@@ -79,7 +79,12 @@ pub view Workshop(progress: Progress) {
           suspects={@suspects}
         />
         :finished => <FinishCard layout={@layout} done={progress.done}/>
-        else => <StepCard board={@board} step={@step} suspect={progress.build.suspect()} to_come={@to_come}/>
+        else => <StepCard
+          board={@board}
+          step={@step}
+          suspect={progress.build.suspect()}
+          to_come={@to_come}
+        />
       }
     </div>
     <Plan layout={@layout} done={progress.done} to_come={@to_come}/>
