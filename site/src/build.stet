@@ -18,7 +18,10 @@ pub type Build {
   // The keys that responded at the latest checkpoint.
   pub readonly working: List<Position> = [],
   pub readonly repairs: List<Fault> = [],
+  // The suspects that have been repaired or cleared, and haven't brought a key back.
   tried: List<Fault> = [],
+  // Whether clearing suspects is all that has happened since the latest checkpoint.
+  has_only_cleared: Bool = false,
 }
   // No key of the layout is left out, and nor is any wide or tall key's stabilizer.
   claim every key in @layout.keys() {
@@ -46,13 +49,8 @@ pub type Build {
 
   claim diagnosis.blames_keys_once(@repairs)
 
-  // A dead key doesn't count as having passed. Taking its parts off can uncover one that passed
-  // earlier, but only on the way to a repair, after which it has to be tried again.
-  claim every at, stack in @stacks {
-    if stack.has_passed() and not @working.has(at) {
-      any fault in @repairs { fault.culprit() is some((_, key)) and key == at }
-    }
-  }
+  // A dead key doesn't count as having passed, even with its outer parts taken off.
+  claim every at, stack in @stacks { @working.has(at) or not stack.has_passed() }
 
 pub fn Build.new(layout: Layout) -> Build {
   claim result.layout == layout and result.controller == :missing
@@ -223,7 +221,12 @@ pub fn Build.advance(edit self) {
     }
     :fit(part, at) => @stacks[at].set(part, :fitted)
     :try_stabilizer(at) => @stacks[at].set(:stabilizer, :tested)
-    :remove(part, at) => @stacks[at].set(part, :missing)
+    :remove(part, at) => {
+      @stacks[at].set(part, :missing)
+
+      // The repair may yet be dropped, and the key mustn't then pass on what this has uncovered.
+      @stacks[at].record_test(false)
+    }
     :repair(fault) => {
       if fault.culprit() is some((part, at)) {
         @stacks[at].set(part, if fault is :dud(:diode, _) { :loose } else { :fitted })
@@ -236,7 +239,22 @@ pub fn Build.advance(edit self) {
       @repairs.retain(other => other != fault)
       @tried.push(fault)
     }
-    :checkpoint(_) | :finished => {}
+    :checkpoint(_) | :finished => return
+  }
+
+  @has_only_cleared = false
+}
+
+// Notes that the suspect has been checked, and is fine.
+pub fn Build.clear(edit self) {
+  fault = @suspect() else return
+  @tried.push(fault)
+  pattern = pattern_of(@stacks, @working)
+  if @has_only_cleared
+      and not pattern.dead().any(key => diagnosis.has_run_out(pattern, key, @tried)) {
+    @repairs = diagnosis.diagnose(pattern, @tried)
+  } else {
+    @repairs.retain(other => other != fault)
   }
 }
 
@@ -294,6 +312,7 @@ pub fn Build.record(edit self, working: [Position]) {
   @repairs = @suspects(working)
   @tried = diagnosis.worth_remembering(pattern_of(@stacks, working), @tried)
   @working = working
+  @has_only_cleared = true
   for at, edit stack in @stacks {
     invariant every key, other in @stacks {
       if _rest.has(key) { other.has(:diode) } else { other.has_passed() == working.has(key) }

@@ -87,3 +87,39 @@ test "a bad diode is found, though its row and its column are both broken just b
     mishap_at(:gap(:row, at(1, 0)), 3, round: 2),
   ])
 }
+
+// A macropad on which just these keys were dead at this part's checkpoint.
+fn with_dead(part: Part, dead: [Position]) -> Build {
+  var build = built_up_to(:macropad, part)
+  build.record(build.layout.positions().filter(key => not dead.has(key)))
+  build
+}
+
+test "clearing a suspect chooses all the repairs again, as if its repair had failed" {
+  (s, x) = (at(1, 1), at(2, 1))
+  var build = with_dead(:diode, [s, x])
+  expect build.repairs == [:gap(:column, s)]
+  build.clear()
+  expect build.repairs == [:joint(:diode, s), :joint(:diode, x)]
+  build.clear()
+  expect build.repairs == [:dud(:diode, s), :joint(:diode, x)]
+}
+
+test "once one dead key has no suspect left, clearing leaves the other repairs as they are" {
+  (q, s) = (at(0, 0), at(1, 1))
+  var build = with_dead(:diode, [q, s])
+  for _ in 0..2 { build.clear() }
+  expect build.repairs == [:joint(:diode, s)]
+  build.clear()
+  expect build.next() == :checkpoint(:diode)
+}
+
+test "a part that came off for a suspect that's then cleared stays off until its key is tried" {
+  s = at(1, 1)
+  (cleared, removed, waiting) = each((2, 1, Part.socket), (4, 1, Part.socket), (4, 2, Part.diode))
+  var build = with_dead(:switch, [s])
+  for _ in 0..cleared { build.clear() }
+  for _ in 0..removed { build.advance() }
+  build.clear()
+  expect build.next() == :checkpoint(waiting) and not build.passed().has(s)
+}

@@ -111,8 +111,13 @@ pub fn worth_remembering(pattern: Pattern, tried: [Fault]) -> List<Fault> {
     }
   }
 
-  is_stumped = pattern.dead().all(key => key_suspects(pattern, key).all(fault => tried.has(fault)))
+  is_stumped = pattern.dead().all(key => has_run_out(pattern, key, tried))
   if is_stumped { [] } else { tried.filter(fault => pattern.allows(fault)) }
+}
+
+// Whether all that could be wrong with this dead key has been tried.
+pub fn has_run_out(pattern: Pattern, key: Probe, tried: [Fault]) -> Bool {
+  key_suspects(pattern, key).all(fault => tried.has(fault))
 }
 
 // Fewer faults are likelier. Among as many, a bad joint is likelier than a broken track.

@@ -16,6 +16,7 @@ pub type Entry =
   | ended_checkpoint
   // An earlier version of the page ended a checkpoint, and trusted every key that had passed.
   | ended_on_old_marks
+  | cleared(suspect: Fault)
 
 pub Entry is Json
 
@@ -32,6 +33,8 @@ pub Journal is Json {
 pub type Progress {
   pub readonly build: Build,
   pub readonly done: List<Step>,
+  // The step on the card before this one, whether or not it was done.
+  pub readonly just_left: Step? = none,
   // The marks that the builder has made at this checkpoint. Every other key is untried here.
   pub readonly new_marks: Marks,
 }
@@ -71,7 +74,7 @@ spec fn vouches_for(entry: Entry, part: Part, at: Position) -> Bool {
   match entry {
     :did(steps) => part == :stabilizer and steps.has(:try_stabilizer(at))
     :marked(keys, mark) => part != :stabilizer and mark == :responds and keys.has(at)
-    :ended_checkpoint | :ended_on_old_marks => false
+    :ended_checkpoint | :ended_on_old_marks | :cleared(_) => false
   }
 }
 
@@ -223,6 +226,7 @@ fn Progress.apply(edit self, entry: Entry) -> Bool {
 
   match entry {
     :did(steps) => return @work_through(steps)
+    :cleared(suspect) => return @clear(suspect)
     _ if @build.next() is not :checkpoint(_) => return false
     :marked(keys, mark) => @new_marks.set(keys, mark)
     :ended_checkpoint => return @end_checkpoint(@marks())
@@ -263,6 +267,7 @@ fn Progress.end_checkpoint(edit self, take last_marks: Marks) -> Bool {
 
   if not last_marks.is_complete() { return false }
   @done.push(@build.next())
+  @just_left = @build.next()
   @build.record(last_marks.keys(:responds))
   @new_marks = no_marks(@build)
   true
@@ -287,9 +292,18 @@ fn Progress.work_through(edit self, steps: [Step]) -> Bool {
     if step != @build.next() or step is :checkpoint(_) | :finished { break }
     @build.advance()
     @done.push(step)
+    @just_left = step
   }
 
   if @done.size == done_before { return false }
+  @new_marks = no_marks(@build)
+  true
+}
+
+fn Progress.clear(edit self, suspect: Fault) -> Bool {
+  if @build.suspect() != suspect { return false }
+  @just_left = @build.next()
+  @build.clear()
   @new_marks = no_marks(@build)
   true
 }

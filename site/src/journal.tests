@@ -150,3 +150,15 @@ test "a checkpoint can't be ended by an earlier version's rules from now on" {
   journal.add(:ended_on_old_marks)
   expect journal.replay().build.next() == :checkpoint(:diode)
 }
+
+test "a suspect that two tabs clear is only cleared once, and isn't a step" {
+  joint = Fault.joint(:diode, at(1, 1))
+  var journal = journal_with_dead(:macropad, :diode, [at(1, 1)], :repair(joint))
+  before = journal.replay()
+  for _ in 0..2 { journal.add(:cleared(joint)) }
+  after = journal.replay()
+  expect after.build.repairs == [:dud(:diode, at(1, 1))]
+  expect after.done == before.done and after.build.stacks == before.build.stacks
+  journal.undo()
+  expect journal.replay() == before
+}

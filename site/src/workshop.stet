@@ -23,7 +23,7 @@ pub view Workshop(progress: Progress) {
   live suspects = progress.suspects()
   live work_side = highlights.side_for(@step)
   live side = if controls.is_peeking { @work_side.other() } else { @work_side }
-  live must_turn = progress.done.last() is some(last) and highlights.side_for(last) != @work_side
+  live must_turn = progress.just_left is some(last) and highlights.side_for(last) != @work_side
 
   fn click_key(at: Position) { session.note(:marked([at], @marks.of(at).after_click())) }
 
