@@ -30,7 +30,7 @@
 .panel .words { flex: 1 1 20rem; display: grid; gap: 0.75rem; align-content: space-between; min-width: 0; }
 .panel :is(h1, h2) { margin: 0.15rem 0 0.35rem; font-size: clamp(1.2rem, 4vw, 1.5rem); line-height: 1.2; }
 .panel p { margin: 0; }
-.panel.repair { border-color: var(--destructive); }
+.panel.repair { min-height: 16.75rem; border-color: var(--destructive); }
 .panel.repair .eyebrow { color: var(--destructive); }
 
 .advice { max-width: 42rem; color: var(--muted-foreground); }

@@ -15,6 +15,7 @@ pub view CheckpointCard(
   part: Part,
   marks: Marks,
   is_asking_again: Bool,
+  follows_a_repair: Bool,
   suspects: List<Fault>,
 ) {
   live untried = marks.keys(:untried)
@@ -81,7 +82,8 @@ pub view CheckpointCard(
       <Findings layout={board.layout} suspects={suspects}/>
     } else if is_asking_again {
       <p class="again" role="status">
-        "A repair can break the wiring that keys share, so try each dead key's row and column again."
+        if follows_a_repair { "A repair can break" } else { "Handling the board can break" }
+        " the wiring that keys share, so try each dead key's row and column again."
       </p>
     } else if part != :switch {
       <Tweezers board={board} has_socket={part == :socket}/>

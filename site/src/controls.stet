@@ -18,11 +18,12 @@ var listener = shortcuts.Listener()
 var lone_modifier: Position? = none
 
 live step = session.progress.map(progress => progress.build.next())
+live suspect = session.progress?.build.suspect()
 live is_at_checkpoint = @step is some(:checkpoint(_))
 pub live is_guarding = @is_at_checkpoint and @kit_keys != :work_the_page
 
 task start_each_step_afresh {
-  restart on @step
+  restart on @step, @suspect
 
   @is_peeking = false
   @kit_keys = :do_nothing

@@ -119,6 +119,11 @@ pub fn Progress.is_asking_again(self) -> Bool {
   @old_marks().any(at => shown.of(at) == :untried)
 }
 
+// Whether any repair has been done since the last checkpoint ended.
+pub fn Progress.follows_a_repair(self) -> Bool {
+  @done.last_where(step => step is :repair(_) | :checkpoint(_)) is some(:repair(_))
+}
+
 // The keys that the checkpoint started with as responding. Pressing switches is quick, and no later
 // test would catch what the last repair broke, so there are none once every key has its switch.
 fn Progress.old_marks(self) -> List<Position> {

@@ -24,7 +24,7 @@ pub fn chapters(done: [Step], to_come: [Step]) -> List<Chapter> {
   var found = List<Chapter>()
   for index, step in done + to_come {
     topic = topic_of(step) else continue
-    if found.last()?.topic != topic { found.push(Chapter { topic }) }
+    if found.last()?.topic != topic or step is :checkpoint(_) { found.push(Chapter { topic }) }
     edit chapter = found[found.size - 1]
     chapter.steps.push(step)
     if index < done.size { chapter.done_count += 1 }

@@ -3,6 +3,7 @@ import test_tabs { BrowserTab, css, open_tab }
 import ./helpers
 import ./journal { Journal }
 import ./layouts { Layout }
+import ./parts { Part }
 import ./session { Saved }
 import ./steps { Step }
 
@@ -57,3 +58,14 @@ pub fn mark_dead(tab: BrowserTab, legends: [Str]) {
     if not tab.is_disabled("The rest respond") { tab.click("The rest respond") }
   }
 }
+
+// Opens on the first repair, after just these keys were dead at a part's checkpoint.
+pub fn repairing(layout: Layout, part: Part, legends: [Str]) -> BrowserTab {
+  dead = layout.keys().filter(key => legends.has(key.legend)).map(key => key.at)
+  var log = helpers.journal_up_to(layout, :checkpoint(part))
+  log.entries += [:marked(layout.positions(), :responds), :marked(dead, :dead), :ended_checkpoint]
+  opened(log)
+}
+
+// The steps of the plan's current chapter of repairs.
+pub fn repairs(tab: BrowserTab) -> List<Text> { tab.texts(css(".repairs li")) }

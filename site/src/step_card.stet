@@ -18,6 +18,10 @@ pub view StepCard(board: Pcb, step: Step, suspect: Fault?, to_come: List<Step>) 
     if click.click_count != 2 { session.note(:did(finished)) }
   }
 
+  fn clear(fault: Fault, click: PointerEvent) {
+    if click.click_count < 2 { session.note(:cleared(fault)) }
+  }
+
   <section class="panel" class.repair={step.is_repair()} aria-label="This step">
     <div class="words">
       <div aria-live="polite">
@@ -43,9 +47,13 @@ pub view StepCard(board: Pcb, step: Step, suspect: Fault?, to_come: List<Step>) 
         }
       </div>
       <div class="row" on.keydown.enter={if event.repeat { event.prevent_default() }}>
-        <button class="primary" autofocus on.click={tick_off([step], event)}>
+        // The key gives this button the focus when a repair's own buttons go.
+        <button key={step.is_repair()} class="primary" autofocus on.click={tick_off([step], event)}>
           <Icon name={icons.check}/>"Done"
         </button>
+        if suspect is some(fault) {
+          <button on.click={clear(fault, event)}>"It's fine"</button>
+        }
         if @row.size > 1 {
           <button on.click={tick_off(@row, event)}>"Finished this row"</button>
         }

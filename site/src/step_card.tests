@@ -1,6 +1,7 @@
 import test_tabs { BrowserTab, css }
 import ./helpers { at, journal_with_dead, row_pin }
-import ./page_helpers { opened, resumed }
+import ./layouts { Layout }
+import ./page_helpers { causes, heading, mark_dead, opened, repairing, repairs, resumed, tally }
 
 with test_tabs
 
@@ -39,4 +40,86 @@ test "so does each card that repairs the wiring" {
 
 test "a step that isn't a repair has no suspect" {
   expect named_suspect(resumed(:macropad, :fit(:socket, at(0, 0)))) == []
+}
+
+const turn_over = "Turn the board over, like a page"
+
+test "a good track gets no wire, and two bent pins are found without another test" {
+  set_time_limit(120s)
+  tab = repairing(:sixty, :switch, ["D", "C"])
+  expect heading(tab) == "Bridge column 4 between “E” and “D”"
+  expect tab.has_text(css(".check"), "test between the ringed holes with a meter")
+  tab.click("It's fine")
+  expect heading(tab) == "Reseat the switch for “D”" and tab.is_visible(turn_over)
+  tab.click("Done")
+  expect heading(tab) == "Reseat the switch for “C”" and not tab.is_visible(turn_over)
+  tab.click("Done")
+  expect tally(tab) == ["Checkpoint · 0 working · 0 dead · 61 to try"]
+  for label in ["The rest respond", "Continue"] { tab.click(label) }
+  expect tab.texts(css(".panel .eyebrow")) == ["Finished · 61 keys · 4 checkpoints · 2 repairs"]
+  expect tab.texts(css(".tally")) == ["206 of 206 steps done"] and tab.count(css(".bridge")) == 0
+}
+
+test "a suspect that's cleared after some work waits for the retest, and isn't asked for again" {
+  set_time_limit(120s)
+  tab = repairing(:macropad, :diode, ["Q", "S"])
+  for label in ["Done", "It's fine"] { tab.click(label) }
+  expect tally(tab) == ["Checkpoint · 7 working · 0 dead · 2 to try"]
+  mark_dead(tab, ["S"])
+  expect causes(tab) == ["A backwards or faulty diode at “S” 1 key"]
+  tab.click("Start repairs")
+  expect heading(tab) == "Replace the diode for “S”"
+  expect not tab.texts(css(".panel")).join("").lower_ascii().contains("reflow")
+}
+
+test "a clearing outlasts a reload, can be undone, and ends in a retest if no suspect is left" {
+  set_time_limit(120s)
+  tab = repairing(:macropad, :diode, ["S"])
+  tab.double_click("It's fine")
+  expect heading(tab) == "Replace the diode for “S”"
+  tab.reload()
+  expect heading(tab) == "Replace the diode for “S”"
+  tab.click("Undo")
+  expect heading(tab) == "Reflow the diode for “S”"
+  for _ in 0..2 { tab.click("It's fine") }
+  expect tally(tab) == ["Checkpoint · 8 working · 0 dead · 1 to try"] and tab.is_visible(turn_over)
+  expect tab.texts(css(".tally")) == ["15 of 36 steps done"]
+  expect tab.texts(css(".chapter.done .name")).last() == "Test the diodes"
+  expect tab.texts(css("[aria-current=step] .name")) == ["Test the diodes"]
+  mark_dead(tab, ["S"])
+  tab.click("Start repairs")
+  expect heading(tab) == "Reflow the diode for “S”"
+}
+
+test "a retest that follows no repair doesn't speak of one" {
+  tab = repairing(:macropad, :diode, ["S"])
+  for label in ["It's fine", "It's fine", "The rest are dead"] { tab.click(label) }
+  expect tab.texts(css(".again")) == [
+    "Handling the board can break the wiring that keys share, so try each dead key's row and column again.",
+  ]
+}
+
+test "a look at the other side ends with the suspect, though the same switch has to come off" {
+  tab = opened(journal_with_dead(:macropad, :switch, [at(1, 1)], :remove(:switch, at(1, 1))))
+  for label in ["Flip", "It's fine"] { tab.click(label) }
+  expect heading(tab) == "Take off the switch for “S”"
+  expect named_suspect(tab) == ["A faulty socket at “S”"]
+  expect tab.texts(css(".up .stamp")) == ["Front"] and not tab.is_visible(turn_over)
+}
+
+test "leaning on Enter clears only one suspect" {
+  tab = repairing(:macropad, :switch, ["S"])
+  tab.press("tab")
+  expect tab.is_focused("It's fine")
+  tab.key_down("enter")
+  tab.key_repeat("enter")
+  tab.key_up("enter")
+  expect repairs(tab) == ["Replace the switch for “S”"]
+}
+
+test "the focus goes to Done when the last suspect is cleared and there's a part to solder" {
+  tab = repairing(:macropad, :diode, ["Q", "S"])
+  for label in ["It's fine", "Done"] { tab.click(label) }
+  tab.press_in("It's fine", "space")
+  expect heading(tab) == "Solder the diode for “Q”" and tab.is_focused("Done")
 }

@@ -5,6 +5,9 @@ main {
   gap: 0.75rem;
 }
 
+/* A repair's card says more, so the board makes room for it. */
+main.repairing { --board-height: clamp(13rem, 100dvh - 29rem, 34rem); }
+
 @media (max-width: 60rem) {
   main { grid-template-columns: minmax(0, 1fr); }
 }

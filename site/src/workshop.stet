@@ -27,7 +27,7 @@ pub view Workshop(progress: Progress) {
 
   fn click_key(at: Position) { session.note(:marked([at], @marks.of(at).after_click())) }
 
-  <main>
+  <main class.repairing={@step.is_repair()}>
     <div class="work">
       <Bench
         board={@board}
@@ -76,6 +76,7 @@ pub view Workshop(progress: Progress) {
           part={part}
           marks={@marks}
           is_asking_again={progress.is_asking_again()}
+          follows_a_repair={progress.follows_a_repair()}
           suspects={@suspects}
         />
         :finished => <FinishCard layout={@layout} done={progress.done}/>
