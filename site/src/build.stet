@@ -2,6 +2,7 @@
 //
 // There's no fixed list of steps. Each one is worked out from the state of the board, so a part
 // that a repair has taken off is asked for again by the same rule that asked for it the first time.
+import ./causes { Cause }
 import ./diagnosis
 import ./faults { Fault, Pattern, Probe }
 import ./highlights
@@ -20,6 +21,8 @@ pub type Build {
   pub readonly repairs: List<Fault> = [],
   // The suspects that have been repaired or cleared, and haven't brought a key back.
   tried: List<Fault> = [],
+  // The keys that have had one of their own parts repaired since the latest checkpoint.
+  mended: List<Position> = [],
   // Whether clearing suspects is all that has happened since the latest checkpoint.
   has_only_cleared: Bool = false,
 }
@@ -230,6 +233,7 @@ pub fn Build.advance(edit self) {
     :repair(fault) => {
       if fault.culprit() is some((part, at)) {
         @stacks[at].set(part, if fault is :dud(:diode, _) { :loose } else { :fitted })
+        @mended.push(at)
       }
 
       for at, edit stack in @stacks {
@@ -256,6 +260,22 @@ pub fn Build.clear(edit self) {
   } else {
     @repairs.retain(other => other != fault)
   }
+}
+
+// What could be wrong, if it isn't the suspect.
+pub fn Build.other_causes(self) -> List<Cause> {
+  suspect = @suspect() else return []
+  causes.other_than(suspect, pattern_of(@stacks, @working), @stacks, @mended)
+}
+
+// Puts this cause's repairs in place of the suspect's. Returns false if it isn't one of the others.
+pub fn Build.choose(edit self, cause: Cause) -> Bool {
+  if not @other_causes().has(cause) { return false }
+  unexplained = @stacks.keys().filter(at => not cause.silences(at))
+  @repairs = cause.faults + @repairs[1..].filter(fault => unexplained.any(at => fault.silences(at)))
+  @tried.retain(fault => not cause.faults.has(fault))
+  @has_only_cleared = false
+  true
 }
 
 // Whether this step solders one end of a wire to this key.
@@ -312,6 +332,7 @@ pub fn Build.record(edit self, working: [Position]) {
   @repairs = @suspects(working)
   @tried = diagnosis.worth_remembering(pattern_of(@stacks, working), @tried)
   @working = working
+  @mended = []
   @has_only_cleared = true
   for at, edit stack in @stacks {
     invariant every key, other in @stacks {

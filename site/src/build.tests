@@ -123,3 +123,62 @@ test "a part that came off for a suspect that's then cleared stays off until its
   build.clear()
   expect build.next() == :checkpoint(waiting) and not build.passed().has(s)
 }
+
+test "a choice drops the repairs whose keys it would all silence, and keeps the others" {
+  (a, s, d, c) = (at(1, 0), at(1, 1), at(1, 2), at(2, 2))
+  var build = with_dead(:diode, [a, s, d, c])
+  for _ in 0..3 { build.clear() }
+  expect build.repairs == [a, s, d, c].map(key => Fault.joint(:diode, key))
+  expect build.choose(Cause { faults: [row_pin(1)] })
+  expect build.repairs == [row_pin(1), :joint(:diode, c)]
+}
+
+test "after a choice, clearing a suspect drops just its own repair" {
+  var build = with_dead(:diode, [at(1, 0), at(1, 1), at(1, 2)])
+  duds = [at(1, 0), at(1, 1), at(1, 2)].map(key => Fault.dud(:diode, key))
+  expect build.choose(Cause { faults: duds })
+  build.clear()
+  expect build.repairs == duds[1..]
+}
+
+test "whatever covers a chosen part comes off first, a key at a time" {
+  (s, x) = (at(1, 1), at(2, 1))
+  var build = with_dead(:switch, [s, x])
+  expect build.choose(Cause { faults: [:joint(:diode, s), :joint(:diode, x)] })
+  expect build.forecast()[..7] == [
+    :remove(:switch, s), :remove(:socket, s), :repair(:joint(:diode, s)),
+    :remove(:switch, x), :remove(:socket, x), :repair(:joint(:diode, x)),
+    :checkpoint(:diode),
+  ]
+}
+
+test "a switch that's off stays off until its key is tried, though the wiring is then chosen" {
+  c = at(2, 2)
+  var build = with_dead(:switch, [c])
+  expect build.choose(Cause { faults: [:joint(:socket, c)] })
+  build.advance()
+  expect build.choose(Cause { faults: [:gap(:row, c)] })
+  expect build.forecast()[..3] == [:repair(:gap(:row, c)), :checkpoint(:socket), :fit(:switch, c)]
+}
+
+test "a suspect that's passed over comes up again, even one that was cleared before it was chosen" {
+  s = at(1, 1)
+  var build = with_dead(:socket, [s])
+  build.clear()
+  for fault in [Fault.joint(:socket, s), Fault.dud(:socket, s)] {
+    expect build.choose(Cause { faults: [fault] })
+  }
+
+  build.advance()
+  build.record(build.working)
+  expect build.repairs == [:joint(:socket, s)]
+}
+
+test "a key is left out of every part's causes once any part of its own has been repaired" {
+  var build = with_dead(:switch, [at(0, 0), at(1, 0), at(1, 1), at(1, 2), at(2, 0)])
+  expect build.choose(build.other_causes()[1]) and build.suspect() == :joint(:switch, at(1, 0))
+  for _ in 0..3 { build.advance() }
+  expect build.suspect() == helpers.column_pin(0)
+  expect build.other_causes().last()?.faults
+    == [Fault.dud(:diode, at(0, 0)), :dud(:diode, at(2, 0))]
+}

@@ -188,6 +188,14 @@ fn line_suspects(pattern: Pattern, axis: Axis, tried: [Fault]) -> List<Fault> {
   lines.filter_map(line => wiring_faults(pattern, line).first_where(fault => not tried.has(fault)))
 }
 
+// All that could be wrong with the power and with each row and column, tried or not.
+pub fn shared_faults(pattern: Pattern) -> List<Fault> {
+  positions = pattern.keys.map(key => key.at)
+  lines = matrix.lines_through(positions, :row) + matrix.lines_through(positions, :column)
+  power: List<Fault> = if pattern.allows(:controller) { [:controller] } else { [] }
+  power + lines.flat_map(line => wiring_faults(pattern, line))
+}
+
 // A line's pin if all its keys are dead, and then a gap just past its last working key.
 fn wiring_faults(pattern: Pattern, line: Line) -> List<Fault> {
   claim every fault in result { fault.line() == line and pattern.allows(fault) }

@@ -2,6 +2,7 @@
 // usual rules, so no saved text can lead to a state that they forbid, and Undo just drops an entry.
 import json { Json }
 import ./build { Build }
+import ./causes { Cause }
 import ./layouts { Layout }
 import ./marks { Mark, Marks }
 import ./matrix { Position }
@@ -17,6 +18,7 @@ pub type Entry =
   // An earlier version of the page ended a checkpoint, and trusted every key that had passed.
   | ended_on_old_marks
   | cleared(suspect: Fault)
+  | chose(cause: Cause, passed_over: Fault)
 
 pub Entry is Json
 
@@ -74,7 +76,7 @@ spec fn vouches_for(entry: Entry, part: Part, at: Position) -> Bool {
   match entry {
     :did(steps) => part == :stabilizer and steps.has(:try_stabilizer(at))
     :marked(keys, mark) => part != :stabilizer and mark == :responds and keys.has(at)
-    :ended_checkpoint | :ended_on_old_marks | :cleared(_) => false
+    :ended_checkpoint | :ended_on_old_marks | :cleared(_) | :chose(_, _) => false
   }
 }
 
@@ -232,6 +234,7 @@ fn Progress.apply(edit self, entry: Entry) -> Bool {
   match entry {
     :did(steps) => return @work_through(steps)
     :cleared(suspect) => return @clear(suspect)
+    :chose(cause, passed_over) => return @choose(cause, passed_over)
     _ if @build.next() is not :checkpoint(_) => return false
     :marked(keys, mark) => @new_marks.set(keys, mark)
     :ended_checkpoint => return @end_checkpoint(@marks())
@@ -309,6 +312,14 @@ fn Progress.clear(edit self, suspect: Fault) -> Bool {
   if @build.suspect() != suspect { return false }
   @just_left = @build.next()
   @build.clear()
+  @new_marks = no_marks(@build)
+  true
+}
+
+fn Progress.choose(edit self, cause: Cause, passed_over: Fault) -> Bool {
+  step = @build.next()
+  if @build.suspect() != passed_over or not @build.choose(cause) { return false }
+  @just_left = step
   @new_marks = no_marks(@build)
   true
 }

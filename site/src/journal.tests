@@ -162,3 +162,19 @@ test "a suspect that two tabs clear is only cleared once, and isn't a step" {
   journal.undo()
   expect journal.replay() == before
 }
+
+test "a saved choice is ignored unless it was on that suspect's list" {
+  (s, joint) = (at(1, 1), Fault.joint(:diode, at(1, 1)))
+  var journal = journal_with_dead(:macropad, :diode, [s], :repair(joint))
+  before = journal.replay()
+  journal.entries.push(
+    each(
+      Entry.chose(Cause { faults: [row_pin(1)] }, joint),
+      Entry.chose(Cause { faults: [:joint(:socket, s)] }, joint),
+      Entry.chose(Cause { faults: [] }, joint),
+      Entry.chose(Cause { faults: [:dud(:diode, s)] }, row_pin(1)),
+    )
+  )
+
+  expect journal.replay() == before
+}

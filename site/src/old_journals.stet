@@ -25,7 +25,7 @@ pub fn filled_in(saved: JournalV1) -> List<Entry> {
       :did([:repair(:gap(axis, before))]) => if saved.layout.key_before(axis, before) is some(key) {
         passed.push(:marked([key.at], :responds))
       }
-      :did(_) | :cleared(_) => {}
+      :did(_) | :cleared(_) | :chose(_, _) => {}
       :marked(_, _) | :ended_checkpoint | :ended_on_old_marks =>
         entries += replace(edit soldered, []) + replace(edit passed, [])
     }
