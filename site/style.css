@@ -43,7 +43,7 @@
   text-transform: uppercase;
 }
 
-.close-ups { display: flex; gap: 0.75rem; }
+.close-ups { display: flex; gap: 0.75rem; min-width: 0; }
 .close-up { flex: 0 1 9.25rem; width: 9.25rem; margin: 0; }
 .close-up svg { display: block; width: 100%; aspect-ratio: 1; border-radius: 12px; background: var(--mat); }
 .close-up figcaption { margin-top: 0.25rem; color: var(--muted-foreground); font-size: 0.78rem; text-align: center; }

@@ -8,10 +8,9 @@ pub view Findings(layout: Layout, suspects: List<Fault>) {
     <p class="eyebrow">{suspects.size.with_noun("likely cause", "likely causes")}</p>
     <ul tabindex="0" aria-label="Likely causes">
       for i, fault in suspects key i {
-        silenced = layout.keys().count(key => fault.silences(key.at))
         <li>
           <strong>{wording.cause(layout, fault)}</strong> " "
-          <small>{silenced.with_noun("key", "keys")}</small>
+          <small>{wording.keys_silenced(layout, fault)}</small>
         </li>
       }
     </ul>

@@ -60,7 +60,7 @@ pub fn mark_dead(tab: BrowserTab, legends: [Str]) {
 }
 
 // Opens on the first repair, after just these keys were dead at a part's checkpoint.
-pub fn repairing(layout: Layout, part: Part, legends: [Str]) -> BrowserTab {
+pub fn repairing(layout: Layout, part: Part, legends: [Text]) -> BrowserTab {
   dead = layout.keys().filter(key => legends.has(key.legend)).map(key => key.at)
   var log = helpers.journal_up_to(layout, :checkpoint(part))
   log.entries += [:marked(layout.positions(), :responds), :marked(dead, :dead), :ended_checkpoint]

@@ -11,5 +11,9 @@ dd.suspect { color: var(--foreground); }
 /* The room for the words is fixed, so that the buttons don't move under a thumb between steps. */
 @media (max-width: 40rem) {
   [aria-live] { min-height: 9rem; }
+  .repair [aria-live] { min-height: 17.5rem; }
+  dl { display: block; }
+  dt { float: left; margin-right: 0.5rem; }
+  dd + dt, dd + dt + dd { margin-top: 0.25rem; }
   .row > button { flex: 1 1 auto; min-height: 2.75rem; }
 }

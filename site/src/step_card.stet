@@ -1,5 +1,7 @@
 // What to do now, and the button that says it's done.
 import icons { Icon }
+import ./cause_list { CauseList }
+import ./causes { Cause }
 import ./faults { Fault }
 import ./highlights
 import ./layouts { Layout }
@@ -9,9 +11,23 @@ import ./session
 import ./steps { Step }
 import ./wording
 
-pub view StepCard(board: Pcb, step: Step, suspect: Fault?, to_come: List<Step>) {
+pub view StepCard(
+  board: Pcb,
+  step: Step,
+  suspect: Fault?,
+  others: List<Cause>,
+  to_come: List<Step>,
+) {
+  var is_listing = false
   live row = outline.rest_of_row(to_come)
   live layer = outline.rest_of_layer(to_come)
+
+  // Another tab may move on while the list is open.
+  task close_list {
+    restart on step, suspect
+
+    @is_listing = false
+  }
 
   // The second half of a double click would land on a step that hasn't been read yet.
   fn tick_off(finished: [Step], click: PointerEvent) {
@@ -20,6 +36,11 @@ pub view StepCard(board: Pcb, step: Step, suspect: Fault?, to_come: List<Step>) 
 
   fn clear(fault: Fault, click: PointerEvent) {
     if click.click_count < 2 { session.note(:cleared(fault)) }
+  }
+
+  fn choose(cause: Cause, passed_over: Fault) {
+    session.note(:chose(cause, passed_over))
+    @is_listing = false
   }
 
   <section class="panel" class.repair={step.is_repair()} aria-label="This step">
@@ -53,6 +74,9 @@ pub view StepCard(board: Pcb, step: Step, suspect: Fault?, to_come: List<Step>) 
         </button>
         if suspect is some(fault) {
           <button on.click={clear(fault, event)}>"It's fine"</button>
+          <button aria-haspopup="dialog" on.click={if event.click_count < 2 { @is_listing = true }}>
+            "It's something else"
+          </button>
         }
         if @row.size > 1 {
           <button on.click={tick_off(@row, event)}>"Finished this row"</button>
@@ -66,6 +90,14 @@ pub view StepCard(board: Pcb, step: Step, suspect: Fault?, to_come: List<Step>) 
     </div>
     <CloseUps board={board} step={step}/>
   </section>
+  if @is_listing and suspect is some(fault) {
+    <CauseList
+      layout={board.layout}
+      others={others}
+      on.choose={choose(value, fault)}
+      on.close={@is_listing = false}
+    />
+  }
 }
 
 pub view FinishCard(layout: Layout, done: List<Step>) {

@@ -1,4 +1,5 @@
 // What the page says about each step and each fault.
+import ./causes { Cause }
 import ./faults { Fault }
 import ./layouts { Layout }
 import ./matrix { Axis, Line, Position }
@@ -56,11 +57,31 @@ pub fn cause(layout: Layout, fault: Fault) -> Text {
     :controller => "No power to the controller"
     :pin(line) => "The controller's pin for {line_name(line)}"
     :gap(axis, at) => "A break in {line_name(at.line(axis))} {stretch(layout, axis, at)}"
-    :joint(:switch, at) => "A bent switch pin at {key_name(layout, at)}"
-    :joint(part, at) => "A bad {part.name} joint at {key_name(layout, at)}"
-    :dud(:diode, at) => "A backwards or faulty diode at {key_name(layout, at)}"
-    :dud(part, at) => "A faulty {part.name} at {key_name(layout, at)}"
+    :joint(_, at) | :dud(_, at) => "{flaw(fault)} at {key_name(layout, at)}"
   }
+}
+
+pub fn whole_cause(layout: Layout, whole: Cause) -> Text {
+  first = whole.faults[0]
+  if whole.faults.size == 1 {
+    cause(layout, first)
+  } else {
+    "{flaw(first)} at {whole.faults.size} keys"
+  }
+}
+
+fn flaw(fault: Fault) -> Text {
+  match fault {
+    :joint(:switch, _) => "A bent switch pin"
+    :joint(part, _) => "A bad {part.name} joint"
+    :dud(:diode, _) => "A backwards or faulty diode"
+    :dud(part, _) => "A faulty {part.name}"
+    :controller | :pin(_) | :gap(_, _) => panic("only a key's own part has a flaw")
+  }
+}
+
+pub fn keys_silenced(layout: Layout, fault: Fault) -> Text {
+  layout.keys().count(key => fault.silences(key.at)).with_noun("key", "keys")
 }
 
 fn stretch(layout: Layout, axis: Axis, at: Position) -> Text {
@@ -76,7 +97,7 @@ pub fn advice(step: Step) -> Text {
     :fit(part, _) => part_words(part).fitting
     :try_stabilizer(_) => "Lift one stem. The other should rise with it, and both should drop by themselves. If they don't, reseat the wire now."
     :checkpoint(part) => part_words(part).testing
-    :remove(part, _) => "It covers the suspect part. Unplug USB. {part_words(part).removing} It goes back on once that part passes."
+    :remove(part, _) => "Unplug USB. The {part.name} is in the way. {part_words(part).removing} It goes back on once the key responds."
     :repair(fault) => "Unplug USB. {repair_advice(fault)}"
     :finished => "Press on the keycaps, and go and type something."
   }

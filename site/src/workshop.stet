@@ -84,6 +84,7 @@ pub view Workshop(progress: Progress) {
           board={@board}
           step={@step}
           suspect={progress.build.suspect()}
+          others={progress.build.other_causes()}
           to_come={@to_come}
         />
       }
