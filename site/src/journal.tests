@@ -1,3 +1,4 @@
+import random
 import ./helpers {
   Mishap, appearing, at, is_felt, journal_up_to, journal_with_dead, mishap_at, row_pin,
 }
@@ -58,9 +59,30 @@ fn try_as_asked(edit progress: Progress, dead: [Position]) {
   }
 }
 
-fn expect_found(layout: Layout, mishaps: [Mishap]) {
+type Habit = never_looks | looks_at_times | always_looks
+
+fn Habit.looks(self, edit rng: random.Rng) -> Bool {
+  self == :always_looks or (self == :looks_at_times and rng.below(2) == 0)
+}
+
+// Whether a builder clears a suspect that's really fine, and chooses a cause that's really wrong.
+data Habits { clearing: Habit = :never_looks, choosing: Habit = :never_looks, seed: u32 = 0 }
+
+fn expect_found(layout: Layout, mishaps: [Mishap], habits: Habits = Habits {}) {
   var progress = Journal { layout }.replay(), hidden = List<Fault>(), round = 0
+  var rng = random.new(habits.seed)
   while progress.build.next() != :finished {
+    if progress.build.suspect() is some(suspect) and not hidden.has(suspect) {
+      // A cause at several keys may be right for only some of them.
+      real = progress.build.other_causes().filter(it => it.faults.any(fault => hidden.has(fault)))
+      if not real.is_empty() and habits.choosing.looks(edit rng) {
+        expect progress.apply(:chose(real[rng.below(real.size)], suspect))
+      } else if habits.clearing.looks(edit rng) {
+        expect progress.apply(:cleared(suspect))
+        continue
+      }
+    }
+
     step = progress.build.next()
     if step is :repair(fault) and hidden.find(fault) is some(index) { _ = hidden.remove(index) }
     if step is not :checkpoint(_) {
@@ -96,6 +118,15 @@ test "trying only what's asked finds a fault that appears during a repair" (
 ) {
   set_time_limit(120s)
   expect_found(layout, mishaps)
+}
+
+test "clearing only what's fine and choosing only what's wrong ends with no fault left" (
+  layout: Layout,
+  mishaps: [Mishap; 6],
+  habits: Habits,
+) {
+  set_time_limit(240s)
+  expect_found(layout, mishaps, habits: habits)
 }
 
 test "any wiring of a dead key can fail while any of its parts is repaired" {
