@@ -40,6 +40,9 @@ pub type Build {
   claim @repairs.is_empty() or any at, _ in @stacks { not @working.has(at) }
 
   claim if @controller is :missing | :loose { @working.is_empty() }
+  claim if @has_only_cleared {
+    every _, stack in @stacks { stack.has(:diode) }
+  }
 
   // A stabilizer carries no signal, so it's never blamed.
   claim every fault in @repairs { fault is not (:joint(:stabilizer, _) | :dud(:stabilizer, _)) }
@@ -100,6 +103,12 @@ pub fn Build.next(self) -> Step {
   // Repairs come before anything else.
   claim result.is_repair() == not @repairs.is_empty()
 
+  // A repair is the suspect's own, and a part only comes off if it covers the suspect.
+  claim if result is :repair(fault) { @suspect() == fault }
+  claim if result is :remove(upper, at) {
+    @suspect()?.culprit() is some((part, key)) and key == at and parts.covers(upper, part)
+  }
+
   // Keys aren't tried until the controller and all their diodes are soldered.
   claim if result is :checkpoint(_) {
     @controller is not (:missing | :loose)
@@ -118,6 +127,21 @@ pub fn Build.next(self) -> Step {
 
 // The cause that the next step is meant to repair, or to uncover.
 pub fn Build.suspect(self) -> Fault? { @repairs.first() }
+
+// This fault has been cleared or repaired, and isn't going to be asked for.
+pub spec fn Build.has_set_aside(self, fault: Fault) -> Bool {
+  @tried.has(fault) and not @repairs.has(fault)
+}
+
+// If just these keys respond, then this fault's keys are all dead, and each has a suspect left.
+pub spec fn Build.is_still_searching(self, fault: Fault, working: [Position]) -> Bool {
+  pattern = pattern_of(@stacks, working)
+  pattern.allows(fault)
+    and (any key in pattern.keys { fault.silences(key.at) })
+    and every key in pattern.keys {
+      if fault.silences(key.at) { not diagnosis.has_run_out(pattern, key, @tried) }
+    }
+}
 
 // This is none once every key that takes this part has a tested one.
 fn Build.next_for(self, part: Part) -> Step? {
@@ -190,6 +214,9 @@ pub fn Build.advance(edit self) {
     }
   }
 
+  // A key that has had a part taken off has to respond again before that goes back on.
+  claim if (old self).next() is :remove(_, at) { not @working.has(at) }
+
   // A diode that's worked on from the back is left loose, and stays so until a step on the front.
   spec side = highlights.side_for((old self).next())
   claim if (old self).next() is :fit(:diode, at) | :repair(:joint(:diode, at) | :dud(:diode, at)) {
@@ -251,6 +278,30 @@ pub fn Build.advance(edit self) {
 
 // Notes that the suspect has been checked, and is fine.
 pub fn Build.clear(edit self) {
+  claim has_same_board(self, old self)
+  claim if (old self).suspect() is some(fault) {
+    @tried == old @tried + [fault] and @has_set_aside(fault) and @next() != :finished
+  } else {
+    identical(self, old self)
+  }
+
+  claim every fault: Fault {
+    if (old self).has_set_aside(fault) { @has_set_aside(fault) }
+  }
+
+  // Either the repairs reach every dead key again, or just the suspect's is dropped.
+  spec searched = pattern_of(old @stacks, old @working)
+  claim if (old self).suspect() is some(suspect) {
+    if @has_only_cleared
+        and every key in searched.dead() { not diagnosis.has_run_out(searched, key, @tried) } {
+      diagnosis.explains(@repairs, searched)
+    } else {
+      every fault: Fault {
+        @repairs.has(fault) == ((old @repairs).has(fault) and fault != suspect)
+      }
+    }
+  }
+
   fault = @suspect() else return
   @tried.push(fault)
   pattern = pattern_of(@stacks, @working)
@@ -270,12 +321,46 @@ pub fn Build.other_causes(self) -> List<Cause> {
 
 // Puts this cause's repairs in place of the suspect's. Returns false if it isn't one of the others.
 pub fn Build.choose(edit self, cause: Cause) -> Bool {
+  claim has_same_board(self, old self)
+  claim result == (old self).other_causes().has(cause)
+  claim result or identical(self, old self)
+
+  // The cause's repairs come next. Another stays only if it has a key that the cause wouldn't
+  // silence.
+  claim if result {
+    not cause.faults.is_empty() and @repairs[..cause.faults.size] == cause.faults
+  }
+
+  claim if result {
+    every fault: Fault {
+      @repairs.has(fault)
+        == (cause.faults.has(fault)
+          or ((old @repairs)[1..].has(fault)
+            and any at, _ in @stacks { fault.silences(at) and not cause.silences(at) }))
+    }
+  }
+
+  // The suspect that's passed over isn't cleared, and nothing but the cause is brought back.
+  claim if result {
+    every fault: Fault {
+      @tried.has(fault) == ((old @tried).has(fault) and not cause.faults.has(fault))
+    }
+  }
+
   if not @other_causes().has(cause) { return false }
   unexplained = @stacks.keys().filter(at => not cause.silences(at))
   @repairs = cause.faults + @repairs[1..].filter(fault => unexplained.any(at => fault.silences(at)))
   @tried.retain(fault => not cause.faults.has(fault))
   @has_only_cleared = false
   true
+}
+
+// No work has been done, and no key has passed.
+pub spec fn has_same_board(now: Build, before: Build) -> Bool {
+  now.layout == before.layout
+    and now.controller == before.controller
+    and identical(now.stacks, before.stacks)
+    and now.working == before.working
 }
 
 // Whether this step solders one end of a wire to this key.
@@ -323,6 +408,13 @@ pub fn Build.record(edit self, working: [Position]) {
   claim every at, _ in old @stacks {
     if not working.has(at) and not (old @tried).has(:dud(:diode, at)) {
       every fault in old @tried { @tried.has(fault) or working.any(key => fault.silences(key)) }
+    }
+  }
+
+  // What has been set aside stays so, until one of its keys responds or runs out of suspects.
+  claim every fault: Fault {
+    if (old self).has_set_aside(fault) and (old self).is_still_searching(fault, working) {
+      @has_set_aside(fault)
     }
   }
 

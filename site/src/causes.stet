@@ -18,6 +18,32 @@ pub fn other_than(
   stacks: Map<Position, Stack>,
   mended: [Position],
 ) -> List<Cause> {
+  proved require pattern.allows(suspect)
+  claim every cause in result { not cause.faults.is_empty() and cause.faults != [suspect] }
+
+  // Nothing is offered that would have silenced a key that responded.
+  claim every cause in result {
+    every fault in cause.faults { pattern.allows(fault) }
+  }
+
+  // A fault in the wiring accounts for all of the suspect's keys. A part is one that's on the
+  // board, at one of those keys, and that key hasn't been repaired.
+  claim every cause in result {
+    every fault in cause.faults {
+      if fault.culprit() is some((part, at)) {
+        part != :stabilizer
+          and stacks.has(at)
+          and stacks[at].has(part)
+          and suspect.silences(at)
+          and not mended.has(at)
+      } else {
+        every at, _ in stacks { fault.silences(at) or not suspect.silences(at) }
+      }
+    }
+  }
+
+  claim every cause in result { diagnosis.blames_keys_once(cause.faults) }
+
   keys = stacks.keys().filter(at => suspect.silences(at))
   wiring = diagnosis.shared_faults(pattern).filter(fault => keys.all(at => fault.silences(at)))
   var found = wiring.map(fault => Cause { faults: [fault] })

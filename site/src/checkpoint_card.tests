@@ -212,7 +212,8 @@ test "a key that's still dead has its row and its column tried again" {
   tab.click("Undo")
   expect tally(tab) == ["Checkpoint · 45 working · 1 dead · 15 to try"]
   tab.click("The rest respond")
-  expect causes(tab) == ["A backwards or faulty diode at “F” 1 key"] and not tab.is_visible(why_again)
+  expect causes(tab) == ["A backwards or faulty diode at “F” 1 key"]
+    and not tab.is_visible(why_again)
 }
 
 test "a key that's typed isn't asked for again, though it already showed as working" {

@@ -38,6 +38,9 @@ pub fn diagnose(pattern: Pattern, tried: [Fault]) -> List<Fault> {
   claim every fault in result { is_in_circuit(fault, pattern.keys) }
   claim blames_keys_once(result)
 
+  // Nothing that has been tried is blamed again, unless it's for a key that has no suspect left.
+  claim every fault in result { is_new_or_last_resort(fault, pattern, tried) }
+
   // Until a repair has failed, no smaller set of faults explains the pattern.
   claim if tried.is_empty() and not pattern.keys.is_empty() { is_smallest(result, pattern) }
 
@@ -99,6 +102,12 @@ pub spec fn blames_keys_once(faults: [Fault]) -> Bool {
   }
 }
 
+spec fn is_new_or_last_resort(fault: Fault, pattern: Pattern, tried: [Fault]) -> Bool {
+  not tried.has(fault) or any key in pattern.keys {
+    fault.silences(key.at) and not pattern.working.has(key.at) and has_run_out(pattern, key, tried)
+  }
+}
+
 // The repairs to keep in mind after a checkpoint. One is forgotten when a key that it affects works
 // again. If no dead key has a suspect left then some repair didn't take, so the search starts over.
 // It mustn't do so sooner, since one key's fault can hide behind a dead key nearer the controller.
@@ -111,12 +120,31 @@ pub fn worth_remembering(pattern: Pattern, tried: [Fault]) -> List<Fault> {
     }
   }
 
+  claim every key in pattern.keys {
+    if not pattern.working.has(key.at) and not has_run_out(pattern, key, tried) {
+      not has_run_out(pattern, key, result)
+        and every fault in tried { result.has(fault) == pattern.allows(fault) }
+    }
+  }
+
   is_stumped = pattern.dead().all(key => has_run_out(pattern, key, tried))
   if is_stumped { [] } else { tried.filter(fault => pattern.allows(fault)) }
 }
 
 // Whether all that could be wrong with this dead key has been tried.
 pub fn has_run_out(pattern: Pattern, key: Probe, tried: [Fault]) -> Bool {
+  // A key isn't given up on while any of its parts, or either of its pins, could be the cause.
+  claim if result and not pattern.working.has(key.at) {
+    (every part: Part {
+      if is_in_circuit(:joint(part, key.at), [key]) {
+        tried.has(:joint(part, key.at)) and tried.has(:dud(part, key.at))
+      }
+    })
+      and every axis: Axis {
+        if pattern.allows(:pin(key.at.line(axis))) { tried.has(:pin(key.at.line(axis))) }
+      }
+  }
+
   key_suspects(pattern, key).all(fault => tried.has(fault))
 }
 
@@ -131,6 +159,10 @@ fn complete(rows: [Fault], columns: [Fault], pattern: Pattern, tried: [Fault]) -
   claim every fault in result { is_in_circuit(fault, pattern.keys) }
   claim blames_keys_once(result)
   claim if pattern.dead().is_empty() { result.is_empty() }
+  claim every fault in result {
+    rows.has(fault) or columns.has(fault) or is_new_or_last_resort(fault, pattern, tried)
+  }
+
   claim if is_first_search(pattern, tried) { beats_rivals(result.size, rows, columns, pattern) }
 
   var blamed = List<Fault>()
@@ -182,6 +214,7 @@ fn subsets(faults: [Fault]) -> List<List<Fault>> {
 // The likeliest untried fault of each row, or of each column, that could have one.
 fn line_suspects(pattern: Pattern, axis: Axis, tried: [Fault]) -> List<Fault> {
   claim is_one_per_line(result, axis)
+  claim every fault in result { not tried.has(fault) }
   claim if tried.is_empty() { reach_furthest(result, axis, pattern) }
 
   lines = matrix.lines_through(pattern.keys.map(key => key.at), axis)
@@ -190,6 +223,8 @@ fn line_suspects(pattern: Pattern, axis: Axis, tried: [Fault]) -> List<Fault> {
 
 // All that could be wrong with the power and with each row and column, tried or not.
 pub fn shared_faults(pattern: Pattern) -> List<Fault> {
+  claim every fault in result { fault.culprit() is none and pattern.allows(fault) }
+
   positions = pattern.keys.map(key => key.at)
   lines = matrix.lines_through(positions, :row) + matrix.lines_through(positions, :column)
   power: List<Fault> = if pattern.allows(:controller) { [:controller] } else { [] }
@@ -199,6 +234,7 @@ pub fn shared_faults(pattern: Pattern) -> List<Fault> {
 // A line's pin if all its keys are dead, and then a gap just past its last working key.
 fn wiring_faults(pattern: Pattern, line: Line) -> List<Fault> {
   claim every fault in result { fault.line() == line and pattern.allows(fault) }
+  claim if pattern.allows(:pin(line)) { result.has(:pin(line)) }
   claim every key in pattern.keys {
     if line.has(key.at) and pattern.allows(:gap(line.axis, key.at)) {
       result.size > 0 and result[0].silences(key.at)
@@ -218,6 +254,7 @@ fn wiring_faults(pattern: Pattern, line: Line) -> List<Fault> {
 fn next_suspect(pattern: Pattern, key: Probe, tried: [Fault]) -> Fault {
   claim result.silences(key.at) and is_in_circuit(result, [key])
   claim pattern.working.has(key.at) or pattern.allows(result)
+  claim not tried.has(result) or has_run_out(pattern, key, tried)
   claim if tried.is_empty() and not pattern.working.has(key.at) {
     result == :joint(key.outermost, key.at)
   }
@@ -233,6 +270,16 @@ fn key_suspects(pattern: Pattern, key: Probe) -> List<Fault> {
   claim every fault in result { is_in_circuit(fault, [key]) }
   claim if not pattern.working.has(key.at) and key.outermost != :stabilizer {
     result.has(:dud(:diode, key.at))
+  }
+
+  claim every part: Part {
+    if not pattern.working.has(key.at) and is_in_circuit(:joint(part, key.at), [key]) {
+      result.has(:joint(part, key.at)) and result.has(:dud(part, key.at))
+    }
+  }
+
+  claim every axis: Axis {
+    if pattern.allows(:pin(key.at.line(axis))) { result.has(:pin(key.at.line(axis))) }
   }
 
   var found: List<Fault> = [:joint(key.outermost, key.at), :dud(key.outermost, key.at)]

@@ -228,6 +228,24 @@ fn Progress.apply(edit self, entry: Entry) -> Bool {
     }
   }
 
+  // Clearing or choosing never passes a key, or counts as work on the board.
+  claim if entry is :cleared(_) | :chose(_, _) {
+    build.has_same_board(@build, old @build) and @done == old @done
+  }
+
+  // A suspect that's cleared isn't asked for again until it's chosen, or a checkpoint finds that
+  // one of its keys responds or has run out of suspects.
+  claim if entry is :cleared(fault) {
+    result == ((old @build).suspect() == fault) and (not result or @build.has_set_aside(fault))
+  }
+
+  claim every fault: Fault {
+    if (old @build).has_set_aside(fault) and not @build.has_set_aside(fault) {
+      (entry is :chose(cause, _) and cause.faults.has(fault))
+        or (is_ending and not (old @build).is_still_searching(fault, @build.working))
+    }
+  }
+
   // No mark is new once anything else has been done.
   claim if result and entry is not :marked(_, _) { is_blank(@new_marks) }
 
@@ -286,6 +304,10 @@ fn Progress.work_through(edit self, steps: [Step]) -> Bool {
   claim if result { is_blank(@new_marks) } else { identical(self, old self) }
   claim if result and not @build.stacks.is_empty() { @build.next() != :finished }
   claim @build.working == (old @build).working and @build.layout == (old @build).layout
+  claim every fault: Fault {
+    if (old @build).has_set_aside(fault) { @build.has_set_aside(fault) }
+  }
+
   claim every at: Position { @build.stacks.has(at) == (old @build).stacks.has(at) }
   claim every at, stack in @build.stacks {
     every part: Part {
