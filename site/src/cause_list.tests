@@ -177,3 +177,8 @@ test "the buttons and the longest list fit a phone" {
   tab.click("A backwards or faulty diode at “Q” 1 key")
   expect tab.texts(css(".suspect")) == ["A backwards or faulty diode at “Q”"]
 }
+
+test "random use of a repair's card never breaks the page" {
+  set_time_limit(240s)
+  repairing(:macropad, :switch, ["A", "S", "D", "C"]).run_random_steps(40)
+}
