@@ -12,6 +12,12 @@ It's written in Stet, whose pages are experimental, and has only been tried in C
     stet prove          # proves the claims
     stet release        # writes the site to site/dist
 
+## An open question
+
+"Leave out a key whose own part has been repaired since the checkpoint" is taken to mean any of that
+key's parts. So a key whose switch you've just reseated is left out of the causes for sockets and
+diodes too, until the retest. Should it only be left out of those for switches?
+
 ## Using it
 
 1. Choose a macropad, a numpad, an ortho 40% or a 60%. The first screen has a fault finder to play
@@ -71,7 +77,8 @@ page ended stays ended, and a finished board stays finished. One that was left o
 goes back to, keeps your marks and may have more keys to try. A build from the page's first version
 stops short if it put a part on a key between soldering a wire there and testing it, or started one
 key's search over while another's was unfinished. Its marks include one for the key where each wire
-starts, which that version didn't ask for.
+starts, which that version didn't ask for. An earlier version of the page can't open a build in
+which a suspect has been cleared or a cause chosen.
 
 The boards are typical kits, and not any maker's: a controller, through-hole diodes, hot-swap
 sockets, clip-in stabilizers and no plate. A socket covers one leg of its diode, and a switch covers
@@ -97,7 +104,7 @@ only tested.
 - Proved: no part counts as tested unless the journal has a mark that its key responded, or for a
   stabilizer, the step that tried it.
 - Proved: a key that's marked dead, even one that had passed, has to respond again before a socket
-  or a switch is added to it. A repair may still replace one that it already has.
+  or a switch is added to it, or goes back on. A repair may still replace one that it already has.
 - Proved: a key shows as responding without a new mark just when it has passed with the parts that
   it has now, some key has no switch, and no key in its row or its column is marked dead.
 - Proved: a board isn't called finished until every key of the layout has all its parts tested, and
@@ -108,7 +115,8 @@ only tested.
   stabilizers. The tests can't press the numpad's keys, Caps or the right-hand modifiers, so they
   only compare those keys' codes with a list.
 - Only tested: that following the repairs, and trying only the keys that are asked for, always got
-  to the end with no fault left on simulated boards, whose faults appear between checkpoints.
+  to the end with no fault left on simulated boards, whose faults appear between checkpoints. So did
+  builders who cleared only what was really fine, and chose only what was really wrong.
 
 **A highlight marks the same physical hole from either side** (`highlights.stet`).
 
@@ -120,20 +128,38 @@ only tested.
   A diode that goes in from the back, new or as a replacement, is soldered by a step on the front.
 - Only tested: where the holes are, which two spare pins carry the power, that a bridge starts at
   the nearest key or pin, and that fitting the controller rings all its pins.
-- Only tested: that the drawing turns to the step's side, and puts the rings on the holes.
+- Only tested: that the drawing turns to the step's side, and puts the rings on the holes, which
+  ring is square, and when it says to turn the board over.
 
 **A whole row or column is never blamed if a key on it works** (`diagnosis.stet`, `build.stet`,
 `journal.stet`).
 
 - Proved: a line's pin is never blamed if a key on it responded, nor a break if a key beyond it did.
   A checkpoint's repairs reach every dead key, and no working one. They never blame a stabilizer, or
-  a part that isn't on the board, and nothing else is asked for until they've all been done.
+  a part that isn't on the board, and nothing else is asked for while one is waiting. Whatever you
+  clear or choose, no waiting repair is for a fault that would have silenced a working key.
 - Proved: no cause is listed, and no repair is chosen, until every key in each dead key's row and
   column has a new mark. Repairs that an earlier version chose are kept as they were.
-- Proved: until a repair has failed, a diagnosis has the fewest faults that can explain the dead
-  keys, for any pattern on any layout. The argument is in site/src/proofs/diagnosis.stet.
-- Proved: no failed repair is forgotten while some dead key has yet to have its diode replaced.
+- Proved: until a repair has failed or a suspect has been cleared, a diagnosis has the fewest faults
+  that can explain the dead keys, for any pattern on any layout. The argument is in
+  site/src/proofs/diagnosis.stet.
+- Proved: unless you choose it again, no failed repair is forgotten while some dead key's diode has
+  yet to be replaced, or cleared of being faulty.
 - Only tested: which is chosen among explanations of the same size, and the order of later suspects.
+
+**Clearing and choosing** (`causes.stet`, `build.stet`, `journal.stet`). The proofs above cover
+these too.
+
+- Proved: neither changes a part, passes a key or adds to the steps that are done.
+- Proved: a cleared suspect isn't asked for again until you choose it, one of its keys responds, or
+  one of its keys runs out of suspects. A key hasn't run out while one of its parts or pins could be
+  the cause and is untried. That a break counts too is only tested.
+- Proved: no cause on the list would silence a key that responded. One in the wiring silences all of
+  the suspect's keys, and one in a part is only at those keys, and at parts that are on the board.
+- Proved: a chosen cause's repairs come next, and another repair stays just if it has a key that the
+  cause wouldn't silence. The suspect that's passed over isn't cleared by that.
+- Only tested, against a slow model in `causes.tests`: that the list is complete and in soldering
+  order, which keys it leaves out, and when a clearing chooses all the repairs again.
 
 The plan, the totals, the wording, saving, old saves and Undo are only tested. It isn't proved that
 the code never panics or always ends. Its sums and lookups are checked at run time, but none of the
@@ -146,7 +172,7 @@ It's all in site/src.
 | Files | Job |
 |-|-|
 | `matrix`, `layouts`, `parts` | The kits and their parts |
-| `faults`, `diagnosis` | From dead keys to suspects |
+| `faults`, `diagnosis`, `causes` | From dead keys to suspects, and what else it could be |
 | `steps`, `build`, `marks`, `journal`, `outline` | What to do next, and what has been done |
 | `sides`, `pcb`, `highlights` | Holes, tracks and mirroring |
 | `wording` | The instructions |
