@@ -14,14 +14,16 @@ It's written in Stet, whose pages are experimental, and has only been tried in C
 
 ## An open question
 
-"Leave out a key whose own part has been repaired since the checkpoint" is taken to mean any of that
-key's parts. So a key whose switch you've just reseated is left out of the causes for sockets and
-diodes too, until the retest. Should it only be left out of those for switches?
+What should a kit with its sockets soldered, but not its diodes, be asked to do? On these boards a
+socket covers one leg of its diode. So the guide would have to ask for each diode under a socket,
+which the first rule below forbids, or have every socket taken off and fitted again, which you ruled
+out. For now it won't start with Sockets ticked and Diodes not, and says why. If a diode can really
+go in beside its socket, then it's the rule about what covers what that should change.
 
 ## Using it
 
-1. Choose a macropad, a numpad, an ortho 40% or a 60%. The first screen has a fault finder to play
-   with.
+1. Choose a macropad, a numpad, an ortho 40% or a 60%, and tick any parts that came already
+   soldered. The first screen has a fault finder to play with, which ignores the ticks.
 2. Do each step and press **Done** (or N). **Flip** (F) shows the same holes from the other side,
    and **Undo** (Ctrl+Z) goes back. If you work ahead, tick off a row or a whole layer at once.
 3. At a checkpoint, click a key once if it types and again if it's dead. Or plug the kit into this
@@ -30,6 +32,17 @@ diodes too, until the retest. Should it only be left out of those for switches?
 4. Check each suspect, do its repair if it's bad, and test again. If one didn't help, the next
    suspect is tried, and whatever covers it comes off first. A key that has run out of suspects has
    its joints redone until the others have too, and then the search starts over.
+
+**Came already soldered.** A ticked part is on the board from the start, at every key, and counts as
+untested. The steps that would have placed and soldered it are left out, but every checkpoint stays,
+and it can be blamed and repaired like any other. If every key responds, you're never asked to fit
+it. The ticks are saved with the build, Undo doesn't take them back, and a new build starts with
+none. With Controller ticked, the first screen reminds you to flash its firmware.
+
+Sockets can only start ticked along with Diodes. You then test the diodes on the copper rings round
+the switch holes, which *bypasses* the sockets. Until every diode has passed, a socket isn't blamed,
+offered as a cause or passed, though it comes off if its diode needs a repair. The sockets' own
+checkpoint follows, with every key to try.
 
 **Check first.** A *suspect* is the cause that a repair is for, and *its keys* are those that it
 would silence. Every repair card, "Take off" included, names its suspect and says how to check it
@@ -48,8 +61,8 @@ its keys responds, or one of its keys runs out of suspects.
 - No power, a line's pin, or the break just past a line's last working key, if it would silence all
   of the suspect's keys and none that responded.
 - For each of switch, socket and diode that all of those keys have, a bad joint at every one of
-  them, and a faulty part at every one. A key is left out of all these if any of its own parts has
-  been repaired since the checkpoint.
+  them, and a faulty part at every one. A bypassed socket doesn't count. A key is left out of all
+  these if any of its own parts has been repaired since the checkpoint.
 
 The repairs for the cause that you choose come next, in soldering order. They replace the suspect's,
 and any waiting repair whose keys the cause would all silence. The suspect that you passed over may
