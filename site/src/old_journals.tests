@@ -90,3 +90,14 @@ test "a build that was left between taking a switch off and its repair goes on f
   tab.click("Done")
   expect tally(tab) == ["Checkpoint · 8 working · 0 dead · 1 to try"]
 }
+
+// The page wrote this before any part could come soldered.
+const macropad_after_a_choice: Str = embed "old_saves/macropad_after_a_choice.json"
+
+test "a build that was left among a chosen cause's repairs goes on from there" {
+  tab = opened_from(macropad_after_a_choice)
+  expect heading(tab) == "Reflow the diode for “S”"
+  expect tab.texts(css(".tally")) == ["16 of 39 steps done"]
+  for _ in 0..2 { tab.click("Undo") }
+  expect heading(tab) == "Bridge row 2 between its pin and “A”"
+}
