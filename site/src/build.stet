@@ -10,6 +10,7 @@ import ./layouts { Layout }
 import ./matrix { Position }
 import ./parts { Condition, Part, Stack }
 import ./pcb { Pcb }
+import ./presoldered { Presoldered }
 import ./steps { Step }
 
 pub type Build {
@@ -58,14 +59,26 @@ pub type Build {
   // A dead key doesn't count as having passed, even with its outer parts taken off.
   claim every at, stack in @stacks { @working.has(at) or not stack.has_passed() }
 
-pub fn Build.new(layout: Layout) -> Build {
-  claim result.layout == layout and result.controller == :missing
+pub fn Build.new(layout: Layout, presoldered: Presoldered = Presoldered {}) -> Build {
+  claim result.layout == layout
   claim result.working.is_empty() and result.repairs.is_empty() and result.tried.is_empty()
+
+  // The board has just the parts that came soldered, and none of them has been tested.
+  claim result.controller == if presoldered.controller { :fitted } else { :missing }
   claim every _, stack in result.stacks {
-    every part: Part { not stack.has(part) }
+    every part: Part {
+      stack.has(part) == presoldered.has(part) and stack.condition(part) is not (:loose | :tested)
+    }
   }
 
-  Build { layout, stacks: Map.of(layout.keys(), key => (key.at, Stack(key.needs_stabilizer()))) }
+  Build {
+    layout,
+    controller: if presoldered.controller { :fitted } else { :missing },
+    stacks: Map.of(
+      layout.keys(),
+      key => (key.at, Stack(key.needs_stabilizer(), presoldered: presoldered)),
+    ),
+  }
 }
 
 pub fn Build.next(self) -> Step {

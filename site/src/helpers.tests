@@ -4,6 +4,7 @@ import ./journal { Journal }
 import ./layouts { Layout }
 import ./matrix { Line, Position }
 import ./parts { Part }
+import ./presoldered { Presoldered }
 import ./steps { Step }
 
 pub fn at(row: u8, column: u8) -> Position { Position { row, column } }
@@ -11,8 +12,8 @@ pub fn row_pin(index: u8) -> Fault { :pin(Line { axis: :row, index }) }
 pub fn column_pin(index: u8) -> Fault { :pin(Line { axis: :column, index }) }
 
 // A build that has gone without a fault, as far as this step.
-pub fn journal_up_to(layout: Layout, stop: Step) -> Journal {
-  var log = Journal { layout }
+pub fn journal_up_to(layout: Layout, stop: Step, presoldered: Presoldered = Presoldered {}) -> Journal {
+  var log = Journal { layout, presoldered }
   for step in log.replay().build.forecast() {
     if step == stop { break }
     if step is :checkpoint(_) {

@@ -8,6 +8,7 @@ import ./marks { Mark, Marks }
 import ./matrix { Position }
 import ./old_journals { JournalV2 }
 import ./parts { Part, Stack }
+import ./presoldered { Presoldered }
 import ./steps { Step }
 import ./faults { Fault }
 
@@ -22,7 +23,12 @@ pub type Entry =
 
 pub Entry is Json
 
-pub data Journal { layout: Layout, entries: List<Entry> = [] }
+pub data Journal {
+  layout: Layout,
+  // This isn't an entry, so Undo can't take it back.
+  presoldered: Presoldered = Presoldered {},
+  entries: List<Entry> = [],
+}
 
 pub Journal is Json {
   // Entries are replayed by today's rules, so a change to which steps come up needs a new version.
@@ -54,8 +60,8 @@ pub fn Journal.replay(self) -> Progress {
     }
   }
 
-  bare = Build(@layout)
-  var progress = Progress { new_marks: no_marks(bare), build: bare, done: [] }
+  unboxed = Build(@layout, presoldered: @presoldered)
+  var progress = Progress { new_marks: no_marks(unboxed), build: unboxed, done: [] }
   for entry in @entries {
     invariant every at, stack in progress.build.stacks {
       every part: Part {

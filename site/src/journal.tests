@@ -68,8 +68,13 @@ fn Habit.looks(self, edit rng: random.Rng) -> Bool {
 // Whether a builder clears a suspect that's really fine, and chooses a cause that's really wrong.
 data Habits { clearing: Habit = :never_looks, choosing: Habit = :never_looks, seed: u32 = 0 }
 
-fn expect_found(layout: Layout, mishaps: [Mishap], habits: Habits = Habits {}) {
-  var progress = Journal { layout }.replay(), hidden = List<Fault>(), round = 0
+fn expect_found(
+  layout: Layout,
+  mishaps: [Mishap],
+  habits: Habits = Habits {},
+  presoldered: Presoldered = Presoldered {},
+) {
+  var progress = Journal { layout, presoldered }.replay(), hidden = List<Fault>(), round = 0
   var rng = random.new(habits.seed)
   while progress.build.next() != :finished {
     if progress.build.suspect() is some(suspect) and not hidden.has(suspect) {
@@ -127,6 +132,16 @@ test "clearing only what's fine and choosing only what's wrong ends with no faul
 ) {
   set_time_limit(240s)
   expect_found(layout, mishaps, habits: habits)
+}
+
+test "a fault in a part that came soldered is found and repaired like any other" (
+  layout: Layout,
+  presoldered: Presoldered,
+  mishaps: [Mishap; 6],
+  habits: Habits,
+) {
+  set_time_limit(240s)
+  expect_found(layout, mishaps, habits: habits, presoldered: presoldered)
 }
 
 test "any wiring of a dead key can fail while any of its parts is repaired" {

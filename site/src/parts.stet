@@ -1,5 +1,6 @@
 // The parts under one key, and the rule about which of them covers which.
 import json { Json }
+import ./presoldered { Presoldered }
 
 // These are in the order that they go on.
 pub type Part = diode | socket | stabilizer | switch
@@ -31,11 +32,14 @@ pub type Stack {
   // Only diodes are dropped in ahead of being fixed.
   claim @socket != :loose and @stabilizer != :loose and @switch != :loose
 
-pub fn Stack.new(is_stabilized: Bool) -> Stack {
-  claim every part: Part { result.condition(part) == :missing }
+pub fn Stack.new(is_stabilized: Bool, presoldered: Presoldered = Presoldered {}) -> Stack {
+  claim every part: Part {
+    result.condition(part) == if presoldered.has(part) { :fitted } else { :missing }
+  }
+
   claim result.takes(:stabilizer) == is_stabilized
 
-  Stack { is_stabilized }
+  Stack { is_stabilized, diode: if presoldered.diodes { :fitted } else { :missing } }
 }
 
 // Whether a finished key has this part.
