@@ -48,16 +48,22 @@ pub type Build {
   // A stabilizer carries no signal, so it's never blamed.
   claim every fault in @repairs { fault is not (:joint(:stabilizer, _) | :dud(:stabilizer, _)) }
 
-  // A part that's to be repaired is on the board. A key has only one such repair at a time, so no
-  // part is taken off while its own repair waits.
+  // A part that's to be repaired is on the board, and isn't bypassed. A key has only one such
+  // repair at a time, so no part is taken off while its own repair waits.
   claim every fault in @repairs {
-    if fault.culprit() is some((part, at)) { @stacks.has(at) and @stacks[at].has(part) }
+    if fault.culprit() is some((part, at)) { @stacks.has(at) and @stacks[at].relies_on(part) }
   }
 
   claim diagnosis.blames_keys_once(@repairs)
 
   // A dead key doesn't count as having passed, even with its outer parts taken off.
   claim every at, stack in @stacks { @working.has(at) or not stack.has_passed() }
+
+  // Sockets are only bypassed until the diodes have all passed.
+  claim if any _, stack in @stacks { stack.condition(:socket) == :bypassed } {
+    (every _, stack in @stacks { stack.outermost() == :diode })
+      and any _, stack in @stacks { stack.condition(:diode) != :tested }
+  }
 
 pub fn Build.new(layout: Layout, presoldered: Presoldered = Presoldered {}) -> Build {
   claim result.layout == layout
@@ -384,18 +390,25 @@ fn is_wired(layout: Layout, step: Step, at: Position) -> Bool {
 
 // Ends a checkpoint at which these keys responded, and lines up repairs for the others.
 pub fn Build.record(edit self, working: [Position]) {
-  // A part only passes if it's on the board and its own key responded.
+  // A part only passes if its own key responded, and it's on the board and wasn't bypassed.
   claim every at, stack in @stacks {
     every part: Part {
       if stack.condition(part) == :tested and (old @stacks)[at].condition(part) != :tested {
-        working.has(at) and (old @stacks)[at].has(part) and part != :stabilizer
+        working.has(at) and (old @stacks)[at].relies_on(part) and part != :stabilizer
       }
     }
   }
 
-  // A key that's dead is no longer tested, even if it had passed, and one that responds is.
+  // A key that's dead is no longer tested, even if it had passed, and one that responds is. Once
+  // they all respond, any socket that was bypassed is waiting for a test of its own.
   claim if (old self).next() is :checkpoint(_) {
-    every at, stack in @stacks { stack.has_passed() == working.has(at) }
+    every at, stack in @stacks {
+      if (old @stacks)[at].condition(:socket) == :bypassed and @repairs.is_empty() {
+        stack.condition(:socket) == :fitted
+      } else {
+        stack.has_passed() == working.has(at)
+      }
+    }
   } else {
     identical(self, old self)
   }
@@ -446,6 +459,12 @@ pub fn Build.record(edit self, working: [Position]) {
 
     stack.record_test(working.has(at))
   }
+
+  if @repairs.is_empty() {
+    for _, edit stack in @stacks {
+      if stack.condition(:socket) == :bypassed { stack.set(:socket, :fitted) }
+    }
+  }
 }
 
 // The keys that have passed, and have had nothing done to them since.
@@ -468,7 +487,7 @@ pub fn Build.suspects(self, working: [Position]) -> List<Fault> {
   claim result.is_empty() or @stacks.is_empty() or any at, _ in @stacks { not working.has(at) }
   claim every fault in result {
     if fault.culprit() is some((part, at)) {
-      @stacks.has(at) and (part == :diode or @stacks[at].has(part))
+      @stacks.has(at) and (part == :diode or @stacks[at].relies_on(part))
     }
   }
 

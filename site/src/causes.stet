@@ -33,7 +33,7 @@ pub fn other_than(
       if fault.culprit() is some((part, at)) {
         part != :stabilizer
           and stacks.has(at)
-          and stacks[at].has(part)
+          and stacks[at].relies_on(part)
           and suspect.silences(at)
           and not mended.has(at)
       } else {
@@ -49,7 +49,7 @@ pub fn other_than(
   var found = wiring.map(fault => Cause { faults: [fault] })
   unmended = keys.filter(at => not mended.has(at))
   for part in [Part.switch, Part.socket, Part.diode] {
-    if unmended.is_empty() or not keys.all(at => stacks[at].has(part)) { continue }
+    if unmended.is_empty() or not keys.all(at => stacks[at].relies_on(part)) { continue }
     found.push(Cause { faults: unmended.map(at => Fault.joint(part, at)) })
     found.push(Cause { faults: unmended.map(at => Fault.dud(part, at)) })
   }

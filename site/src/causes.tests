@@ -4,6 +4,7 @@ import ./build { Build }
 import ./helpers { Mishap, appearing, is_felt, journal_up_to }
 import ./layouts { Layout }
 import ./matrix { Axis }
+import ./presoldered { Presoldered }
 
 data Model {
   // The suspects that have been repaired or cleared to no avail.
@@ -14,6 +15,12 @@ data Model {
   opened: List<Position> = [],
   repaired: List<Fault> = [],
   has_only_cleared: Bool = true,
+  // The sockets came soldered, and no checkpoint has found every key working yet.
+  is_bypassing: Bool,
+}
+
+fn Model.could_blame(self, board: Build, part: Part, key: Position) -> Bool {
+  board.stacks[key].has(part) and not (part == :socket and @is_bypassing)
 }
 
 fn keys_of(board: Build, fault: Fault) -> List<Position> {
@@ -43,7 +50,7 @@ fn Model.others(self, board: Build, suspect: Fault) -> List<List<Fault>> {
 
   left_in = keys.filter(key => not @repaired.any(fault => fault.culprit()?.1 == key))
   for part in [Part.switch, Part.socket, Part.diode] {
-    if keys.all(key => board.stacks[key].has(part)) {
+    if keys.all(key => @could_blame(board, part, key)) {
       found.push(left_in.map(key => Fault.joint(part, key)))
       found.push(left_in.map(key => Fault.dud(part, key)))
     }
@@ -60,7 +67,7 @@ fn dead_keys(board: Build) -> List<Position> {
 fn Model.run_out(self, board: Build) -> List<Position> {
   wiring = line_faults(board)
   dead_keys(board).filter(key => {
-    fitted = [Part.diode, Part.socket, Part.switch].filter(part => board.stacks[key].has(part))
+    fitted = [Part.diode, Part.socket, Part.switch].filter(part => @could_blame(board, part, key))
     own = fitted.map(part => Fault.joint(part, key)) + fitted.map(part => Fault.dud(part, key))
     (own + wiring).all(fault => @failed.has(fault) or not fault.silences(key))
   })
@@ -72,7 +79,11 @@ fn Model.test_keys(edit self, edit board: Build, working: [Position]) {
   run_out = @run_out(board)
   @barred.retain(fault => not (run_out + working).any(key => fault.silences(key)))
   if run_out == dead_keys(board) { @failed = [] }
-  self = Model { failed: @failed, barred: @barred }
+  self = Model {
+    failed: @failed,
+    barred: @barred,
+    is_bypassing: @is_bypassing and not dead_keys(board).is_empty(),
+  }
 }
 
 fn Model.work(edit self, edit board: Build) {
@@ -119,13 +130,15 @@ fn Model.choose(edit self, edit board: Build, chosen: [Fault]) {
 
 test "whatever is pressed, the list and the repairs are the model's, and what's cleared stays so" (
   mishaps: [Mishap; 4],
+  presoldered: Presoldered,
   seed: u32,
 ) {
   set_time_limit(240s)
-  var rng = random.new(seed), model = Model {}
+  var rng = random.new(seed)
   layout = Layout.all[rng.below(Layout.all.size)]
   part = [Part.diode, Part.socket, Part.switch][rng.below(3)]
-  var board = journal_up_to(layout, :checkpoint(part)).replay().build
+  var board = journal_up_to(layout, :checkpoint(part), presoldered: presoldered).replay().build
+  var model = Model { is_bypassing: presoldered.sockets and part == :diode }
 
   // No repair helps, but now and then another set of faults takes over.
   var hidden = List<Fault>()

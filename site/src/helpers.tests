@@ -72,8 +72,8 @@ pub fn appearing(mishaps: [Mishap], layout: Layout, round: Int) -> List<Fault> {
     .flat_map(it => List.filled(if it.is_stubborn { 2 } else { 1 }, it.fault(layout)))
 }
 
-// A part can only silence its key while it's on the board, and a stabilizer never does.
+// A part can only silence its key while it's on the board and isn't bypassed, and a stabilizer never does.
 pub fn is_felt(build: Build, fault: Fault) -> Bool {
   (part, key) = fault.culprit() else return true
-  part != :stabilizer and build.stacks[key].has(part)
+  part != :stabilizer and build.stacks[key].condition(part) is not (:missing | :bypassed)
 }

@@ -138,10 +138,11 @@ fn Progress.old_marks(self) -> List<Position> {
   if @build.stacks.all((_, stack) => stack.has(:switch)) { [] } else { @build.passed() }
 }
 
-// A key's diode is tested, as are its socket and its switch if it has them.
+// A key's diode is tested, as are its socket and its switch if it has them and they aren't
+// bypassed.
 spec fn is_tested(stack: Stack) -> Bool {
   stack.condition(:diode) == :tested
-    and stack.condition(:socket) is (:missing | :tested)
+    and stack.condition(:socket) is (:missing | :bypassed | :tested)
     and stack.condition(:switch) is (:missing | :tested)
 }
 

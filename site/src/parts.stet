@@ -14,8 +14,10 @@ pub table covers(upper: Part, lower: Part) -> Bool {
   _       | _                                => false
 }
 
-// A part that's loose is in its holes, and isn't soldered yet.
-pub type Condition = missing | loose | fitted | tested
+// A part that's loose is in its holes, and isn't soldered yet. A socket that came soldered is
+// bypassed until the diodes have passed, since they're tested on the copper rings and not through
+// it.
+pub type Condition = missing | loose | bypassed | fitted | tested
 
 pub type Stack {
   is_stabilized: Bool,
@@ -24,22 +26,29 @@ pub type Stack {
   stabilizer: Condition = :missing,
   switch: Condition = :missing,
 }
-  // Nothing that's unfitted or untested is ever buried, even in the middle of a repair.
-  claim if @socket != :missing { @diode == :tested }
+  // Nothing that's unfitted or untested is ever buried, even in the middle of a repair, except for
+  // a diode that came soldered under its socket.
+  claim if @socket is not (:missing | :bypassed) { @diode == :tested }
+  claim if @socket == :bypassed { @diode is :fitted | :tested }
   claim if @switch != :missing { @diode == :tested and @socket == :tested }
   claim if @switch != :missing and @is_stabilized { @stabilizer == :tested }
 
   // Only diodes are dropped in ahead of being fixed.
   claim @socket != :loose and @stabilizer != :loose and @switch != :loose
+  claim @diode != :bypassed and @stabilizer != :bypassed and @switch != :bypassed
 
 pub fn Stack.new(is_stabilized: Bool, presoldered: Presoldered = Presoldered {}) -> Stack {
-  claim every part: Part {
-    result.condition(part) == if presoldered.has(part) { :fitted } else { :missing }
-  }
+  claim result.condition(:diode) == if presoldered.diodes { :fitted } else { :missing }
+  claim result.condition(:socket) == if presoldered.sockets { :bypassed } else { :missing }
+  claim not result.has(:stabilizer) and not result.has(:switch)
 
   claim result.takes(:stabilizer) == is_stabilized
 
-  Stack { is_stabilized, diode: if presoldered.diodes { :fitted } else { :missing } }
+  Stack {
+    is_stabilized,
+    diode: if presoldered.diodes { :fitted } else { :missing },
+    socket: if presoldered.sockets { :bypassed } else { :missing },
+  }
 }
 
 // Whether a finished key has this part.
@@ -55,6 +64,9 @@ pub fn Stack.condition(self, part: Part) -> Condition {
 }
 
 pub fn Stack.has(self, part: Part) -> Bool { @condition(part) != :missing }
+
+// Whether this part is on the board, and a checkpoint doesn't go round it.
+pub fn Stack.relies_on(self, part: Part) -> Bool { @condition(part) is not (:missing | :bypassed) }
 
 // Whether everything that this part would cover is fitted and tested.
 pub fn Stack.is_ready_for(self, part: Part) -> Bool {
@@ -74,10 +86,10 @@ pub fn Stack.in_the_way_of(self, part: Part) -> Part? {
 
 // The outermost part that carries the key's signal, which is the one that a checkpoint tests.
 pub fn Stack.outermost(self) -> Part {
-  claim result != :stabilizer and (result == :diode or @has(result))
-  claim @in_the_way_of(result) is none
+  claim result != :stabilizer and (result == :diode or @relies_on(result))
+  claim @in_the_way_of(result) is none or @condition(:socket) == :bypassed
 
-  if @has(:switch) { :switch } else if @has(:socket) { :socket } else { :diode }
+  if @has(:switch) { :switch } else if @relies_on(:socket) { :socket } else { :diode }
 }
 
 // Whether the key responded when it was last tried, with its outermost part as it is now.
@@ -88,6 +100,7 @@ pub fn Stack.set(edit self, part: Part, condition: Condition) {
   proved require @in_the_way_of(part) is none
   proved require condition == :missing or @is_ready_for(part)
   proved require condition != :loose or part == :diode
+  proved require condition != :bypassed
   claim every other: Part {
     @condition(other) == if other == part { condition } else { (old self).condition(other) }
   }
@@ -106,8 +119,10 @@ pub fn Stack.set(edit self, part: Part, condition: Condition) {
 pub fn Stack.record_test(edit self, responds: Bool) {
   claim @has_passed() == (responds and @has(:diode))
 
-  part = @outermost()
-  if @has(part) {
-    @set(part, if responds { :tested } else { :fitted })
+  outcome: Condition = if responds { :tested } else { :fitted }
+  if @socket == :bypassed {
+    @diode = outcome
+  } else if @has(@outermost()) {
+    @set(@outermost(), outcome)
   }
 }

@@ -2,8 +2,13 @@
 import json { Json }
 import ./parts { Part }
 
-// Diodes means the one at every key.
-pub data Presoldered { controller: Bool = false, diodes: Bool = false }
+// Diodes and sockets are at every key. No diode can be fitted under a socket, so a build can't
+// start with the sockets alone.
+pub data Presoldered { controller: Bool = false, diodes: Bool = false, sockets: Bool = false }
+  where diodes or not sockets
+
 Presoldered is Json
 
-pub fn Presoldered.has(self, part: Part) -> Bool { part == :diode and @diodes }
+pub fn Presoldered.has(self, part: Part) -> Bool {
+  (part == :diode and @diodes) or (part == :socket and @sockets)
+}
