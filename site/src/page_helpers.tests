@@ -21,9 +21,10 @@ pub fn opened_from(saved: Str) -> BrowserTab {
   tab
 }
 
-pub fn started(layout: Str) -> BrowserTab {
+pub fn started(layout: Str, ticks: [Str] = []) -> BrowserTab {
   tab = open_tab("/")
   tab.click(css("label", showing: layout))
+  for box in ticks { tab.click(box) }
   tab.click("Start building")
   tab
 }

@@ -9,6 +9,10 @@ pub data Presoldered { controller: Bool = false, diodes: Bool = false, sockets: 
 
 Presoldered is Json
 
+pub fn from_ticks(controller: Bool, diodes: Bool, sockets: Bool) -> Presoldered? {
+  if sockets and not diodes { none } else { Presoldered { controller, diodes, sockets } }
+}
+
 pub fn Presoldered.has(self, part: Part) -> Bool {
   (part == :diode and @diodes) or (part == :socket and @sockets)
 }

@@ -3,6 +3,7 @@ import json { Json }
 import storage
 import ./journal { Entry, Journal }
 import ./layouts { Layout }
+import ./presoldered { Presoldered }
 
 pub data Saved { journal: Journal? = none }
 pub Saved is Json { is_saved = true }
@@ -10,7 +11,7 @@ pub Saved is Json { is_saved = true }
 live saved = storage.slot("build", Saved {})
 pub live progress = @saved.value.journal.map(log => log.replay())
 
-pub fn start(layout: Layout) { @saved.set(Saved { journal: Journal { layout } }) }
+pub fn start(layout: Layout, presoldered: Presoldered) { @saved.set(Saved { journal: Journal { layout, presoldered } }) }
 
 pub fn discard() { @saved.set(Saved {}) }
 

@@ -11,10 +11,12 @@ h1 { margin: 0; font-size: 2.5rem; letter-spacing: -0.03em; }
 p { margin: 0; }
 button { width: 100%; min-height: 3rem; font-size: 1.05rem; }
 
-fieldset { display: grid; gap: 0.5rem; margin: 0; padding: 0; border: 0; }
+fieldset { display: grid; gap: 0; margin: 0; padding: 0; border: 0; }
 legend { margin-bottom: 0.5rem; padding: 0; font-weight: 600; }
 
-label {
+.layouts { gap: 0.5rem; }
+
+.layouts label {
   display: flex;
   align-items: center;
   gap: 1rem;
@@ -26,12 +28,16 @@ label {
   cursor: pointer;
 }
 
-label:hover, label:has(:checked) { border-color: var(--primary); }
-label:has(:checked) { background: color-mix(in srgb, var(--primary) 9%, var(--card)); }
-label:has(:focus-visible) { outline: 2px solid var(--ring); outline-offset: 2px; }
-label span { display: grid; }
-label svg { flex: none; width: 5.5rem; height: 2.6rem; fill: var(--muted-foreground); }
-label:has(:checked) svg { fill: var(--primary-text); }
+.layouts label:hover, .layouts label:has(:checked) { border-color: var(--primary); }
+.layouts label:has(:checked) { background: color-mix(in srgb, var(--primary) 9%, var(--card)); }
+.layouts label:has(:focus-visible) { outline: 2px solid var(--ring); outline-offset: 2px; }
+.layouts label span { display: grid; }
+.layouts label svg { flex: none; width: 5.5rem; height: 2.6rem; fill: var(--muted-foreground); }
+.layouts label:has(:checked) svg { fill: var(--primary-text); }
+
+.ticks { display: flex; flex-wrap: wrap; gap: 0 1.25rem; }
+.ticks label { min-height: 2rem; align-items: center; cursor: pointer; }
+.notes p { margin-top: 0.5rem; }
 
 @media (max-width: 60rem) {
   main { grid-template-columns: minmax(0, 1fr); }
