@@ -19,8 +19,8 @@ view Page() {
     <header>
       <img src="/icon.svg" alt="" width="28" height="28"/>
       <strong>"Keyboard Soldering Guide"</strong>
-      if session.progress is some(progress) {
-        <button class="ghost" disabled={progress.done.is_empty()} on.click={session.undo()}>
+      if session.progress is not none {
+        <button class="ghost" disabled={not session.can_undo} on.click={session.undo()}>
           <Icon name={icons.undo_2}/>"Undo"
         </button>
         <button class="ghost" on.click={@is_asking = true}>"New build"</button>

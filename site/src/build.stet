@@ -144,6 +144,11 @@ pub fn Build.next(self) -> Step {
     else :finished
 }
 
+// Whether the keys are to be tried without going through the sockets that they have.
+pub fn Build.is_bypassing(self) -> Bool {
+  @stacks.any((_, stack) => stack.condition(:socket) == :bypassed)
+}
+
 // The cause that the next step is meant to repair, or to uncover.
 pub fn Build.suspect(self) -> Fault? { @repairs.first() }
 

@@ -13,6 +13,7 @@ import ./wording
 pub view CheckpointCard(
   board: Pcb,
   part: Part,
+  is_bypassing: Bool,
   marks: Marks,
   is_asking_again: Bool,
   follows_a_repair: Bool,
@@ -47,7 +48,11 @@ pub view CheckpointCard(
         </p>
         <h1>{wording.title(board.layout, :checkpoint(part))}</h1>
         <p class="advice">
-          "{wording.advice(:checkpoint(part))} Click a key once if it types, and again if it's dead."
+          {wording.advice(:checkpoint(part))}
+          if is_bypassing {
+            " Touch the copper rings and not the sockets' contacts, which have their own test next."
+          }
+          " Click a key once if it types, and again if it's dead."
         </p>
         <div class="row listen">
           <label>
@@ -86,7 +91,7 @@ pub view CheckpointCard(
         " the wiring that keys share, so try each dead key's row and column again."
       </p>
     } else if part != :switch {
-      <Tweezers board={board} has_socket={part == :socket}/>
+      <Tweezers board={board} has_socket={part == :socket} is_bypassing={is_bypassing}/>
     }
   </section>
 }
@@ -98,25 +103,35 @@ table hint(kit_keys: KitKeys) -> Str {
 }
 
 // Shows which two holes to bridge.
-view Tweezers(board: Pcb, has_socket: Bool) {
+view Tweezers(board: Pcb, has_socket: Bool, is_bypassing: Bool) {
   site = board.layout.keys().first() else return
   middle = board.center(site.at).seen_from(:front, board.width)
 
   <figure class="close-up" aria-hidden="true">
     <svg viewBox="{middle.x - 120} {middle.y - 142} 240 240" style.background-color="#12523b">
       <Footprint board={board} side={:front} site={site}/>
-      if has_socket {
+      if has_socket or is_bypassing {
         <Anchored board={board} side={:front} origin={board.center(site.at)}>
           <Socket side={:front}/>
         </Anchored>
       }
       for pad in [Pad.switch_in, Pad.switch_out] {
         tip = board.spot(:pad(site.at, pad), :front)
-        <path fill="#dfe5ea" d="M{tip.x} {tip.y} L{middle.x - 78} {middle.y - 170} h30 Z"/>
+        off_center = if is_bypassing { pad.radius + 3 } else { 0 }
+        <path
+          fill="#dfe5ea"
+          d="M{tip.x} {tip.y - off_center} L{middle.x - 78} {middle.y - 170} h30 Z"
+        />
       }
     </svg>
     <figcaption>
-      if has_socket { "Touch just the contacts" } else { "Touch both at once" }
+      if is_bypassing {
+        "Touch the copper rings"
+      } else if has_socket {
+        "Touch just the contacts"
+      } else {
+        "Touch both at once"
+      }
     </figcaption>
   </figure>
 }

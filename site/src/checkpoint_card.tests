@@ -1,8 +1,8 @@
-import test_tabs { BrowserTab, css }
+import test_tabs { BrowserTab, css, open_tab }
 import ./helpers { at, journal_with_dead }
 import ./layouts { Layout }
 import ./matrix { Position }
-import ./page_helpers { causes, heading, mark_dead, opened, resumed, ring_centers, tally }
+import ./page_helpers { causes, heading, mark_dead, opened, resumed, ring_centers, started, tally }
 
 with test_tabs
 
@@ -262,4 +262,37 @@ test "old marks stand while a switch is off, and not once it's back" {
   tab.click("Done")
   expect tally(tab) == ["Checkpoint · 0 working · 0 dead · 9 to try"]
     and not tab.is_visible(why_again)
+}
+
+test "a mark can be undone when the checkpoint is the first card" {
+  tab = started("Macropad", ticks: ["Controller", "Diodes"])
+  expect tab.is_disabled("Undo")
+  tab.click("Q, not tried")
+  tab.click("Undo")
+  expect tally(tab) == ["Checkpoint · 0 working · 0 dead · 9 to try"] and tab.is_disabled("Undo")
+}
+
+test "a double click that starts a build marks no key" {
+  set_time_limit(120s)
+  tab = open_tab("/")
+  for box in ["Controller", "Diodes"] { tab.click(box) }
+  tab.double_click("Start building")
+  expect tally(tab) == ["Checkpoint · 0 working · 0 dead · 61 to try"]
+}
+
+test "sockets that came soldered are bypassed, and then have a checkpoint of their own" {
+  tab = started("Macropad", ticks: ["Controller", "Diodes", "Sockets"])
+  expect tab.has_text(css(".advice"), "Touch the copper rings")
+  expect tab.texts(css("figcaption")) == ["Touch the copper rings"]
+  for label in ["The rest respond", "Continue"] { tab.click(label) }
+  expect tally(tab) == ["Checkpoint · 0 working · 0 dead · 9 to try"]
+  expect not tab.has_text(css(".advice"), "Touch the copper rings")
+  expect tab.texts(css("figcaption")) == ["Touch just the contacts"]
+  expect tab.is_focused(css("#checkpoint"))
+}
+
+test "the diodes' checkpoint says nothing of sockets that aren't there" {
+  tab = started("Macropad", ticks: ["Controller", "Diodes"])
+  expect not tab.has_text(css(".advice"), "Touch the copper rings")
+  expect tab.texts(css("figcaption")) == ["Touch both at once"]
 }

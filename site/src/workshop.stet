@@ -71,9 +71,12 @@ pub view Workshop(progress: Progress) {
         }
       </Bench>
       match @step {
+        // One checkpoint can lead straight to another, whose card needs the focus again.
         :checkpoint(part) => <CheckpointCard
+          key={part}
           board={@board}
           part={part}
+          is_bypassing={progress.build.is_bypassing()}
           marks={@marks}
           is_asking_again={progress.is_asking_again()}
           follows_a_repair={progress.follows_a_repair()}
