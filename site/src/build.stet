@@ -457,17 +457,42 @@ pub fn Build.record(edit self, working: [Position]) {
   @working = working
   @mended = []
   @has_only_cleared = true
-  for at, edit stack in @stacks {
-    invariant every key, other in @stacks {
-      if _rest.has(key) { other.has(:diode) } else { other.has_passed() == working.has(key) }
+  record_tests(edit @stacks, working, @repairs.is_empty())
+}
+
+fn record_tests(edit stacks: Map<Position, Stack>, working: [Position], all_respond: Bool) {
+  proved require every at, stack in stacks {
+    stack.has(:diode) and (working.has(at) or not all_respond)
+  }
+
+  claim every at: Position { stacks.has(at) == (old stacks).has(at) }
+  claim every at, stack in stacks {
+    is_recorded(stack, (old stacks)[at], working.has(at), all_respond)
+  }
+
+  for at, edit stack in stacks {
+    invariant every key, other in stacks {
+      if _rest.has(key) {
+        other == (old stacks)[key]
+      } else {
+        is_recorded(other, (old stacks)[key], working.has(key), all_respond)
+      }
     }
 
     stack.record_test(working.has(at))
+    if all_respond and stack.condition(:socket) == :bypassed { stack.set(:socket, :fitted) }
   }
+}
 
-  if @repairs.is_empty() {
-    for _, edit stack in @stacks {
-      if stack.condition(:socket) == :bypassed { stack.set(:socket, :fitted) }
+// Only the part that was under test has changed, and a socket that needn't be bypassed any more.
+spec fn is_recorded(now: Stack, before: Stack, responds: Bool, all_respond: Bool) -> Bool {
+  now.takes(:stabilizer) == before.takes(:stabilizer) and every part: Part {
+    if part == before.outermost() {
+      now.condition(part) == if responds { :tested } else { :fitted }
+    } else if all_respond and before.condition(part) == :bypassed {
+      now.condition(part) == :fitted
+    } else {
+      now.condition(part) == before.condition(part)
     }
   }
 }

@@ -12,7 +12,11 @@ pub fn row_pin(index: u8) -> Fault { :pin(Line { axis: :row, index }) }
 pub fn column_pin(index: u8) -> Fault { :pin(Line { axis: :column, index }) }
 
 // A build that has gone without a fault, as far as this step.
-pub fn journal_up_to(layout: Layout, stop: Step, presoldered: Presoldered = Presoldered {}) -> Journal {
+pub fn journal_up_to(
+  layout: Layout,
+  stop: Step,
+  presoldered: Presoldered = Presoldered {},
+) -> Journal {
   var log = Journal { layout, presoldered }
   for step in log.replay().build.forecast() {
     if step == stop { break }
@@ -72,7 +76,8 @@ pub fn appearing(mishaps: [Mishap], layout: Layout, round: Int) -> List<Fault> {
     .flat_map(it => List.filled(if it.is_stubborn { 2 } else { 1 }, it.fault(layout)))
 }
 
-// A part can only silence its key while it's on the board and isn't bypassed, and a stabilizer never does.
+// A part can only silence its key while it's on the board and isn't bypassed, and a stabilizer
+// never does.
 pub fn is_felt(build: Build, fault: Fault) -> Bool {
   (part, key) = fault.culprit() else return true
   part != :stabilizer and build.stacks[key].condition(part) is not (:missing | :bypassed)

@@ -12,7 +12,9 @@ live saved = storage.slot("build", Saved {})
 pub live progress = @saved.value.journal.map(log => log.replay())
 pub live can_undo = @saved.value.journal is some(log) and not log.entries.is_empty()
 
-pub fn start(layout: Layout, presoldered: Presoldered) { @saved.set(Saved { journal: Journal { layout, presoldered } }) }
+pub fn start(layout: Layout, presoldered: Presoldered) {
+  @saved.set(Saved { journal: Journal { layout, presoldered } })
+}
 
 pub fn discard() { @saved.set(Saved {}) }
 
