@@ -134,6 +134,14 @@ pub fn Build.next(self) -> Step {
       and every _, stack in @stacks { stack.condition(:diode) is :fitted | :tested }
   }
 
+  // Until there's a repair, no step fits a part that came soldered.
+  claim every kit: Presoldered {
+    if @is_intact(kit) { not kit.includes(result) }
+  }
+
+  // A socket is only bypassed at the diodes' own checkpoint.
+  claim if result is :checkpoint(part) and @is_bypassing() { part == :diode }
+
   if @repairs.first() is some(fault) { return @step_toward(fault) }
   if @controller == :missing { return :place_controller }
   if @controller == :loose { return :solder_controller }
@@ -142,6 +150,17 @@ pub fn Build.next(self) -> Step {
     else @next_for(:stabilizer)
     else @next_for(:switch)
     else :finished
+}
+
+// No repair is waiting, and all that came soldered still is.
+pub spec fn Build.is_intact(self, kit: Presoldered) -> Bool {
+  @repairs.is_empty()
+    and (not kit.controller or @controller is not (:missing | :loose))
+    and every _, stack in @stacks {
+      every part: Part {
+        not kit.has(part) or stack.condition(part) is not (:missing | :loose)
+      }
+    }
 }
 
 // Whether the keys are to be tried without going through the sockets that they have.
@@ -255,6 +274,11 @@ pub fn Build.advance(edit self) {
 
   // No work finishes a board, since whatever was done has still to be tested.
   claim if (old self).next() != :finished and not @stacks.is_empty() { @next() != :finished }
+
+  // Only a repair undoes what came soldered.
+  claim every kit: Presoldered {
+    if (old self).is_intact(kit) { @is_intact(kit) }
+  }
 
   // A repair waits until it's done.
   claim every fault: Fault {
@@ -446,6 +470,12 @@ pub fn Build.record(edit self, working: [Position]) {
   claim every fault: Fault {
     if (old self).has_set_aside(fault) and (old self).is_still_searching(fault, working) {
       @has_set_aside(fault)
+    }
+  }
+
+  claim every kit: Presoldered {
+    if (old self).is_intact(kit) and every at, _ in old @stacks { working.has(at) } {
+      @is_intact(kit)
     }
   }
 

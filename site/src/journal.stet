@@ -60,6 +60,10 @@ pub fn Journal.replay(self) -> Progress {
     }
   }
 
+  // If every key responds, nobody is asked to fit a part that came soldered.
+  spec all_respond = every entry in @entries { entry is not :marked(_, :dead) }
+  claim if all_respond { not @presoldered.includes(result.build.next()) }
+
   unboxed = Build(@layout, presoldered: @presoldered)
   var progress = Progress { new_marks: no_marks(unboxed), build: unboxed, done: [] }
   for entry in @entries {
@@ -72,10 +76,16 @@ pub fn Journal.replay(self) -> Progress {
       }
     }
 
+    invariant if all_respond { progress.is_untroubled(@presoldered) }
+
     _ = progress.apply(entry)
   }
 
   progress
+}
+
+spec fn Progress.is_untroubled(self, kit: Presoldered) -> Bool {
+  @build.is_intact(kit) and every at: Position { @new_marks.of(at) != :dead }
 }
 
 spec fn vouches_for(entry: Entry, part: Part, at: Position) -> Bool {
@@ -251,6 +261,11 @@ fn Progress.apply(edit self, entry: Entry) -> Bool {
       (entry is :chose(cause, _) and cause.faults.has(fault))
         or (is_ending and not (old @build).is_still_searching(fault, @build.working))
     }
+  }
+
+  // It takes a dead key to undo anything that came soldered.
+  claim every kit: Presoldered {
+    if (old self).is_untroubled(kit) and entry is not :marked(_, :dead) { @is_untroubled(kit) }
   }
 
   // No mark is new once anything else has been done.
