@@ -91,7 +91,8 @@ goes back to, keeps your marks and may have more keys to try. A build from the p
 stops short if it put a part on a key between soldering a wire there and testing it, or started one
 key's search over while another's was unfinished. Its marks include one for the key where each wire
 starts, which that version didn't ask for. An earlier version of the page can't open a build in
-which a suspect has been cleared or a cause chosen.
+which a suspect has been cleared or a cause chosen. It also ignores the ticks, and loses them if it
+saves that build.
 
 The boards are typical kits, and not any maker's: a controller, through-hole diodes, hot-swap
 sockets, clip-in stabilizers and no plate. A socket covers one leg of its diode, and a switch covers
@@ -109,7 +110,8 @@ only tested.
 `build.stet`, `journal.stet`).
 
 - Proved: that holds for each step that fits or repairs a key's part, and none of those is asked
-  for while another part is on top of it.
+  for while another part is on top of it. Only a socket that came soldered ever lies over an
+  untested diode.
 - Proved: a checkpoint can't end until every key is marked, and it passes just those that are marked
   as responding. Nothing else makes a diode, socket or switch tested, and one that's reflowed or
   replaced has to pass again. So does a key that a wire is soldered to. A stabilizer only passes by
@@ -174,6 +176,18 @@ these too.
 - Only tested, against a slow model in `causes.tests`: that the list is complete and in soldering
   order, which keys it leaves out, and when a clearing chooses all the repairs again.
 
+**If every key responds, you're never asked to fit a part that came soldered** (`presoldered.stet`,
+`build.stet`, `journal.stet`). The proofs above hold whatever is ticked.
+
+- Proved: a build starts with just the ticked parts on the board, soldered and untested. While its
+  journal has no key marked dead, the next step never places or solders one of them.
+- Proved: a socket is only bypassed at the diodes' checkpoints, and isn't passed, blamed or listed
+  as a cause while it is.
+- Only tested: that the plan is a bare kit's less just those steps, on every layout with every
+  choice of ticks that can start, and that simulated faults in those parts are found and repaired.
+- Only tested: that the boxes, the reminder and the drawing follow the ticks. Testing on the copper
+  rings hasn't been tried on a real kit.
+
 The plan, the totals, the wording, saving, old saves and Undo are only tested. It isn't proved that
 the code never panics or always ends. Its sums and lookups are checked at run time, but none of the
 three rules is left to such a check.
@@ -184,7 +198,7 @@ It's all in site/src.
 
 | Files | Job |
 |-|-|
-| `matrix`, `layouts`, `parts` | The kits and their parts |
+| `matrix`, `layouts`, `parts`, `presoldered` | The kits and their parts |
 | `faults`, `diagnosis`, `causes` | From dead keys to suspects, and what else it could be |
 | `steps`, `build`, `marks`, `journal`, `outline` | What to do next, and what has been done |
 | `sides`, `pcb`, `highlights` | Holes, tracks and mirroring |

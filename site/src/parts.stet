@@ -66,7 +66,11 @@ pub fn Stack.condition(self, part: Part) -> Condition {
 pub fn Stack.has(self, part: Part) -> Bool { @condition(part) != :missing }
 
 // Whether this part is on the board, and a checkpoint doesn't go round it.
-pub fn Stack.relies_on(self, part: Part) -> Bool { @condition(part) is not (:missing | :bypassed) }
+pub fn Stack.relies_on(self, part: Part) -> Bool {
+  claim result == (@has(part) and not (part == :socket and @socket == :bypassed))
+
+  @condition(part) is not (:missing | :bypassed)
+}
 
 // Whether everything that this part would cover is fitted and tested.
 pub fn Stack.is_ready_for(self, part: Part) -> Bool {
