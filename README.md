@@ -102,16 +102,21 @@ shorts, which make a key type too much.
 
 ## The rules
 
-The proofs run from the entries in a build's journal to the next step, its side and its rings. They
-stop at the page, so how a click or a key press becomes an entry, and all that's drawn or said, is
-only tested.
+The page saves your ticks and a *journal* of your steps, marks and choices, and works out the board
+from those. The proofs cover what a step, a mark or a checkpoint does to the board, and which step,
+side and rings come next. For every rule below, these are only tested:
+
+- That your clicks and key presses reach the journal, and that the board is worked out from all of
+  it, in order, starting from your ticks.
+- All that's drawn or said, including how a card tells you to try a key. In the proofs, a part is
+  *tested* once you've marked its key as responding, however you tried it. One card is known to ask
+  for a test that misses a loose socket: see REVIEWS.md.
 
 **No part is prompted while something it would cover is unfitted or untested** (`parts.stet`,
 `build.stet`, `journal.stet`).
 
-- Proved: that holds for each step that fits or repairs a key's part, and none of those is asked
-  for while another part is on top of it. Only a socket that came soldered ever lies over an
-  untested diode.
+- Proved: you're only asked to fit or repair a key's part when all that it covers is tested, and
+  nothing is on top of it. Only a socket that came soldered ever lies over an untested diode.
 - Proved: a checkpoint can't end until every key is marked, and it passes just those that are marked
   as responding. Nothing else makes a diode, socket or switch tested, and one that's reflowed or
   replaced has to pass again. So does a key that a wire is soldered to. A stabilizer only passes by
@@ -120,8 +125,8 @@ only tested.
   stabilizer, the step that tried it.
 - Proved: a key that's marked dead, even one that had passed, has to respond again before a socket
   or a switch is added to it, or goes back on. A repair may still replace one that it already has.
-- Proved: a key shows as responding without a new mark just when it has passed with the parts that
-  it has now, some key has no switch, and no key in its row or its column is marked dead.
+- Proved: a key keeps an old mark exactly when three things hold. It has passed with the parts that
+  it has now, no key in its row or its column is marked dead, and some key still has no switch.
 - Proved: a board isn't called finished until every key of the layout has all its parts tested, and
   was marked as responding after the last step of work. A board that an earlier version finished
   may have had old marks among those.
@@ -158,8 +163,9 @@ only tested.
 - Proved: until a repair has failed or a suspect has been cleared, a diagnosis has the fewest faults
   that can explain the dead keys, for any pattern on any layout. The argument is in
   site/src/proofs/diagnosis.stet.
-- Proved: unless you choose it again, no failed repair is forgotten while some dead key's diode has
-  yet to be replaced, or cleared of being faulty.
+- Proved: the search doesn't start over until every dead key's diode has been replaced, or cleared
+  of being faulty. Before then, it only forgets a failed repair if you choose that again, or one of
+  its keys responds.
 - Only tested: which is chosen among explanations of the same size, and the order of later suspects.
 
 **Clearing and choosing** (`causes.stet`, `build.stet`, `journal.stet`). The proofs above cover
@@ -171,16 +177,19 @@ these too.
   the cause and is untried. That a break counts too is only tested.
 - Proved: no cause on the list would silence a key that responded. One in the wiring silences all of
   the suspect's keys, and one in a part is only at those keys, and at parts that are on the board.
-- Proved: a chosen cause's repairs come next, and another repair stays just if it has a key that the
-  cause wouldn't silence. The suspect that's passed over isn't cleared by that.
+- Proved: once a choice is applied, its repairs come next, in place of the suspect's. Any other
+  repair is dropped if the cause would silence all its keys, and stays if not. The suspect that's
+  passed over isn't cleared. That the cause you pick is applied is only tested.
 - Only tested, against a slow model in `causes.tests`: that the list is complete and in soldering
   order, which keys it leaves out, and when a clearing chooses all the repairs again.
 
 **If every key responds, you're never asked to fit a part that came soldered** (`presoldered.stet`,
 `build.stet`, `journal.stet`). The proofs above hold whatever is ticked.
 
-- Proved: a build starts with just the ticked parts on the board, soldered and untested. While its
-  journal has no key marked dead, the next step never places or solders one of them.
+- Proved: as long as you've never marked a key dead, no step places or solders a ticked part. Such a
+  part doesn't count as tested until its key responds.
+- Only tested: that no unticked part starts on the board, and that after a dead key you only refit
+  what a repair took off or replaced.
 - Proved: a socket is only bypassed at the diodes' checkpoints, and isn't passed, blamed or listed
   as a cause while it is.
 - Only tested: that the plan is a bare kit's less just those steps, on every layout with every
