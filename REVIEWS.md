@@ -80,3 +80,71 @@ Each of these slips was planted in a scratch copy, and all 208 claims still pass
 - Choosing a cause is accepted, and changes no repair.
 
 The page has none of these faults. README.md now says that those jobs are only tested.
+
+## 2027-01-08, a second review, at 50f3dab
+
+Two more bugs were found, and the one above still stands, since no code has changed. The released
+page was driven in Chromium. No real kit or keyboard was used.
+
+### Bug 1: a socket that only fails with a switch in it is never replaced, and good switches are
+
+**Input.** Macropad, nothing ticked. S's socket has "contacts that have spread", which is how the
+page itself describes a faulty socket. Tweezers on those contacts type, but a switch's pins don't
+touch them. So mark S dead whenever it has a switch, and as responding whenever it hasn't. Every
+other key responds. Press Done at each repair.
+
+**The right answer.** "Replace the socket for “S”" should come up once the switch and the socket's
+joints have been tried. README.md lists a key's faulty part among the faults that the page knows,
+and says that if a repair didn't help, the next suspect is tried.
+
+**What the page did.** From the switches' checkpoint on, it went round this loop. It was followed
+three times, and was the same each time:
+
+1. "Reseat the switch for “S”". S is still dead.
+2. "Replace the switch for “S”". S is still dead.
+3. "Take off the switch for “S”", and "Reflow the socket for “S”". S responds to tweezers.
+4. "Press in the switch for “S”". S is dead, and it's back to 1.
+
+Each round discards a good switch, and no card names the faulty socket. A builder can get out by
+pressing "It's fine" at step 3's first card, or by naming the socket under "It's something else".
+Nothing tells him that he's going round.
+
+### Bug 2: holding Ctrl+Z can pass Z, even if it was marked dead
+
+**Input.** Macropad, at the diodes' checkpoint, with a dead Z. Turn on "Mark keys as they type".
+
+1. Type every key but Z, ending with C. It shows 8 working and 1 to try.
+2. On the computer's own keyboard, hold Ctrl+Z until it repeats, as one would to undo several marks.
+   Let go of Ctrl just before Z, so that Z repeats once more. The events sent were Ctrl down, Z
+   down, Z repeat, Ctrl up, Z repeat and Z up.
+3. Type C again, since its mark was undone.
+
+**The right answer.** 8 working and 1 to try. Z was only ever pressed as part of the page's own
+shortcut, and a test in controls.tests says that "Ctrl+Z doesn't count as a test of Z".
+
+**What the page did.** It showed 9 working and 0 to try. Continue went on to the sockets, and
+"Solder the socket for “Z”" came up over a diode that had never been tried. In another run Z had
+been marked dead, and the same keys changed it to responding. Its color is the only sign.
+
+### For the owner to decide
+
+1. **A controller with a dead pin is never suspected.** README.md lists "a bad controller pin", but
+   the page only mends that pin's joint. On a 60% whose row 3 stays dead, it reflows the pin, adds a
+   wire, reflows 13 diodes, replaces all 13, and starts over. For a dead row, no card mentions the
+   controller itself or its firmware.
+2. **One path solders with USB plugged in.** With every key dead at the diodes' checkpoint, choose
+   the backwards or faulty diodes, replace one, and then choose no power. Its check says to plug in
+   a cable. "It's fine" leads to "Solder the diode for “Q”", which doesn't say to unplug it.
+
+### What else was tried, and held
+
+- Double clicks and double taps on eleven buttons, including those of both dialogs, on every layout
+  at six screen sizes. None made a second entry, marked a key behind a dialog, or ticked a box.
+- A 60% with every key dead from the switches' checkpoint on, for 1,100 cards and 30 checkpoints.
+  The cards that were timed took under 0.3 s, and a reload took 0.5 s and kept the place.
+- Whole builds of the 60% and the numpad while zoomed in. The view followed the rings. At the
+  largest zoom, a tall key's stabilizer has all four of them just out of view.
+- Marking by touch, screens down to 320 px wide, and dark mode. No key's middle was under a button.
+- N and Ctrl+Z with Caps Lock on, Ctrl+Z on a Russian layout, N after the focused button has gone,
+  Tab and Enter after a click outside the page's column, and typing in the last card's text box.
+- Storage that's blocked, and opening the page from a file. Each gives a warning.
