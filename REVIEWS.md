@@ -138,7 +138,7 @@ been marked dead, and the same keys changed it to responding. Its color is the o
 
 ### What else was tried, and held
 
-- Double clicks and double taps on eleven buttons, including those of both dialogs, on every layout
+- Double clicks and double taps on twelve buttons, including those of both dialogs, on every layout
   at six screen sizes. None made a second entry, marked a key behind a dialog, or ticked a box.
 - A 60% with every key dead from the switches' checkpoint on, for 1,100 cards and 30 checkpoints.
   The cards that were timed took under 0.3 s, and a reload took 0.5 s and kept the place.
