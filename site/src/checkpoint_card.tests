@@ -2,7 +2,9 @@ import test_tabs { BrowserTab, css, open_tab }
 import ./helpers { at, journal_with_dead }
 import ./layouts { Layout }
 import ./matrix { Position }
-import ./page_helpers { causes, heading, mark_dead, opened, resumed, ring_centers, started, tally }
+import ./page_helpers {
+  causes, heading, mark_dead, opened, repairing, resumed, ring_centers, started, tally,
+}
 
 with test_tabs
 
@@ -295,4 +297,29 @@ test "the diodes' checkpoint says nothing of sockets that aren't there" {
   tab = started("Macropad", ticks: ["Controller", "Diodes"])
   expect not tab.has_text(css(".advice"), "Touch the copper rings")
   expect tab.texts(css("figcaption")) == ["Touch both at once"]
+}
+
+fn advice(tab: BrowserTab) -> Text { tab.texts(css(".advice")).join(" ") }
+
+test "a socket that's retested along with a diode is tried by its contacts" {
+  set_time_limit(120s)
+  tab = repairing(:macropad, :socket, ["Q", "S"])
+  expect heading(tab) == "Reflow the socket for “Q”"
+  for label in ["It's something else", "A bad diode joint at “Q” 1 key", "Done", "Done", "Done"] {
+    tab.click(label)
+  }
+
+  expect tally(tab) == ["Checkpoint · 7 working · 0 dead · 2 to try"]
+  expect advice(tab)
+    == "Plug in USB. On a key with no socket, bridge the two switch holes with tweezers. On a key with an empty socket, bridge its two contacts with tweezers. Keep the tips off the copper rings, which type even if the socket is loose. Click a key once if it types, and again if it's dead."
+  expect tab.texts(css("figcaption")) == ["Touch just the contacts"]
+}
+
+test "two checkpoints in a row each name their test, and neither speaks of a switch to press" {
+  tab = started("Macropad", ticks: ["Controller", "Diodes", "Sockets"])
+  expect tab.has_text(css("#checkpoint"), "Test the diodes")
+  expect advice(tab).contains("Touch the copper rings") and not advice(tab).contains("press")
+  for label in ["The rest respond", "Continue"] { tab.click(label) }
+  expect tab.has_text(css("#checkpoint"), "Test the sockets")
+  expect advice(tab).contains("off the copper rings") and not advice(tab).contains("press")
 }
