@@ -1,10 +1,12 @@
 import test_tabs { BrowserTab, css, open_tab }
-import ./helpers { at, journal_with_dead }
+import ./helpers { at, journal_up_to, journal_with_dead }
+import ./journal { Journal }
 import ./layouts { Layout }
 import ./matrix { Position }
 import ./page_helpers {
   causes, heading, mark_dead, opened, repairing, resumed, ring_centers, started, tally,
 }
+import ./presoldered { Presoldered }
 
 with test_tabs
 
@@ -322,4 +324,58 @@ test "two checkpoints in a row each name their test, and neither speaks of a swi
   for label in ["The rest respond", "Continue"] { tab.click(label) }
   expect tab.has_text(css("#checkpoint"), "Test the sockets")
   expect advice(tab).contains("off the copper rings") and not advice(tab).contains("press")
+}
+
+// A macropad at a part's checkpoint, or at its retest once each of these parts has been uncovered
+// and repaired, at a key of its own.
+fn uncovered(presoldered: Presoldered, part: Part, repaired: [Part]) -> Journal {
+  var log = journal_up_to(:macropad, :checkpoint(part), presoldered: presoldered)
+  if repaired.is_empty() { return log }
+  dead = [at(0, 0), at(1, 1)][..repaired.size]
+  log.entries += [
+    :marked(Layout.macropad.positions(), :responds),
+    :marked(dead, :dead),
+    :ended_checkpoint,
+  ]
+  for i, key in dead {
+    others = log.replay().build.other_causes()
+    for cause in others.filter(it => it.faults == [:joint(repaired[i], key)]) {
+      log.add(:chose(cause, :joint(part, key)))
+    }
+
+    log.add(:did(log.replay().build.forecast().filter(step => step.key() == key)))
+  }
+
+  log
+}
+
+test "a checkpoint names its test, and says how to try just the kinds of key that there are" {
+  set_time_limit(240s)
+  (sockets, part, repaired): (Bool, Part, List<Part>) = each(
+    (false, Part.diode, []),
+    (true, Part.diode, []),
+    (true, Part.diode, [Part.diode]),
+    (false, Part.socket, []),
+    (false, Part.socket, [Part.diode]),
+    (false, Part.switch, []),
+    (false, Part.switch, [Part.socket]),
+    (false, Part.switch, [Part.diode]),
+    (false, Part.switch, [Part.socket, Part.diode]),
+  )
+
+  log = uncovered(Presoldered { diodes: true, sockets }, part, repaired)
+  keys = log.replay().build.stacks.values()
+  tab = opened(log)
+  said = advice(tab)
+  is_bare = keys.any(key => not key.has(:socket))
+  is_bypassed = keys.any(key => key.condition(:socket) == :bypassed)
+  is_empty = keys.any(key => key.condition(:socket) is :fitted | :tested and not key.has(:switch))
+  has_switch = keys.any(key => key.has(:switch))
+  expect [is_bare, is_bypassed, is_empty, has_switch].count(it => it) == repaired.size + 1
+  expect said.contains("two switch holes") == is_bare
+  expect said.contains("Touch the copper rings") == is_bypassed
+  expect said.contains("two contacts") == is_empty
+  expect said.contains("off the copper rings") == is_empty
+  expect said.contains("press") == has_switch
+  expect tab.has_text(css("#checkpoint"), tab.texts(css("[aria-current=step] .name"))[0])
 }
