@@ -44,6 +44,10 @@ the switch holes, which *bypasses* the sockets. Until every diode has passed, a 
 offered as a cause or passed, though it comes off if its diode needs a repair. The sockets' own
 checkpoint follows, with every key to try.
 
+**Trying a key.** A checkpoint's card names its test as the plan does. It says how to try each kind
+of key that's on the board, and no other: bare holes, a bypassed socket's rings, any other socket's
+contacts, or a switch. If some keys have an empty socket, its picture is of one of those.
+
 **Check first.** A *suspect* is the cause that a repair is for, and *its keys* are those that it
 would silence. Every repair card, "Take off" included, names its suspect and says how to check it
 without soldering. No card speaks of a repair that you didn't do. A diode's square pad has a square
@@ -108,9 +112,8 @@ side and rings come next. For every rule below, these are only tested:
 
 - That your clicks and key presses reach the journal, and that the board is worked out from all of
   it, in order, starting from your ticks.
-- All that's drawn or said, including how a card tells you to try a key. In the proofs, a part is
-  *tested* once you've marked its key as responding, however you tried it. One card is known to ask
-  for a test that misses a loose socket: see REVIEWS.md.
+- All that's drawn or said. In the proofs, a part is *tested* once you've marked its key as
+  responding, however you tried it.
 
 **No part is prompted while something it would cover is unfitted or untested** (`parts.stet`,
 `build.stet`, `journal.stet`).

@@ -8,7 +8,7 @@ import ./faults { Fault, Pattern, Probe }
 import ./highlights
 import ./layouts { Layout }
 import ./matrix { Position }
-import ./parts { Condition, Part, Stack }
+import ./parts { Condition, Part, Stack, Touch }
 import ./pcb { Pcb }
 import ./presoldered { Presoldered }
 import ./steps { Step }
@@ -140,7 +140,7 @@ pub fn Build.next(self) -> Step {
   }
 
   // A socket is only bypassed at the diodes' own checkpoint.
-  claim if result is :checkpoint(part) and @is_bypassing() { part == :diode }
+  claim if result is :checkpoint(part) and @touches().has(:rings) { part == :diode }
 
   if @repairs.first() is some(fault) { return @step_toward(fault) }
   if @controller == :missing { return :place_controller }
@@ -163,9 +163,13 @@ pub spec fn Build.is_intact(self, kit: Presoldered) -> Bool {
     }
 }
 
-// Whether the keys are to be tried without going through the sockets that they have.
-pub fn Build.is_bypassing(self) -> Bool {
-  @stacks.any((_, stack) => stack.condition(:socket) == :bypassed)
+// The ways to try the keys as they are now. A retest can have several, whichever part it's for.
+pub fn Build.touches(self) -> List<Touch> {
+  claim every touch: Touch {
+    result.has(touch) == any _, stack in @stacks { stack.touch() == touch }
+  }
+
+  Touch.all.filter(touch => @stacks.any((_, stack) => stack.touch() == touch))
 }
 
 // The cause that the next step is meant to repair, or to uncover.
@@ -425,6 +429,13 @@ pub fn Build.record(edit self, working: [Position]) {
       if stack.condition(part) == :tested and (old @stacks)[at].condition(part) != :tested {
         working.has(at) and (old @stacks)[at].relies_on(part) and part != :stabilizer
       }
+    }
+  }
+
+  // A socket only passes at a checkpoint that calls for its contacts to be touched.
+  claim every at, stack in @stacks {
+    if stack.condition(:socket) == :tested and (old @stacks)[at].condition(:socket) != :tested {
+      (old @stacks)[at].touch() == :contacts and (old self).touches().has(:contacts)
     }
   }
 

@@ -5,7 +5,7 @@ import ./controls { KitKeys }
 import ./faults { Fault }
 import ./findings { Findings }
 import ./marks { Mark, Marks }
-import ./parts { Part }
+import ./parts { Part, Touch }
 import ./pcb { Pad, Pcb }
 import ./session
 import ./wording
@@ -13,7 +13,7 @@ import ./wording
 pub view CheckpointCard(
   board: Pcb,
   part: Part,
-  is_bypassing: Bool,
+  touches: List<Touch>,
   marks: Marks,
   is_asking_again: Bool,
   follows_a_repair: Bool,
@@ -37,7 +37,7 @@ pub view CheckpointCard(
     id="checkpoint"
     class="panel"
     aria-label="Checkpoint"
-    aria-describedby="keys-hint"
+    aria-describedby="test-name keys-hint"
     tabindex="-1"
     autofocus
   >
@@ -46,14 +46,11 @@ pub view CheckpointCard(
         <p class="eyebrow" role="status">
           "Checkpoint · {marks.keys(:responds).size} working · {@dead_count} dead · {@untried.size} to try"
         </p>
-        <h1>{wording.title(board.layout, :checkpoint(part))}</h1>
-        <p class="advice">
-          {wording.advice(:checkpoint(part))}
-          if is_bypassing {
-            " Touch the copper rings and not the sockets' contacts, which have their own test next."
-          }
-          " Click a key once if it types, and again if it's dead."
-        </p>
+        <div class="title">
+          <h1>{wording.title(board.layout, :checkpoint(part))}</h1>
+          <p id="test-name" class="badge primary">{wording.chapter_title(:checkpoint(part))}</p>
+        </div>
+        <p class="advice">"{wording.how_to_try(touches)} {wording.advice(:checkpoint(part))}"</p>
         <div class="row listen">
           <label>
             <input
@@ -90,8 +87,9 @@ pub view CheckpointCard(
         if follows_a_repair { "A repair can break" } else { "Handling the board can break" }
         " the wiring that keys share, so try each dead key's row and column again."
       </p>
-    } else if part != :switch {
-      <Tweezers board={board} has_socket={part == :socket} is_bypassing={is_bypassing}/>
+    } else if touches.last_where(touch => touch != :switch) is some(touch) {
+      // If some keys have a socket, that's where the tweezers could go wrong.
+      <Tweezers board={board} touch={touch}/>
     }
   </section>
 }
@@ -103,21 +101,21 @@ table hint(kit_keys: KitKeys) -> Str {
 }
 
 // Shows which two holes to bridge.
-view Tweezers(board: Pcb, has_socket: Bool, is_bypassing: Bool) {
+view Tweezers(board: Pcb, touch: Touch) {
   site = board.layout.keys().first() else return
   middle = board.center(site.at).seen_from(:front, board.width)
 
   <figure class="close-up" aria-hidden="true">
     <svg viewBox="{middle.x - 120} {middle.y - 142} 240 240" style.background-color="#12523b">
       <Footprint board={board} side={:front} site={site}/>
-      if has_socket or is_bypassing {
+      if touch != :holes {
         <Anchored board={board} side={:front} origin={board.center(site.at)}>
           <Socket side={:front}/>
         </Anchored>
       }
       for pad in [Pad.switch_in, Pad.switch_out] {
         tip = board.spot(:pad(site.at, pad), :front)
-        off_center = if is_bypassing { pad.radius + 3 } else { 0 }
+        off_center = if touch == :rings { pad.radius + 3 } else { 0 }
         <path
           fill="#dfe5ea"
           d="M{tip.x} {tip.y - off_center} L{middle.x - 78} {middle.y - 170} h30 Z"
@@ -125,12 +123,10 @@ view Tweezers(board: Pcb, has_socket: Bool, is_bypassing: Bool) {
       }
     </svg>
     <figcaption>
-      if is_bypassing {
-        "Touch the copper rings"
-      } else if has_socket {
-        "Touch just the contacts"
-      } else {
-        "Touch both at once"
+      match touch {
+        :rings => "Touch the copper rings"
+        :contacts => "Touch just the contacts"
+        else => "Touch both at once"
       }
     </figcaption>
   </figure>

@@ -19,6 +19,10 @@ pub table covers(upper: Part, lower: Part) -> Bool {
 // it.
 pub type Condition = missing | loose | bypassed | fitted | tested
 
+// What's touched to try a key: its bare holes, the copper rings beside a bypassed socket, any other
+// socket's contacts, or its switch.
+pub type Touch = holes | rings | contacts | switch
+
 pub type Stack {
   is_stabilized: Bool,
   diode: Condition = :missing,
@@ -94,6 +98,20 @@ pub fn Stack.outermost(self) -> Part {
   claim @in_the_way_of(result) is none or @condition(:socket) == :bypassed
 
   if @has(:switch) { :switch } else if @relies_on(:socket) { :socket } else { :diode }
+}
+
+pub fn Stack.touch(self) -> Touch {
+  // A key is tried through the very part that it would pass, and never through a bypassed socket.
+  claim (result == :switch) == (@outermost() == :switch)
+  claim (result == :contacts) == (@outermost() == :socket)
+  claim (result == :holes) == not @has(:socket)
+
+  if @has(:switch) { return :switch }
+  match @socket {
+    :missing => :holes
+    :bypassed => :rings
+    else => :contacts
+  }
 }
 
 // Whether the key responded when it was last tried, with its outermost part as it is now.

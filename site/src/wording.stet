@@ -4,7 +4,7 @@ import ./faults { Fault }
 import ./layouts { Layout }
 import ./matrix { Axis, Line, Position }
 import ./outline { Topic }
-import ./parts { Part }
+import ./parts { Part, Touch }
 import ./steps { Step }
 
 pub fn key_name(layout: Layout, at: Position) -> Text { "“{layout.key_at(at).legend}”" }
@@ -96,11 +96,37 @@ pub fn advice(step: Step) -> Text {
     :place_diodes(_) => "Point each black band at the square pad. Tape the diodes down, so that they stay put when you turn the board."
     :fit(part, _) => part_words(part).fitting
     :try_stabilizer(_) => "Lift one stem. The other should rise with it, and both should drop by themselves. If they don't, reseat the wire now."
-    :checkpoint(part) => part_words(part).testing
+    :checkpoint(_) => "Click a key once if it types, and again if it's dead."
     :remove(part, _) => "Unplug USB. The {part.name} is in the way. {part_words(part).removing} It goes back on once the key responds."
     :repair(fault) => "Unplug USB. {repair_advice(fault)}"
     :finished => "Press on the keycaps, and go and type something."
   }
+}
+
+// How to try the keys at a checkpoint. If they aren't all alike, it says which are tried which way.
+pub fn how_to_try(touches: [Touch]) -> Text {
+  if touches is [touch] { return "Plug in USB, and {at_every_key(touch)}{caution(touch)}" }
+  "Plug in USB. {touches.map(touch => "{at_some_keys(touch)}{caution(touch)}").join(" ")}"
+}
+
+table at_every_key(touch: Touch) -> Str {
+  :holes    => "bridge each key's two switch holes with tweezers."
+  :rings    => "bridge each key with tweezers."
+  :contacts => "bridge the two contacts of each socket with tweezers."
+  :switch   => "press each switch."
+}
+
+table at_some_keys(touch: Touch) -> Str {
+  :holes    => "On a key with no socket, bridge the two switch holes with tweezers."
+  :rings    => "On a key with a socket, bypass that socket."
+  :contacts => "On a key with an empty socket, bridge its two contacts with tweezers."
+  :switch   => "On a key with a switch, press it."
+}
+
+table caution(touch: Touch) -> Str {
+  :rings            => " Touch the copper rings and not the sockets' contacts, which have their own test next."
+  :contacts         => " Keep the tips off the copper rings, which type even if the socket is loose."
+  :holes or :switch => ""
 }
 
 fn repair_advice(fault: Fault) -> Text {
@@ -130,7 +156,6 @@ pub fn check(fault: Fault) -> Text {
 data PartWords {
   verb: Text,
   fitting: Text,
-  testing: Text = "",
   checking_joint: Text = "",
   checking_part: Text = "",
   mending: Text = "",
@@ -142,7 +167,6 @@ fn part_words(part: Part) -> PartWords {
     :diode => PartWords {
       verb: "Solder",
       fitting: "Solder both legs, then snip them flush, because a switch will sit on these joints.",
-      testing: "Plug in USB, and bridge each key's two switch holes with tweezers, or press its switch if it has one.",
       checking_joint: "Look for a dull or cracked joint on either leg. If they're covered, unplug USB: a meter's diode test should read about 0.6 V from the socket's nearer tab to the row's pin.",
       checking_part: "Look at the back: its black band should point at the square pad. With USB unplugged, a meter's diode test should conduct toward that pad, and not away from it.",
       mending: "Melt both joints with a touch of flux, until the solder wets the whole pad.",
@@ -150,7 +174,6 @@ fn part_words(part: Part) -> PartWords {
     :socket => PartWords {
       verb: "Solder",
       fitting: "With USB unplugged, lay it in the ringed holes, clear of the big middle one. Hold it flat with tweezers, and solder the tab at each end.",
-      testing: "Plug in USB, and bridge the two contacts of each socket with tweezers, or press its switch if it has one. Keep the tips off the copper rings, which type even if the socket is loose.",
       checking_joint: "Look at the socket's two tabs, on the back. Each should lie flat in its solder, and not move when you nudge it.",
       checking_part: "Look for a cracked body, or contacts that have spread. With USB unplugged, a meter should beep between each contact and its tab.",
       mending: "Press the socket flat with tweezers, and melt the joint at each of its tabs.",
@@ -163,7 +186,6 @@ fn part_words(part: Part) -> PartWords {
     :switch => PartWords {
       verb: "Press in",
       fitting: "With USB unplugged, check that both pins are straight. Hold the socket from behind, and push the switch in square. It needs no solder.",
-      testing: "Plug in USB, and press each switch.",
       checking_joint: "Look into the socket from the back. Both of the switch's pins should show in it.",
       checking_part: "With USB unplugged, hold a meter on the socket's two tabs. It should beep while you press the switch.",
       mending: "Pull the switch, straighten any pin that has folded under, and press it back in.",

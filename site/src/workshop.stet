@@ -76,7 +76,7 @@ pub view Workshop(progress: Progress) {
           key={part}
           board={@board}
           part={part}
-          is_bypassing={progress.build.is_bypassing()}
+          touches={progress.build.touches()}
           marks={@marks}
           is_asking_again={progress.is_asking_again()}
           follows_a_repair={progress.follows_a_repair()}
