@@ -101,3 +101,15 @@ test "a build that was left among a chosen cause's repairs goes on from there" {
   for _ in 0..2 { tab.click("Undo") }
   expect heading(tab) == "Bridge row 2 between its pin and “A”"
 }
+
+// The third version wrote this. It began S's search again when the switch went back on.
+const macropad_after_a_second_new_switch: Str =
+  embed "old_saves/macropad_after_a_second_new_switch.json"
+
+test "a build whose switch was replaced twice in one search opens at the test of the second" {
+  tab = opened_from(macropad_after_a_second_new_switch)
+  expect tally(tab) == ["Checkpoint · 0 working · 0 dead · 9 to try"]
+  expect tab.texts(css(".tally")) == ["47 of 48 steps done"]
+  tab.click("Undo")
+  expect heading(tab) == "Replace the switch for “S”"
+}
