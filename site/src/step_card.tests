@@ -123,3 +123,52 @@ test "the focus goes to Done when the last suspect is cleared and there's a part
   tab.press_in("It's fine", "space")
   expect heading(tab) == "Solder the diode for “Q”" and tab.is_focused("Done")
 }
+
+// Marks just these keys dead, and presses Done until the next checkpoint. Returns the cards it saw.
+fn round(tab: BrowserTab, dead: [Str]) -> List<Text> {
+  mark_dead(tab, dead)
+  tab.click(if dead.is_empty() { "Continue" } else { "Start repairs" })
+  var cards = List<Text>()
+  while tab.is_visible("Done") {
+    cards.push(heading(tab))
+    tab.click("Done")
+  }
+
+  cards
+}
+
+// S responded once its switch was off and its socket reflowed, and the switch has gone back on.
+fn with_switch_back_on() -> BrowserTab {
+  tab = resumed(:macropad, :checkpoint(:switch))
+  expect round(tab, ["S"]) == ["Reseat the switch for “S”"]
+  expect round(tab, ["S"]) == ["Replace the switch for “S”"]
+  expect round(tab, ["S"]) == ["Take off the switch for “S”", "Reflow the socket for “S”"]
+  expect round(tab, []) == ["Press in the switch for “S”"]
+  tab
+}
+
+test "a socket that only fails with a switch in it is replaced, at the cost of one good switch" {
+  set_time_limit(240s)
+  tab = with_switch_back_on()
+  expect round(tab, ["S"]) == ["Reseat the switch for “S”"]
+  expect round(tab, ["S"]) == ["Take off the switch for “S”", "Replace the socket for “S”"]
+  expect round(tab, []) == ["Press in the switch for “S”"]
+  expect round(tab, []) == []
+  expect tab.texts(css(".panel .eyebrow")) == ["Finished · 9 keys · 10 checkpoints · 5 repairs"]
+}
+
+test "a switch that went back on badly only needs reseating" {
+  set_time_limit(240s)
+  tab = with_switch_back_on()
+  expect round(tab, ["S"]) == ["Reseat the switch for “S”"]
+  expect round(tab, []) == []
+  expect tab.texts(css(".panel .eyebrow")) == ["Finished · 9 keys · 8 checkpoints · 4 repairs"]
+}
+
+test "a key that has responded with its switch back on starts a new search if it dies again" {
+  set_time_limit(240s)
+  tab = with_switch_back_on()
+  expect round(tab, ["C"]) == ["Reseat the switch for “C”"]
+  expect round(tab, ["S"]) == ["Reseat the switch for “S”"]
+  expect round(tab, ["S"]) == ["Replace the switch for “S”"]
+}
