@@ -68,12 +68,20 @@ fn Habit.looks(self, edit rng: random.Rng) -> Bool {
 // Whether a builder clears a suspect that's really fine, and chooses a cause that's really wrong.
 data Habits { clearing: Habit = :never_looks, choosing: Habit = :never_looks, seed: u32 = 0 }
 
+// A part's fault only shows while its key has the part that `covers` gives for that key.
+fn shows(build: Build, fault: Fault, covers: [Part]) -> Bool {
+  (_, key) = fault.culprit() else return true
+  is_felt(build, fault) and build.stacks[key].has(covers[Int(key.row + key.column) % covers.size])
+}
+
+// Returns the steps that were done.
 fn expect_found(
   layout: Layout,
   mishaps: [Mishap],
   habits: Habits = Habits {},
   presoldered: Presoldered = Presoldered {},
-) {
+  covers: [Part] = [Part.diode],
+) -> List<Step> {
   var progress = Journal { layout, presoldered }.replay(), hidden = List<Fault>(), round = 0
   var rng = random.new(habits.seed)
   while progress.build.next() != :finished {
@@ -96,7 +104,7 @@ fn expect_found(
     }
 
     hidden += appearing(mishaps, layout, round)
-    felt = hidden.filter(fault => is_felt(progress.build, fault))
+    felt = hidden.filter(fault => shows(progress.build, fault, covers))
     dead = layout.positions().filter(key => felt.any(fault => fault.silences(key)))
     try_as_asked(edit progress, dead)
     expect progress.apply(:ended_checkpoint)
@@ -114,7 +122,8 @@ fn expect_found(
     expect round < 100
   }
 
-  expect not hidden.any(fault => is_felt(progress.build, fault))
+  expect not hidden.any(fault => shows(progress.build, fault, covers))
+  progress.done
 }
 
 test "trying only what's asked finds a fault that appears during a repair" (
@@ -122,7 +131,7 @@ test "trying only what's asked finds a fault that appears during a repair" (
   mishaps: [Mishap; 6],
 ) {
   set_time_limit(120s)
-  expect_found(layout, mishaps)
+  _ = expect_found(layout, mishaps)
 }
 
 test "clearing only what's fine and choosing only what's wrong ends with no fault left" (
@@ -131,7 +140,7 @@ test "clearing only what's fine and choosing only what's wrong ends with no faul
   habits: Habits,
 ) {
   set_time_limit(240s)
-  expect_found(layout, mishaps, habits: habits)
+  _ = expect_found(layout, mishaps, habits: habits)
 }
 
 test "a fault in a part that came soldered is found and repaired like any other" (
@@ -141,7 +150,29 @@ test "a fault in a part that came soldered is found and repaired like any other"
   habits: Habits,
 ) {
   set_time_limit(240s)
-  expect_found(layout, mishaps, habits: habits, presoldered: presoldered)
+  _ = expect_found(layout, mishaps, habits: habits, presoldered: presoldered)
+}
+
+test "faults that only show once they're covered are all found, whatever else is wrong" (
+  layout: Layout,
+  presoldered: Presoldered,
+  mishaps: [Mishap; 4],
+  covers: [Part; 3],
+  habits: Habits,
+) {
+  set_time_limit(240s)
+  _ = expect_found(layout, mishaps, habits: habits, presoldered: presoldered, covers: covers)
+}
+
+test "any part that only fails under another is replaced, and no part is replaced twice" {
+  (part, cover) = each((Part.socket, Part.switch), (:diode, :socket), (:diode, :switch))
+  (key, round): (u8, u8) = (each(0, 4, 8), each(0, 2))
+  presoldered = Presoldered { diodes: true, sockets: each(false, true) }
+  mishap = mishap_at(:dud(part, at(0, 0)), key, round: round)
+  done = expect_found(:macropad, [mishap], presoldered: presoldered, covers: [cover])
+  replaced = done.filter(step => step is :repair(:dud(_, _)))
+  expect replaced.last() == :repair(:dud(part, Layout.macropad.positions()[key]))
+  expect Set.of(replaced).size == replaced.size
 }
 
 test "any wiring of a dead key can fail while any of its parts is repaired" {
@@ -154,7 +185,7 @@ test "any wiring of a dead key can fail while any of its parts is repaired" {
     Fault.gap(:column, at(0, 0)),
   )
 
-  expect_found(:macropad, [
+  _ = expect_found(:macropad, [
     mishap_at(:joint(part, at(0, 0)), 4),
     mishap_at(wiring, 4, round: retest),
   ])
