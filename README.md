@@ -76,6 +76,14 @@ Whatever you clear or choose, a dead key whose switch or socket has come off is 
 that goes back on. "Turn the board over" goes by the card that you've just left. Undo takes back one
 clearing or choice, and shows the card before as it was.
 
+**A fault that only shows when it's covered.** If a key responds with its switch or its socket off,
+and is dead at the first test after that goes back on, its search carries on. The part that has just
+gone on is reseated or reflowed once more, and whatever else was repaired or cleared among the key's
+own parts still counts as tried. That's forgotten once the key responds with all the parts that it
+had when it died, a bypassed socket included, or when the search starts over, even on account of
+another key. A pin or a wire isn't the key's own, so it can be asked for again. A key that dies
+again before anything has gone back on is searched afresh, until something has.
+
 **Old marks.** After a repair, a key that has passed and wasn't worked on starts the checkpoint as
 working. That mark is *old*, and clicking the key, or typing it while keys mark themselves, gives it
 a new one. While a key is marked dead, the old marks in its row and its column go back to "not
@@ -94,9 +102,9 @@ page ended stays ended, and a finished board stays finished. One that was left o
 goes back to, keeps your marks and may have more keys to try. A build from the page's first version
 stops short if it put a part on a key between soldering a wire there and testing it, or started one
 key's search over while another's was unfinished. Its marks include one for the key where each wire
-starts, which that version didn't ask for. An earlier version of the page can't open a build in
-which a suspect has been cleared or a cause chosen. It also ignores the ticks, and loses them if it
-saves that build.
+starts, which that version didn't ask for. A checkpoint that an earlier version ended also keeps the
+repairs that it chose and the sockets that it passed, whatever its card said. An earlier version of
+the page can't open a build that this one has saved.
 
 The boards are typical kits, and not any maker's: a controller, through-hole diodes, hot-swap
 sockets, clip-in stabilizers and no plate. A socket covers one leg of its diode, and a switch covers
@@ -211,7 +219,7 @@ It's all in site/src.
 | Files | Job |
 |-|-|
 | `matrix`, `layouts`, `parts`, `presoldered` | The kits and their parts |
-| `faults`, `diagnosis`, `causes` | From dead keys to suspects, and what else it could be |
+| `faults`, `diagnosis`, `causes`, `shelf` | From dead keys to suspects, and what else it could be |
 | `steps`, `build`, `marks`, `journal`, `outline` | What to do next, and what has been done |
 | `sides`, `pcb`, `highlights` | Holes, tracks and mirroring |
 | `wording` | The instructions |

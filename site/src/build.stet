@@ -11,6 +11,7 @@ import ./matrix { Position }
 import ./parts { Condition, Part, Stack, Touch }
 import ./pcb { Pcb }
 import ./presoldered { Presoldered }
+import ./shelf { Shelf }
 import ./steps { Step }
 
 pub type Build {
@@ -22,6 +23,7 @@ pub type Build {
   pub readonly repairs: List<Fault> = [],
   // The suspects that have been repaired or cleared, and haven't brought a key back.
   tried: List<Fault> = [],
+  shelf: Shelf = Shelf {},
   // The keys that have had one of their own parts repaired since the latest checkpoint.
   mended: List<Position> = [],
   // Whether clearing suspects is all that has happened since the latest checkpoint.
@@ -305,6 +307,7 @@ pub fn Build.advance(edit self) {
     :try_stabilizer(at) => @stacks[at].set(:stabilizer, :tested)
     :remove(part, at) => {
       @stacks[at].set(part, :missing)
+      @shelf.taken_off.push((part, at))
 
       // The repair may yet be dropped, and the key mustn't then pass on what this has uncovered.
       @stacks[at].record_test(false)
@@ -403,6 +406,7 @@ pub fn Build.choose(edit self, cause: Cause) -> Bool {
   unexplained = @stacks.keys().filter(at => not cause.silences(at))
   @repairs = cause.faults + @repairs[1..].filter(fault => unexplained.any(at => fault.silences(at)))
   @tried.retain(fault => not cause.faults.has(fault))
+  @shelf.tried.retain(fault => not cause.faults.has(fault))
   @has_only_cleared = false
   true
 }
@@ -493,12 +497,25 @@ pub fn Build.record(edit self, working: [Position]) {
   claim every at: Position { @stacks.has(at) == (old @stacks).has(at) }
 
   if @next() is not :checkpoint(_) { return }
+  (pattern, tried) = (pattern_of(@stacks, working), @tried_so_far(working))
   @repairs = @suspects(working)
-  @tried = diagnosis.worth_remembering(pattern_of(@stacks, working), @tried)
+  @tried = diagnosis.worth_remembering(pattern, tried)
+  @shelf.restock(@stacks, tried)
+  if diagnosis.starts_over(pattern, tried) { @shelf.tried = [] }
   @working = working
   @mended = []
   @has_only_cleared = true
   record_tests(edit @stacks, working, @repairs.is_empty())
+}
+
+// Earlier versions of the page began a new search at a key whose part had just gone back on.
+pub fn Build.forget_refits(edit self) {
+  @shelf.taken_off.retain(((part, at)) => not @stacks[at].has(part))
+}
+
+// What counts as tried, if just these keys respond.
+fn Build.tried_so_far(self, working: [Position]) -> List<Fault> {
+  @tried + @shelf.resumed(@stacks, working)
 }
 
 fn record_tests(edit stacks: Map<Position, Stack>, working: [Position], all_respond: Bool) {
@@ -570,7 +587,7 @@ pub fn Build.suspects(self, working: [Position]) -> List<Fault> {
   }
 
   pattern = pattern_of(@stacks, working)
-  diagnosis.diagnose(pattern, diagnosis.worth_remembering(pattern, @tried))
+  diagnosis.diagnose(pattern, diagnosis.worth_remembering(pattern, @tried_so_far(working)))
 }
 
 fn pattern_of(stacks: Map<Position, Stack>, working: [Position]) -> Pattern {

@@ -182,3 +182,50 @@ test "a key is left out of every part's causes once any part of its own has been
   expect build.other_causes().last()?.faults
     == [Fault.dud(:diode, at(0, 0)), :dud(:diode, at(2, 0))]
 }
+
+// Follows the steps, with S dead or not at each checkpoint in turn. Returns the faults repaired.
+fn search(edit build: Build, is_dead: [Bool]) -> List<Fault> {
+  var repaired = List<Fault>()
+  for dead in is_dead {
+    build.record(build.layout.positions().filter(key => not (dead and key == at(1, 1))))
+    while build.next() is not (:checkpoint(_) | :finished) {
+      if build.next() is :repair(fault) { repaired.push(fault) }
+      build.advance()
+    }
+  }
+
+  repaired
+}
+
+test "only the part that a key dies under again has its joint redone" {
+  s = at(1, 1)
+  var build = built_up_to(:macropad, :switch)
+  expect search(edit build, [true; 5]).last() == :joint(:diode, s)
+  (is_dead, redone): (List<Bool>, Part) =
+    each(([false, true, true], Part.socket), ([false, false, true, true], Part.switch))
+  expect search(edit build, is_dead) == [:joint(redone, s), :dud(:diode, s)]
+}
+
+test "what was cleared is still set aside once the switch is back on" {
+  s = at(1, 1)
+  var build = with_dead(:switch, [s])
+  for _ in 0..2 { build.clear() }
+  for _ in 0..2 { build.advance() }
+  expect search(edit build, [false, true, true]) == [:joint(:switch, s), :dud(:socket, s)]
+}
+
+test "a socket that came soldered is one of the parts that its key died with" {
+  s = at(1, 1)
+  presoldered = Presoldered { diodes: true, sockets: true }
+  var build = journal_up_to(:macropad, :checkpoint(:diode), presoldered: presoldered).replay().build
+  expect search(edit build, [true, false, true, true, true])
+    == [:joint(:diode, s), :joint(:socket, s), :dud(:socket, s), :dud(:diode, s)]
+}
+
+test "a search that was carried on starts over once it has run out" {
+  s = at(1, 1)
+  var build = built_up_to(:macropad, :switch)
+  expect search(edit build, [true; 6]).last() == :dud(:diode, s)
+  expect search(edit build, [false, false, true, true, true])
+    == [:joint(:switch, s), :joint(:switch, s), :dud(:switch, s)]
+}

@@ -1,7 +1,7 @@
 // A builder who presses anything, followed by a slow model of the rules for clearing and choosing.
 import random
 import ./build { Build }
-import ./helpers { Mishap, appearing, is_felt, journal_up_to }
+import ./helpers { Mishap, appearing, journal_up_to, shows }
 import ./layouts { Layout }
 import ./matrix { Axis }
 import ./presoldered { Presoldered }
@@ -11,6 +11,11 @@ data Model {
   failed: List<Fault> = [],
   // The cleared suspects that mustn't be asked for.
   barred: List<Fault> = [],
+  // The parts that each key had when it died, until it responds with them all.
+  died_with: Map<Position, List<Part>> = Map(),
+  // What had failed among the parts of a key that then responded without some of them.
+  paused: List<Fault> = [],
+  refitted: List<(Part, Position)> = [],
   // The dead keys that have had a part taken off since they were tried.
   opened: List<Position> = [],
   repaired: List<Fault> = [],
@@ -73,22 +78,50 @@ fn Model.run_out(self, board: Build) -> List<Position> {
   })
 }
 
+// Pauses, forgets or carries on with the search of this key's own parts.
+fn Model.follow_search(edit self, board: Build, key: Position) {
+  fitted = Part.all.filter(part => board.stacks[key].has(part))
+  if board.working.has(key) {
+    @paused += @failed.filter(fault => fault.culprit()?.1 == key)
+    if (@died_with.get(key) else []).all(part => fitted.has(part)) {
+      @paused.retain(fault => not fault.silences(key))
+      _ = @died_with.swap_remove(key)
+    }
+  } else if not @died_with.has(key) {
+    @died_with[key] = fitted
+  } else if @refitted.first_where(((_, at)) => at == key) is some((part, _)) {
+    @failed += @paused.filter(fault => fault.silences(key) and fault != :joint(part, key))
+  }
+}
+
+fn Model.diagnosis(self, board: Build) -> List<Fault> {
+  keys = board.stacks.map((at, stack) => faults.Probe { at, outermost: stack.outermost() })
+  diagnosis.diagnose(Pattern { keys, working: board.working }, @failed)
+}
+
 fn Model.test_keys(edit self, edit board: Build, working: [Position]) {
   board.record(working)
+  for key in board.layout.positions() { @follow_search(board, key) }
   @failed.retain(fault => not working.any(key => fault.silences(key)))
   run_out = @run_out(board)
   @barred.retain(fault => not (run_out + working).any(key => fault.silences(key)))
-  if run_out == dead_keys(board) { @failed = [] }
+  if run_out == dead_keys(board) and not run_out.is_empty() { (@failed, @paused) = ([], []) }
+  expect board.repairs == @diagnosis(board)
   self = Model {
     failed: @failed,
     barred: @barred,
+    died_with: @died_with,
+    paused: @paused,
     is_bypassing: @is_bypassing and not dead_keys(board).is_empty(),
   }
 }
 
 fn Model.work(edit self, edit board: Build) {
   match board.next() {
-    :fit(:socket | :switch, key) => expect board.working.has(key) and not @opened.has(key)
+    :fit(part, key) if part is :socket | :switch => {
+      expect board.working.has(key) and not @opened.has(key)
+      @refitted.push((part, key))
+    }
     :remove(_, key) => @opened.push(key)
     :repair(fault) => {
       @failed.push(fault)
@@ -108,8 +141,7 @@ fn Model.clear(edit self, edit board: Build, suspect: Fault) {
   board.clear()
   expect board.stacks == before.stacks and board.working == before.working
   if @has_only_cleared and @run_out(board).is_empty() {
-    keys = board.stacks.map((at, stack) => faults.Probe { at, outermost: stack.outermost() })
-    expect board.repairs == diagnosis.diagnose(Pattern { keys, working: board.working }, @failed)
+    expect board.repairs == @diagnosis(board)
   } else {
     expect board.repairs == before.repairs[1..]
   }
@@ -119,6 +151,7 @@ fn Model.choose(edit self, edit board: Build, chosen: [Fault]) {
   before = copy board
   @failed.retain(fault => not chosen.has(fault))
   @barred.retain(fault => not chosen.has(fault))
+  @paused.retain(fault => not chosen.has(fault))
   @has_only_cleared = false
   expect board.choose(Cause { faults: chosen })
   expect board.stacks == before.stacks and board.working == before.working
@@ -131,6 +164,7 @@ fn Model.choose(edit self, edit board: Build, chosen: [Fault]) {
 test "whatever is pressed, the list and the repairs are the model's, and what's cleared stays so" (
   mishaps: [Mishap; 4],
   presoldered: Presoldered,
+  covers: [Part; 3],
   seed: u32,
 ) {
   set_time_limit(240s)
@@ -151,7 +185,7 @@ test "whatever is pressed, the list and the repairs are the model's, and what's 
         hidden.retain(_ => rng.below(3) > 0)
       }
 
-      felt = hidden.filter(fault => is_felt(board, fault))
+      felt = hidden.filter(fault => shows(board, fault, covers))
       model.test_keys(
         edit board,
         layout.positions().filter(key => not felt.any(it => it.silences(key))),

@@ -127,8 +127,12 @@ pub fn worth_remembering(pattern: Pattern, tried: [Fault]) -> List<Fault> {
     }
   }
 
-  is_stumped = pattern.dead().all(key => has_run_out(pattern, key, tried))
-  if is_stumped { [] } else { tried.filter(fault => pattern.allows(fault)) }
+  if starts_over(pattern, tried) { [] } else { tried.filter(fault => pattern.allows(fault)) }
+}
+
+pub fn starts_over(pattern: Pattern, tried: [Fault]) -> Bool {
+  dead = pattern.dead()
+  not dead.is_empty() and dead.all(key => has_run_out(pattern, key, tried))
 }
 
 // Whether all that could be wrong with this dead key has been tried.

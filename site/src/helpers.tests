@@ -82,3 +82,9 @@ pub fn is_felt(build: Build, fault: Fault) -> Bool {
   (part, key) = fault.culprit() else return true
   part != :stabilizer and build.stacks[key].condition(part) is not (:missing | :bypassed)
 }
+
+// A part's fault only shows while its key has the part that `covers` gives for that key.
+pub fn shows(build: Build, fault: Fault, covers: [Part]) -> Bool {
+  (_, key) = fault.culprit() else return true
+  is_felt(build, fault) and build.stacks[key].has(covers[Int(key.row + key.column) % covers.size])
+}

@@ -6,7 +6,7 @@ import ./causes { Cause }
 import ./layouts { Layout }
 import ./marks { Mark, Marks }
 import ./matrix { Position }
-import ./old_journals { JournalV2 }
+import ./old_journals { JournalV3 }
 import ./parts { Part, Stack }
 import ./presoldered { Presoldered }
 import ./steps { Step }
@@ -18,10 +18,15 @@ pub type Entry =
   | ended_checkpoint
   // An earlier version of the page ended a checkpoint, and trusted every key that had passed.
   | ended_on_old_marks
+  // An earlier version ended a checkpoint. Like the one above, it didn't carry on with the search
+  // of a key that was dead again once a part was back on.
+  | ended_without_resuming
   | cleared(suspect: Fault)
   | chose(cause: Cause, passed_over: Fault)
 
 pub Entry is Json
+
+fn Entry.is_outdated(self) -> Bool { self is :ended_on_old_marks | :ended_without_resuming }
 
 pub data Journal {
   layout: Layout,
@@ -32,9 +37,13 @@ pub data Journal {
 
 pub Journal is Json {
   // Entries are replayed by today's rules, so a change to which steps come up needs a new version.
-  version = 3
-  fn upgrade(take old: JournalV2) -> Journal {
-    Journal { layout: old.layout, entries: old_journals.with_old_endings(old) }
+  version = 4
+  fn upgrade(take old: JournalV3) -> Journal {
+    Journal {
+      layout: old.layout,
+      presoldered: old.presoldered,
+      entries: old_journals.without_resuming(old),
+    }
   }
 }
 
@@ -92,7 +101,7 @@ spec fn vouches_for(entry: Entry, part: Part, at: Position) -> Bool {
   match entry {
     :did(steps) => part == :stabilizer and steps.has(:try_stabilizer(at))
     :marked(keys, mark) => part != :stabilizer and mark == :responds and keys.has(at)
-    :ended_checkpoint | :ended_on_old_marks | :cleared(_) | :chose(_, _) => false
+    else => false
   }
 }
 
@@ -100,10 +109,11 @@ spec fn vouches_for(entry: Entry, part: Part, at: Position) -> Bool {
 pub fn Journal.add(edit self, entry: Entry) {
   // Nothing that's done from now on goes by an earlier version's rules.
   claim @entries == old @entries
-    or (@entries == old @entries + [entry] and entry != :ended_on_old_marks)
+    or (@entries == old @entries + [entry]
+      and entry is not (:ended_on_old_marks | :ended_without_resuming))
 
   var progress = @replay()
-  if entry != :ended_on_old_marks and progress.apply(entry) { @entries.push(entry) }
+  if not entry.is_outdated() and progress.apply(entry) { @entries.push(entry) }
 }
 
 pub fn Journal.undo(edit self) { _ = @entries.pop() }
@@ -200,7 +210,7 @@ fn Progress.apply(edit self, entry: Entry) -> Bool {
 
   // A checkpoint ends once every key is marked, and passes just those that are marked as
   // responding.
-  spec is_ending = entry is :ended_checkpoint | :ended_on_old_marks
+  spec is_ending = entry is :ended_checkpoint | :ended_on_old_marks | :ended_without_resuming
   spec last_marks = if entry == :ended_on_old_marks {
     (old self).earlier_marks()
   } else {
@@ -220,15 +230,13 @@ fn Progress.apply(edit self, entry: Entry) -> Bool {
   }
 
   // No repair is chosen on the strength of an old mark in a dead key's row or column.
-  claim if result and entry == :ended_checkpoint {
+  claim if result and entry is :ended_checkpoint | :ended_without_resuming {
     rest_on_new_marks(@build.repairs, old @new_marks)
   }
 
   // A board is only finished by a checkpoint at which every key got a new mark that it responds.
   claim if result and entry != :ended_on_old_marks and @build.next() == :finished {
-    every at, _ in @build.stacks {
-      entry == :ended_checkpoint and (old @new_marks).of(at) == :responds
-    }
+    every at, _ in @build.stacks { is_ending and (old @new_marks).of(at) == :responds }
   }
 
   // A stabilizer passes only by an entry that tries it, and any other part only as a checkpoint
@@ -277,8 +285,9 @@ fn Progress.apply(edit self, entry: Entry) -> Bool {
     :chose(cause, passed_over) => return @choose(cause, passed_over)
     _ if @build.next() is not :checkpoint(_) => return false
     :marked(keys, mark) => @new_marks.set(keys, mark)
-    :ended_checkpoint => return @end_checkpoint(@marks())
-    :ended_on_old_marks => return @end_checkpoint(@earlier_marks())
+    :ended_checkpoint => return @end_checkpoint(@marks(), resumes: true)
+    :ended_without_resuming => return @end_checkpoint(@marks(), resumes: false)
+    :ended_on_old_marks => return @end_checkpoint(@earlier_marks(), resumes: false)
   }
 
   true
@@ -299,7 +308,7 @@ fn Progress.earlier_marks(self) -> Marks {
   @new_marks.trusting(@build.passed())
 }
 
-fn Progress.end_checkpoint(edit self, take last_marks: Marks) -> Bool {
+fn Progress.end_checkpoint(edit self, take last_marks: Marks, resumes: Bool) -> Bool {
   proved require @build.next() is :checkpoint(_)
   proved require every at: Position { last_marks.by_key.has(at) == @build.stacks.has(at) }
   claim result == every at, _ in (old @build).stacks { last_marks.of(at) != :untried }
@@ -316,6 +325,7 @@ fn Progress.end_checkpoint(edit self, take last_marks: Marks) -> Bool {
   if not last_marks.is_complete() { return false }
   @done.push(@build.next())
   @just_left = @build.next()
+  if not resumes { @build.forget_refits() }
   @build.record(last_marks.keys(:responds))
   @new_marks = no_marks(@build)
   true

@@ -1,7 +1,8 @@
 import random
 import ./helpers {
-  Mishap, appearing, at, is_felt, journal_up_to, journal_with_dead, mishap_at, row_pin,
+  Mishap, appearing, at, is_felt, journal_up_to, journal_with_dead, mishap_at, row_pin, shows,
 }
+import ./old_journals { JournalV2 }
 import ./session { Saved }
 
 test "a step that's reported twice is only done once" {
@@ -68,12 +69,6 @@ fn Habit.looks(self, edit rng: random.Rng) -> Bool {
 // Whether a builder clears a suspect that's really fine, and chooses a cause that's really wrong.
 data Habits { clearing: Habit = :never_looks, choosing: Habit = :never_looks, seed: u32 = 0 }
 
-// A part's fault only shows while its key has the part that `covers` gives for that key.
-fn shows(build: Build, fault: Fault, covers: [Part]) -> Bool {
-  (_, key) = fault.culprit() else return true
-  is_felt(build, fault) and build.stacks[key].has(covers[Int(key.row + key.column) % covers.size])
-}
-
 // Returns the steps that were done.
 fn expect_found(
   layout: Layout,
@@ -81,6 +76,7 @@ fn expect_found(
   habits: Habits = Habits {},
   presoldered: Presoldered = Presoldered {},
   covers: [Part] = [Part.diode],
+  round_limit: Int = 100,
 ) -> List<Step> {
   var progress = Journal { layout, presoldered }.replay(), hidden = List<Fault>(), round = 0
   var rng = random.new(habits.seed)
@@ -119,7 +115,7 @@ fn expect_found(
     }
 
     round += 1
-    expect round < 100
+    expect round < round_limit
   }
 
   expect not hidden.any(fault => shows(progress.build, fault, covers))
@@ -161,7 +157,23 @@ test "faults that only show once they're covered are all found, whatever else is
   habits: Habits,
 ) {
   set_time_limit(240s)
-  _ = expect_found(layout, mishaps, habits: habits, presoldered: presoldered, covers: covers)
+
+  // These take up to eight repairs, and each can cost a whole search, as in the next test.
+  _ = expect_found(
+    layout,
+    mishaps,
+    habits: habits,
+    presoldered: presoldered,
+    covers: covers,
+    round_limit: 250,
+  )
+}
+
+test "a covered joint whose repair doesn't take costs one more search each time" {
+  (reflows, checkpoints) = each((1, 9), (2, 9 + 26), (4, 9 + 3 * 26))
+  mishaps = List.filled(reflows, mishap_at(:joint(:socket, at(0, 0)), 14))
+  done = expect_found(:numpad, mishaps, covers: [Part.switch])
+  expect done.count(step => step is :checkpoint(_)) == checkpoints
 }
 
 test "any part that only fails under another is replaced, and no part is replaced twice" {
@@ -212,6 +224,7 @@ test "a build that the second version saved opens as it was left" (
     asked = layout.positions().filter(key => not board.stacks[key].has_passed())
     dead = asked.filter(key => hidden.any(fault => is_felt(board, fault) and fault.silences(key)))
     entries += [:marked(asked, :responds), :marked(dead, :dead), :ended_checkpoint]
+    board.forget_refits()
     board.record(layout.positions().filter(key => not dead.has(key)))
     round += 1
   }
@@ -224,7 +237,7 @@ test "a build that the second version saved opens as it was left" (
 test "a checkpoint can't be ended by an earlier version's rules from now on" {
   var journal = journal_up_to(:macropad, :checkpoint(:diode))
   journal.add(:marked(Layout.macropad.positions(), :responds))
-  journal.add(:ended_on_old_marks)
+  journal.add(each(:ended_on_old_marks, :ended_without_resuming))
   expect journal.replay().build.next() == :checkpoint(:diode)
 }
 

@@ -3,6 +3,7 @@ import ./faults { Fault }
 import ./helpers { at, journal_up_to }
 import ./matrix { Position }
 import ./page_helpers { heading, opened_from, tally }
+import ./session { Saved }
 
 with test_tabs
 
@@ -112,4 +113,24 @@ test "a build whose switch was replaced twice in one search opens at the test of
   expect tab.texts(css(".tally")) == ["47 of 48 steps done"]
   tab.click("Undo")
   expect heading(tab) == "Replace the switch for “S”"
+}
+
+test "a search that the third version had paused carries on, if that's where it's taken up" {
+  saved = json.decode_saved<Saved>(macropad_after_a_second_new_switch)
+  var log = saved.journal else panic("this save has a build")
+  s = at(1, 1)
+  while log.replay().build.next() != :fit(:switch, s) { log.undo() }
+  log.add(:did([:fit(:switch, s)]))
+  for fault in [Fault.joint(:switch, s), Fault.dud(:socket, s)] {
+    log.entries += [:marked(Layout.macropad.positions(), :responds)] + round([s], [])
+    expect log.replay().build.repairs == [fault]
+    log.add(:did([:repair(fault)]))
+  }
+}
+
+test "a build that the third version saved keeps its ticks" {
+  tab = opened_from(
+    `{"journal":{"stet_version":3,"layout":"macropad","presoldered":{"controller":true},"entries":[]}}`
+  )
+  expect heading(tab) == "Drop in the diodes for row 1"
 }

@@ -105,7 +105,10 @@ pub fn advice(step: Step) -> Text {
 
 // How to try the keys at a checkpoint. If they aren't all alike, it says which are tried which way.
 pub fn how_to_try(touches: [Touch]) -> Text {
-  if touches is [touch] { return "Plug in USB, and {at_every_key(touch)}{caution(touch)}" }
+  if touches is [touch] {
+    return "Plug in USB, and {at_every_key(touch)}{caution(touch)}"
+  }
+
   "Plug in USB. {touches.map(touch => "{at_some_keys(touch)}{caution(touch)}").join(" ")}"
 }
 
