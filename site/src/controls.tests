@@ -1,6 +1,6 @@
 import test_tabs { BrowserTab, css, open_tab }
 import ./layouts { Layout }
-import ./page_helpers { heading, resumed, started }
+import ./page_helpers { heading, resumed, started, tally }
 
 with test_tabs
 
@@ -311,4 +311,20 @@ test "the keys are still held back once the button that had the focus is disable
   before = tab.screen()
   for key in ["shift+tab", "enter", "space"] { tab.press(key) }
   expect tab.screen() == before and not tab.is_focused("Continue")
+}
+
+test "holding Ctrl+Z, and letting go of Ctrl first, doesn't pass a Z that's marked dead" {
+  set_time_limit(120s)
+  tab = resumed(:macropad, :checkpoint(:diode))
+  for label in ["Mark keys as they type", "Z, not tried", "Z, responds"] { tab.click(label) }
+  for letter in "qweasdxc".chars { tab.press("{letter}") }
+  for key in ["ctrl", "z"] { tab.key_down(key) }
+  tab.key_repeat("z")
+  tab.key_up("ctrl")
+  tab.key_repeat("z")
+  tab.key_up("z")
+  tab.press("c")
+  expect tally(tab) == ["Checkpoint · 8 working · 1 dead · 0 to try"]
+  tab.press("z")
+  expect tally(tab) == ["Checkpoint · 9 working · 0 dead · 0 to try"]
 }
