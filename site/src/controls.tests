@@ -328,3 +328,28 @@ test "holding Ctrl+Z, and letting go of Ctrl first, doesn't pass a Z that's mark
   tab.press("z")
   expect tally(tab) == ["Checkpoint · 9 working · 0 dead · 0 to try"]
 }
+
+test "a key that went down in a shortcut marks nothing until it's pressed again" {
+  set_time_limit(480s)
+  modifier = each("ctrl", "meta", "alt")
+  tab = resumed(:ortho, :checkpoint(:diode))
+  tab.click("Mark keys as they type")
+  keys = ["z", "m", "backspace", "enter", "left", "shift"]
+
+  // Q's mark is there for Ctrl+Z to undo.
+  tab.press("q")
+  for key in keys {
+    for (first_up, last_up) in [(modifier, key), (key, modifier)] {
+      for down in [modifier, key] { tab.key_down(down) }
+      tab.key_repeat(key)
+      tab.key_up(first_up)
+      tab.key_repeat(last_up)
+      tab.key_up(last_up)
+      tab.press("q")
+      expect working(tab) == ["Q"]
+    }
+  }
+
+  for key in keys { tab.press(key) }
+  expect working(tab) == ["Q", "Bksp", "Shift", "Z", "M", "Enter", "←"]
+}
