@@ -28,7 +28,8 @@ go in beside its socket, then it's the rule about what covers what that should c
    and **Undo** (Ctrl+Z) goes back. If you work ahead, tick off a row or a whole layer at once.
 3. At a checkpoint, click a key once if it types and again if it's dead. Or plug the kit into this
    computer and turn on **Mark keys as they type**, which works if its keymap matches the legends.
-   Ctrl, Shift, Alt and Meta count when they're let go, unless they were part of a shortcut.
+   A key counts as it goes down, unless Ctrl, Alt or Meta is held, and its repeats never do. Those
+   three and Shift count when they're let go, unless they were part of a shortcut.
 4. Check each suspect, do its repair if it's bad, and test again. If one didn't help, the next
    suspect is tried, and whatever covers it comes off first. A key that has run out of suspects has
    its joints redone until the others have too, and then the search starts over.

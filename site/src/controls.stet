@@ -89,9 +89,15 @@ pub fn is_held_back(event: KeyEvent) -> Bool { @is_guarding and event.key is "Ta
 fn hear(event: KeyEvent) {
   at = key_under_test(event) else return
   event.prevent_default()
-  if event.key is not ("Control" | "Shift" | "Alt" | "Meta") { return note_response(at) }
-  held = [event.ctrl, event.shift, event.alt, event.meta].count(is_down => is_down)
-  if held <= 1 and not event.repeat { @lone_modifier = at }
+
+  // A repeat doesn't show whether its key went down in a shortcut, so only the press itself counts.
+  if event.repeat { return }
+  if event.key is "Control" | "Shift" | "Alt" | "Meta" {
+    held = [event.ctrl, event.shift, event.alt, event.meta].count(is_down => is_down)
+    if held <= 1 { @lone_modifier = at }
+  } else if not (event.ctrl or event.alt or event.meta) {
+    note_response(at)
+  }
 }
 
 fn note_response(at: Position) {
