@@ -172,3 +172,24 @@ test "a key that has responded with its switch back on starts a new search if it
   expect round(tab, ["S"]) == ["Reseat the switch for “S”"]
   expect round(tab, ["S"]) == ["Replace the switch for “S”"]
 }
+
+fn blames_controller(tab: BrowserTab) -> Bool {
+  card = tab.texts(css(".panel")).join(" ")
+  found = ["pin may be dead", "firmware", "touch a wire"].count(words => card.contains(words))
+  expect found is 0 | 3
+  found > 0
+}
+
+test "a row that stays dead has its controller suspected, before any diode is" {
+  set_time_limit(120s)
+  row = Layout.sixty.keys().filter(key => key.at.row == 2).map(key => key.legend)
+  tab = repairing(:sixty, :diode, row)
+  for title in ["Reflow the pin for row 3", "Bridge row 3 between its pin and “Caps”"] {
+    expect heading(tab) == title and blames_controller(tab)
+    for label in ["Done", "The rest are dead", "The rest respond", "Start repairs"] {
+      tab.click(label)
+    }
+  }
+
+  expect heading(tab) == "Reflow the diode for “Caps”" and not blames_controller(tab)
+}
