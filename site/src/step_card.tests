@@ -193,3 +193,16 @@ test "a row that stays dead has its controller suspected, before any diode is" {
 
   expect heading(tab) == "Reflow the diode for “Caps”" and not blames_controller(tab)
 }
+
+test "a line's repair speaks of the controller exactly when the whole line is dead" {
+  set_time_limit(240s)
+  layout = Layout.numpad
+  line = each(layout.lines(:row) + layout.lines(:column))
+  keys = layout.keys_on(line).map(key => key.at)
+  for fault in [Fault.pin(line), :gap(line.axis, keys[0]), :gap(line.axis, keys[1])] {
+    dead = keys.filter(key => fault.silences(key))
+    tab = opened(journal_with_dead(layout, :diode, dead, :repair(fault)))
+    expect blames_controller(tab) == (dead == keys)
+    tab.close()
+  }
+}
