@@ -52,7 +52,8 @@ contacts, or a switch. If some keys have an empty socket, its picture is of one 
 **Check first.** A *suspect* is the cause that a repair is for, and *its keys* are those that it
 would silence. Every repair card, "Take off" included, names its suspect and says how to check it
 without soldering. No card speaks of a repair that you didn't do. A diode's square pad has a square
-ring.
+ring. The cards for a line's pin, and for a wire from that pin, also say that the controller or its
+firmware could be to blame, and how to tell.
 
 **It's fine** clears the suspect, and a double click clears only one. The search counts it as a
 repair that failed, but it isn't a step or a repair, and nothing is drawn. If you've only cleared
@@ -111,7 +112,8 @@ The boards are typical kits, and not any maker's: a controller, through-hole dio
 sockets, clip-in stabilizers and no plate. A socket covers one leg of its diode, and a switch covers
 the diode, the socket and any stabilizer. The faults that it knows are no power, a bad controller
 pin, a broken row or column track, and one key's bad joint or faulty part. It doesn't look for
-shorts, which make a key type too much.
+shorts, which make a key type too much. Nor does it take you through replacing a controller: it only
+mends a pin's joint, so if you go on past a dead pin or the wrong firmware, it blames the keys.
 
 ## The rules
 

@@ -62,6 +62,10 @@ pub view StepCard(
             <dd class="check">{wording.check(fault)}</dd>
             <dt>"If it's bad"</dt>
             <dd class="advice">{wording.advice(step)}</dd>
+            if wording.controller_check(board.layout, fault) is some(check) {
+              <dt>"Also check"</dt>
+              <dd>{check}</dd>
+            }
           </dl>
         } else {
           <p class="advice">{wording.advice(step)}</p>

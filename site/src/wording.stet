@@ -156,6 +156,16 @@ pub fn check(fault: Fault) -> Text {
   }
 }
 
+// A whole line can also be dead for a reason that no step mends. A wire across the controller's own
+// pins goes round every joint and track, so it tells the two apart. What it types mustn't come to
+// this page, where an N or an Enter would press Done.
+pub fn controller_check(layout: Layout, fault: Fault) -> Text? {
+  line = try fault.line()
+  if fault is :gap(axis, at) and layout.key_before(axis, at) is not none { return none }
+  crossing: Axis = if line.axis == :row { :column } else { :row }
+  "The controller's pin may be dead, or its firmware wrong. To tell, click in a text editor, and plug in USB just long enough to touch a wire from the ringed pin's top to each {crossing.name}'s pin, never a power pin. If nothing types, fix the firmware or replace the controller."
+}
+
 data PartWords {
   verb: Text,
   fitting: Text,

@@ -7,6 +7,7 @@ main {
 
 /* A repair's card says more, so the board makes room for it. */
 main.repairing { --board-height: clamp(13rem, 100dvh - 29rem, 34rem); }
+main.checking-controller { --board-height: clamp(13rem, 100dvh - 32.5rem, 30.5rem); }
 
 @media (max-width: 60rem) {
   main { grid-template-columns: minmax(0, 1fr); }

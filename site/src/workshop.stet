@@ -13,6 +13,7 @@ import ./pcb { Pcb }
 import ./plan { Plan }
 import ./session
 import ./step_card { FinishCard, StepCard }
+import ./wording
 
 pub view Workshop(progress: Progress) {
   live layout = progress.build.layout
@@ -24,10 +25,11 @@ pub view Workshop(progress: Progress) {
   live work_side = highlights.side_for(@step)
   live side = if controls.is_peeking { @work_side.other() } else { @work_side }
   live must_turn = progress.just_left is some(last) and highlights.side_for(last) != @work_side
+  live checks_controller = @step is :repair(fault) and wording.controller_check(@layout, fault) is not none
 
   fn click_key(at: Position) { session.note(:marked([at], @marks.of(at).after_click())) }
 
-  <main class.repairing={@step.is_repair()}>
+  <main class.repairing={@step.is_repair()} class.checking-controller={@checks_controller}>
     <div class="work">
       <Bench
         board={@board}
