@@ -206,3 +206,22 @@ test "a line's repair speaks of the controller exactly when the whole line is de
     tab.close()
   }
 }
+
+test "a diode that's soldered straight after the power check has USB unplugged" {
+  set_time_limit(120s)
+  tab = resumed(:macropad, :checkpoint(:diode))
+  for label in [
+    "The rest are dead", "Start repairs", "It's something else",
+    "A backwards or faulty diode at 9 keys", "Done", "It's something else",
+    "No power to the controller 9 keys", "It's fine",
+  ] {
+    tab.click(label)
+  }
+
+  expect heading(tab) == "Solder the diode for “Q”"
+  expect tab.has_text(css(".advice"), "With USB unplugged")
+}
+
+test "so has the controller of a new build" {
+  expect resumed(:macropad, :solder_controller).has_text(css(".advice"), "With USB unplugged")
+}

@@ -25,7 +25,8 @@ pub view Workshop(progress: Progress) {
   live work_side = highlights.side_for(@step)
   live side = if controls.is_peeking { @work_side.other() } else { @work_side }
   live must_turn = progress.just_left is some(last) and highlights.side_for(last) != @work_side
-  live checks_controller = @step is :repair(fault) and wording.controller_check(@layout, fault) is not none
+  live checks_controller =
+    @step is :repair(fault) and wording.controller_check(@layout, fault) is not none
 
   fn click_key(at: Position) { session.note(:marked([at], @marks.of(at).after_click())) }
 
