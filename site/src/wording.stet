@@ -90,6 +90,16 @@ fn stretch(layout: Layout, axis: Axis, at: Position) -> Text {
 }
 
 pub fn advice(step: Step) -> Text {
+  // Whichever card came before, nobody is told to solder or unsolder on a live board. Only the
+  // steps that are named here, which take no iron, needn't say so.
+  claim if step is not (:place_controller
+      | :place_diodes(_)
+      | :try_stabilizer(_)
+      | :checkpoint(_)
+      | :finished) {
+    result.starts_with("Unplug USB.") or result.starts_with("With USB unplugged,")
+  }
+
   match step {
     :place_controller => "Flash its firmware first, to be sure that it works. Then unplug it, and push its pins through the ringed holes with the USB port facing out."
     :solder_controller => "Tack two opposite corners and check that it lies flat, then do the rest. A good joint is a small, smooth cone."
