@@ -211,9 +211,14 @@ these too.
 - Only tested: that the boxes, the reminder and the drawing follow the ticks. Testing on the copper
   rings hasn't been tried on a real kit.
 
-The plan, the totals, the wording, saving, old saves and Undo are only tested. It isn't proved that
-the code never panics or always ends. Its sums and lookups are checked at run time, but none of the
-three rules is left to such a check.
+**Every card that has you solder or unsolder says that USB is to be unplugged** (`wording.stet`).
+
+- Proved: the instructions for soldering the controller, and for fitting, taking off or repairing
+  anything, begin by saying so. That the card shows them is only tested.
+
+The plan, the totals, the other wording, saving, old saves and Undo are only tested. It isn't proved that
+the code never panics or always ends. Its sums and lookups are checked at run time, but none of these
+rules is left to such a check.
 
 ## The code
 

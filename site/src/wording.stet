@@ -102,7 +102,7 @@ pub fn advice(step: Step) -> Text {
 
   match step {
     :place_controller => "Flash its firmware first, to be sure that it works. Then unplug it, and push its pins through the ringed holes with the USB port facing out."
-    :solder_controller => "Tack two opposite corners and check that it lies flat, then do the rest. A good joint is a small, smooth cone."
+    :solder_controller => "With USB unplugged, tack two opposite corners and check that it lies flat, then do the rest. A good joint is a small, smooth cone."
     :place_diodes(_) => "Point each black band at the square pad. Tape the diodes down, so that they stay put when you turn the board."
     :fit(part, _) => part_words(part).fitting
     :try_stabilizer(_) => "Lift one stem. The other should rise with it, and both should drop by themselves. If they don't, reseat the wire now."
@@ -189,7 +189,7 @@ fn part_words(part: Part) -> PartWords {
   match part {
     :diode => PartWords {
       verb: "Solder",
-      fitting: "Solder both legs, then snip them flush, because a switch will sit on these joints.",
+      fitting: "With USB unplugged, solder both legs, then snip them flush, because a switch will sit on these joints.",
       checking_joint: "Look for a dull or cracked joint on either leg. If they're covered, unplug USB: a meter's diode test should read about 0.6 V from the socket's nearer tab to the row's pin.",
       checking_part: "Look at the back: its black band should point at the square pad. With USB unplugged, a meter's diode test should conduct toward that pad, and not away from it.",
       mending: "Melt both joints with a touch of flux, until the solder wets the whole pad.",
