@@ -12,14 +12,6 @@ It's written in Stet, whose pages are experimental, and has only been tried in C
     stet prove          # proves the claims
     stet release        # writes the site to site/dist
 
-## An open question
-
-What should a kit with its sockets soldered, but not its diodes, be asked to do? On these boards a
-socket covers one leg of its diode. So the guide would have to ask for each diode under a socket,
-which the first rule below forbids, or have every socket taken off and fitted again, which you ruled
-out. For now it won't start with Sockets ticked and Diodes not, and says why. If a diode can really
-go in beside its socket, then it's the rule about what covers what that should change.
-
 ## Using it
 
 1. Choose a macropad, a numpad, an ortho 40% or a 60%, and tick any parts that came already
@@ -40,10 +32,13 @@ and it can be blamed and repaired like any other. If every key responds, you're 
 it. The ticks are saved with the build, Undo doesn't take them back, and a new build starts with
 none. With Controller ticked, the first screen reminds you to flash its firmware.
 
-Sockets can only start ticked along with Diodes. You then test the diodes on the copper rings round
-the switch holes, which *bypasses* the sockets. Until every diode has passed, a socket isn't blamed,
-offered as a cause or passed, though it comes off if its diode needs a repair. The sockets' own
-checkpoint follows, with every key to try.
+The page doesn't take a kit that came with its sockets soldered but not its diodes, since a socket
+covers one leg of its diode. It won't start with Sockets ticked and Diodes not, and says why.
+
+With both ticked, you test the diodes on the copper rings round the switch holes, which *bypasses*
+the sockets. Until every diode has passed, a socket isn't blamed, offered as a cause or passed,
+though it comes off if its diode needs a repair. The sockets' own checkpoint follows, with every key
+to try.
 
 **Trying a key.** A checkpoint's card names its test as the plan does. It says how to try each kind
 of key that's on the board, and no other: bare holes, a bypassed socket's rings, any other socket's
