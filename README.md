@@ -48,7 +48,7 @@ contacts, or a switch. If some keys have an empty socket, its picture is of one 
 would silence. Every repair card, "Take off" included, names its suspect and says how to check it
 without soldering. No card speaks of a repair that you didn't do. A diode's square pad has a square
 ring. The cards for a line's pin, and for a wire from that pin, also say that the controller or its
-firmware could be to blame, and how to tell.
+firmware could be to blame, and how to tell. That check hasn't been tried on a real kit.
 
 **It's fine** clears the suspect, and a double click clears only one. The search counts it as a
 repair that failed, but it isn't a step or a repair, and nothing is drawn. If you've only cleared
@@ -130,6 +130,9 @@ side and rings come next. For every rule below, these are only tested:
   as responding. Nothing else makes a diode, socket or switch tested, and one that's reflowed or
   replaced has to pass again. So does a key that a wire is soldered to. A stabilizer only passes by
   its own step, where it's tried by hand.
+- Proved: a socket only passes while its key is to be tried by the socket's contacts, and that way
+  is then on the checkpoint's list. So no switch is asked for until its key has responded at such a
+  test. That the card says what's on the list is only tested, for every mix of keys.
 - Proved: no part counts as tested unless the journal has a mark that its key responded, or for a
   stabilizer, the step that tried it.
 - Proved: a key that's marked dead, even one that had passed, has to respond again before a socket
@@ -177,6 +180,17 @@ side and rings come next. For every rule below, these are only tested:
   its keys responds.
 - Only tested: which is chosen among explanations of the same size, and the order of later suspects.
 
+**If one of a key's parts is faulty, following the repairs gets to replacing it** (`shelf.stet`,
+`build.stet`).
+
+- Proved: no step or checkpoint loses what has been tried on a key's own parts while one of them is
+  off, unless the search starts over, and none of it is kept aside once they're all back. If the key
+  is dead at the checkpoint after a part goes back on, all of it counts as tried but that part's
+  joint, unless the search starts over there.
+- Only tested: that the faulty part is reached, even if it only fails once it's covered, and that no
+  part is replaced twice on the way to a lone fault. Also that a checkpoint goes by this rule unless
+  an earlier version ended it.
+
 **Clearing and choosing** (`causes.stet`, `build.stet`, `journal.stet`). The proofs above cover
 these too.
 
@@ -211,9 +225,9 @@ these too.
 - Proved: the instructions for soldering the controller, and for fitting, taking off or repairing
   anything, begin by saying so. That the card shows them is only tested.
 
-The plan, the totals, the other wording, saving, old saves and Undo are only tested. It isn't proved that
-the code never panics or always ends. Its sums and lookups are checked at run time, but none of these
-rules is left to such a check.
+The plan, the totals, the other wording, saving, old saves and Undo are only tested. It isn't proved
+that the code never panics or always ends. Its sums and lookups are checked at run time, but none of
+these rules is left to such a check.
 
 ## The code
 

@@ -57,6 +57,7 @@ pub type Build {
   }
 
   claim diagnosis.blames_keys_once(@repairs)
+  claim every (_, at) in @shelf.taken_off { @stacks.has(at) }
 
   // A dead key doesn't count as having passed, even with its outer parts taken off.
   claim every at, stack in @stacks { @working.has(at) or not stack.has_passed() }
@@ -183,12 +184,19 @@ pub spec fn Build.has_set_aside(self, fault: Fault) -> Bool {
 }
 
 // If just these keys respond, then this fault's keys are all dead, and each has a suspect left.
-pub spec fn Build.is_still_searching(self, fault: Fault, working: [Position]) -> Bool {
+// `resumes` is false for a checkpoint that an earlier version ended.
+pub spec fn Build.is_still_searching(
+  self,
+  fault: Fault,
+  working: [Position],
+  resumes: Bool,
+) -> Bool {
+  tried = if resumes { @tried_so_far(working) } else { @tried }
   pattern = pattern_of(@stacks, working)
   pattern.allows(fault)
     and (any key in pattern.keys { fault.silences(key.at) })
     and every key in pattern.keys {
-      if fault.silences(key.at) { not diagnosis.has_run_out(pattern, key, @tried) }
+      if fault.silences(key.at) { not diagnosis.has_run_out(pattern, key, tried) }
     }
 }
 
@@ -265,6 +273,15 @@ pub fn Build.advance(edit self) {
 
   // A key that has had a part taken off has to respond again before that goes back on.
   claim if (old self).next() is :remove(_, at) { not @working.has(at) }
+
+  // No step loses what's on the shelf, and each part that comes off is noted there.
+  claim @shelf.tried == (old @shelf).tried
+  claim @shelf.taken_off
+    == if (old self).next() is :remove(part, at) {
+      (old @shelf).taken_off + [(part, at)]
+    } else {
+      (old @shelf).taken_off
+    }
 
   // A diode that's worked on from the back is left loose, and stays so until a step on the front.
   spec side = highlights.side_for((old self).next())
@@ -466,24 +483,57 @@ pub fn Build.record(edit self, working: [Position]) {
 
   claim if (old self).next() is :checkpoint(_) { @repairs == (old self).suspects(working) }
 
-  // A repair is forgotten once it has brought a key back, so only those that failed are remembered.
+  // A repair stops counting as tried once it has brought a key back, so only those that failed do.
+  spec so_far = (old self).tried_so_far(working)
   claim if (old self).next() is :checkpoint(_) {
     every fault in @tried {
-      (old @tried).has(fault) and not working.any(at => fault.silences(at))
+      so_far.has(fault) and not working.any(at => fault.silences(at))
     }
   }
 
   // The search doesn't go back over old ground while any dead key has yet to be searched right down
   // to its diode.
   claim every at, _ in old @stacks {
-    if not working.has(at) and not (old @tried).has(:dud(:diode, at)) {
-      every fault in old @tried { @tried.has(fault) or working.any(key => fault.silences(key)) }
+    if not working.has(at)
+        and not so_far.has(:dud(:diode, at))
+        and (old self).next() is :checkpoint(_) {
+      every fault in so_far { @tried.has(fault) or working.any(key => fault.silences(key)) }
+    }
+  }
+
+  // What has been tried on a key's own parts is kept for as long as one of them is off, unless the
+  // search starts over. Nothing is kept for a key that has them all back.
+  spec starts_over = diagnosis.starts_over(pattern_of(old @stacks, working), so_far)
+  claim if (old self).next() is :checkpoint(_) {
+    every fault: Fault {
+      @shelf.tried.has(fault)
+        == (not starts_over
+          and ((old @tried).has(fault) or (old @shelf).tried.has(fault))
+          and any (part, at) in (old @shelf).taken_off {
+            fault.culprit()?.1 == at and not (old @stacks)[at].has(part)
+          })
+    }
+  }
+
+  claim every (part, at) in (old @shelf).taken_off {
+    @shelf.taken_off.has((part, at)) or (old @stacks)[at].has(part)
+  }
+
+  // If a key is dead again once a part is back on, all that was kept counts as tried, but for that
+  // part's joint.
+  claim if (old self).next() is :checkpoint(_) and not starts_over {
+    every (part, at) in (old @shelf).taken_off {
+      every fault in (old @shelf).tried {
+        if (old @stacks)[at].has(part) and not working.has(at) and fault.culprit()?.1 == at {
+          @tried.has(fault) or fault == :joint(part, at)
+        }
+      }
     }
   }
 
   // What has been set aside stays so, until one of its keys responds or runs out of suspects.
   claim every fault: Fault {
-    if (old self).has_set_aside(fault) and (old self).is_still_searching(fault, working) {
+    if (old self).has_set_aside(fault) and (old self).is_still_searching(fault, working, true) {
       @has_set_aside(fault)
     }
   }
@@ -510,6 +560,9 @@ pub fn Build.record(edit self, working: [Position]) {
 
 // Earlier versions of the page began a new search at a key whose part had just gone back on.
 pub fn Build.forget_refits(edit self) {
+  claim identical(self, Build { ..old self, shelf: @shelf })
+  claim every working: List<Position> { @tried_so_far(working) == @tried }
+
   @shelf.taken_off.retain(((part, at)) => not @stacks[at].has(part))
 }
 
@@ -579,8 +632,13 @@ pub fn Build.suspects(self, working: [Position]) -> List<Fault> {
     }
   }
 
+  // Nothing that counts as tried is blamed again while its keys have other suspects.
+  claim every fault in result {
+    not (@tried_so_far(working).has(fault) and @is_still_searching(fault, working, true))
+  }
+
   // Unless a repair has been tried on keys that are all still dead, these are as few as can be.
-  claim if not @stacks.is_empty() and every fault in @tried {
+  claim if not @stacks.is_empty() and every fault in @tried_so_far(working) {
     any at in working { fault.silences(at) }
   } {
     diagnosis.is_smallest(result, pattern_of(@stacks, working))

@@ -127,6 +127,9 @@ pub fn worth_remembering(pattern: Pattern, tried: [Fault]) -> List<Fault> {
     }
   }
 
+  claim starts_over(pattern, tried)
+    or every fault in tried { result.has(fault) == pattern.allows(fault) }
+
   if starts_over(pattern, tried) { [] } else { tried.filter(fault => pattern.allows(fault)) }
 }
 

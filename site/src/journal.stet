@@ -267,7 +267,12 @@ fn Progress.apply(edit self, entry: Entry) -> Bool {
   claim every fault: Fault {
     if (old @build).has_set_aside(fault) and not @build.has_set_aside(fault) {
       (entry is :chose(cause, _) and cause.faults.has(fault))
-        or (is_ending and not (old @build).is_still_searching(fault, @build.working))
+        or (is_ending
+          and not (old @build).is_still_searching(
+            fault,
+            @build.working,
+            entry == :ended_checkpoint,
+          ))
     }
   }
 
@@ -320,6 +325,13 @@ fn Progress.end_checkpoint(edit self, take last_marks: Marks, resumes: Bool) -> 
 
   claim if result and @build.next() == :finished {
     every at, stack in (old @build).stacks { stack.has(:switch) and last_marks.of(at) == :responds }
+  }
+
+  claim every fault: Fault {
+    if (old @build).has_set_aside(fault)
+        and (old @build).is_still_searching(fault, @build.working, resumes) {
+      @build.has_set_aside(fault)
+    }
   }
 
   if not last_marks.is_complete() { return false }

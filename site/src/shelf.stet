@@ -14,7 +14,18 @@ pub data Shelf {
 // What counts as tried again, if just these keys respond. A part that has just gone back on may
 // have gone on badly, so its joint doesn't count.
 pub fn Shelf.resumed(self, stacks: Map<Position, Stack>, working: [Position]) -> List<Fault> {
-  dead_again = @taken_off.filter(((part, at)) => is_on(stacks, part, at) and not working.has(at))
+  proved require every (_, at) in @taken_off { stacks.has(at) }
+  claim every fault: Fault {
+    result.has(fault)
+      == (@tried.has(fault) and any (part, at) in @taken_off {
+        stacks[at].has(part)
+          and not working.has(at)
+          and is_at(fault, at)
+          and fault != :joint(part, at)
+      })
+  }
+
+  dead_again = @taken_off.filter(((part, at)) => stacks[at].has(part) and not working.has(at))
   @tried.filter(
     fault => dead_again.any(((part, at)) => is_at(fault, at) and fault != :joint(part, at))
   )
@@ -22,12 +33,25 @@ pub fn Shelf.resumed(self, stacks: Map<Position, Stack>, working: [Position]) ->
 
 // Keeps what has been tried on each key that still has a part off, and forgets the other keys.
 pub fn Shelf.restock(edit self, stacks: Map<Position, Stack>, tried: [Fault]) {
-  still_off = @taken_off.filter(((part, at)) => not is_on(stacks, part, at))
+  proved require every (_, at) in @taken_off { stacks.has(at) }
+  claim every part: Part {
+    every at: Position {
+      @taken_off.has((part, at)) == ((old @taken_off).has((part, at)) and not stacks[at].has(part))
+    }
+  }
+
+  claim every fault: Fault {
+    @tried.has(fault)
+      == (((old @tried).has(fault) or tried.has(fault))
+        and any (_, at) in @taken_off { is_at(fault, at) })
+  }
+
+  still_off = @taken_off.filter(((part, at)) => not stacks[at].has(part))
   all_tried = @tried.filter(fault => not tried.has(fault)) + tried
   @tried = all_tried.filter(fault => still_off.any(((_, at)) => is_at(fault, at)))
   @taken_off = still_off
 }
 
-fn is_on(stacks: Map<Position, Stack>, part: Part, at: Position) -> Bool { stacks[at].has(part) }
-
-fn is_at(fault: Fault, at: Position) -> Bool { fault.culprit()?.1 == at }
+fn is_at(fault: Fault, at: Position) -> Bool {
+  fault is :joint(_, key) | :dud(_, key) and key == at
+}
