@@ -78,8 +78,8 @@ and is dead at the first test after that goes back on, its search carries on. Th
 gone on is reseated or reflowed once more, and whatever else was repaired or cleared among the key's
 own parts still counts as tried. That's forgotten once the key responds with all the parts that it
 had when it died, a bypassed socket included, or when the search starts over, even on account of
-another key. A pin or a wire isn't the key's own, so it can be asked for again. A key that dies
-again before anything has gone back on is searched afresh, until something has.
+another key. A pin or a wire isn't the key's own, so it can be asked for again. If the key dies at
+a test that doesn't follow a part going back on, its earlier repairs don't count at that test.
 
 **Old marks.** After a repair, a key that has passed and wasn't worked on starts the checkpoint as
 working. That mark is *old*, and clicking the key, or typing it while keys mark themselves, gives it
@@ -118,8 +118,8 @@ side and rings come next. For every rule below, these are only tested:
 
 - That your clicks and key presses reach the journal, and that the board is worked out from all of
   it, in order, starting from your ticks.
-- All that's drawn or said. In the proofs, a part is *tested* once you've marked its key as
-  responding, however you tried it.
+- All that's drawn or said, but for the words about USB. In the proofs, a part is *tested* once
+  you've marked its key as responding, however you tried it.
 
 **No part is prompted while something it would cover is unfitted or untested** (`parts.stet`,
 `build.stet`, `journal.stet`).
