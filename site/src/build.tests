@@ -1,4 +1,6 @@
-import ./helpers { Mishap, appearing, at, is_felt, journal_up_to, mishap_at, row_pin }
+import ./helpers {
+  Mishap, appearing, at, is_felt, journal_at_repair, journal_up_to, mishap_at, row_pin,
+}
 
 // Builds without a fault, as far as the checkpoint for this part.
 fn built_up_to(layout: Layout, part: Part) -> Build {
@@ -90,9 +92,7 @@ test "a bad diode is found, though its row and its column are both broken just b
 
 // A macropad on which just these keys were dead at this part's checkpoint.
 fn with_dead(part: Part, dead: [Position]) -> Build {
-  var build = built_up_to(:macropad, part)
-  build.record(build.layout.positions().filter(key => not dead.has(key)))
-  build
+  journal_at_repair(:macropad, part, dead).replay().build
 }
 
 test "clearing a suspect chooses all the repairs again, as if its repair had failed" {

@@ -1,6 +1,6 @@
 import test_tabs { BrowserTab, css, open_tab }
 import ./matrix { Position }
-import ./page_helpers { heading, repairing, repairs, resumed, tally }
+import ./page_helpers { heading, key_counts, repairing, repairs, resumed }
 
 with test_tabs
 
@@ -34,7 +34,7 @@ test "a board of backwards diodes, or a cable that's still bad, can be named at 
   tab.click("No power to the controller 61 keys")
   expect repairs(tab) == ["Check the controller's power"]
   tab.click("Done")
-  expect tally(tab) == ["Checkpoint · 0 working · 0 dead · 61 to try"]
+  expect key_counts(tab) == ["Checkpoint · 0 working · 0 dead · 61 to try"]
 }
 
 test "a pin can be reflowed again, and the break that was passed over comes up after it" {
@@ -73,7 +73,7 @@ test "a switch that came off for a good socket goes back on only once its key re
   tab.click("Done")
   expect heading(tab) == "Reflow the socket for “S”"
   tab.click("It's fine")
-  expect tally(tab) == ["Checkpoint · 8 working · 0 dead · 1 to try"]
+  expect key_counts(tab) == ["Checkpoint · 8 working · 0 dead · 1 to try"]
     and tab.is_disabled("Continue")
   for label in ["S, not tried", "Continue"] { tab.click(label) }
   expect heading(tab) == "Press in the switch for “S”"
@@ -101,7 +101,7 @@ test "a diode that has been replaced for its row is left out of its column's cau
 
   expect tab.texts(css("[aria-current=step] .name")) == ["Diodes 0/16 steps"]
   tab.click("Finished all the diodes")
-  expect tally(tab) == ["Checkpoint · 44 working · 0 dead · 17 to try"]
+  expect key_counts(tab) == ["Checkpoint · 44 working · 0 dead · 17 to try"]
 }
 
 test "closing the list changes nothing, and a break that was cleared can still be chosen" {
@@ -122,7 +122,7 @@ test "closing the list changes nothing, and a break that was cleared can still b
   expect repairs(tab) == ["Bridge column 2 between “W” and “S”"]
   expect tab.is_visible("Turn the board over, like a page")
   tab.click("Done")
-  expect tally(tab) == ["Checkpoint · 6 working · 0 dead · 3 to try"]
+  expect key_counts(tab) == ["Checkpoint · 6 working · 0 dead · 3 to try"]
 }
 
 test "a cause can be chosen by keyboard, and leaning on Enter chooses none" {

@@ -1,10 +1,10 @@
 import test_tabs { BrowserTab, css, open_tab }
-import ./helpers { at, journal_up_to, journal_with_dead }
+import ./helpers { at, journal_at_repair, journal_up_to, journal_with_dead }
 import ./journal { Journal }
 import ./layouts { Layout }
 import ./matrix { Position }
 import ./page_helpers {
-  causes, heading, mark_dead, opened, repairing, resumed, ring_centers, started, tally,
+  advice, causes, heading, key_counts, mark_dead, opened, repairing, resumed, ring_centers, started,
 }
 import ./presoldered { Presoldered }
 
@@ -15,7 +15,7 @@ test "nothing is blamed, and nothing goes on, until every key is marked" {
   tab = resumed(:macropad, :checkpoint(:diode))
   tab.click("Q, not tried")
   tab.double_click("W, not tried")
-  expect tally(tab) == ["Checkpoint · 1 working · 1 dead · 7 to try"]
+  expect key_counts(tab) == ["Checkpoint · 1 working · 1 dead · 7 to try"]
   expect tab.is_disabled("Start repairs") and causes(tab) == []
   tab.click("The rest respond")
   expect causes(tab) == ["A bad diode joint at “W” 1 key"]
@@ -34,7 +34,7 @@ test "a dead row is traced to its pin, repaired from the back, and tried again" 
   expect heading(tab) == "Reflow the pin for row 2"
   expect ring_centers(tab) == ["568,88"]
   tab.click("Done")
-  expect tally(tab) == ["Checkpoint · 6 working · 0 dead · 3 to try"]
+  expect key_counts(tab) == ["Checkpoint · 6 working · 0 dead · 3 to try"]
 }
 
 test "the far columns of a wide board are traced to their own wiring" {
@@ -115,7 +115,7 @@ test "marks survive a reload, and Undo goes back to correct one" {
   tab.reload()
   tab.click("Start repairs")
   tab.click("Undo")
-  expect tally(tab) == ["Checkpoint · 8 working · 1 dead · 0 to try"]
+  expect key_counts(tab) == ["Checkpoint · 8 working · 1 dead · 0 to try"]
 }
 
 test "a double click doesn't also tick off the next step" {
@@ -146,7 +146,7 @@ test "dragging a zoomed board marks nothing" {
   before = tab.bounding_box("W, not tried")
   tab.drag("S, not tried", "W, not tried")
   expect tab.bounding_box("W, not tried").y < before.y
-  expect tally(tab) == ["Checkpoint · 0 working · 0 dead · 9 to try"]
+  expect key_counts(tab) == ["Checkpoint · 0 working · 0 dead · 9 to try"]
 }
 
 test "the marked keys and the blamed track are mirrored on the back" {
@@ -176,10 +176,10 @@ test "a pin that fails while a diode is reflowed is found" {
   set_time_limit(120s)
   tab = at_retest(:sixty, :diode, at(2, 4))
   tab.click("The rest are dead")
-  expect tally(tab) == ["Checkpoint · 45 working · 1 dead · 15 to try"]
+  expect key_counts(tab) == ["Checkpoint · 45 working · 1 dead · 15 to try"]
   for legend in ["4", "R", "V"] { tab.click("{legend}, not tried") }
   tab.click("The rest are dead")
-  expect tally(tab) == ["Checkpoint · 5 working · 13 dead · 43 to try"]
+  expect key_counts(tab) == ["Checkpoint · 5 working · 13 dead · 43 to try"]
   expect tab.texts(css(".up .tile-responds")) == ["4", "=", "R", "]", "V"]
   tab.click("The rest respond")
   expect causes(tab) == ["The controller's pin for row 3 13 keys"]
@@ -194,7 +194,7 @@ const why_again =
 
 test "a key that its repair brought back is the only one that's asked for" {
   tab = at_retest(:sixty, :diode, at(2, 4))
-  expect tally(tab) == ["Checkpoint · 60 working · 0 dead · 1 to try"]
+  expect key_counts(tab) == ["Checkpoint · 60 working · 0 dead · 1 to try"]
   expect not tab.is_visible(why_again)
   for label in ["F, not tried", "Continue"] { tab.click(label) }
   expect heading(tab) == "Solder the socket for “Esc”"
@@ -205,16 +205,16 @@ test "a key that's still dead has its row and its column tried again" {
   tab = at_retest(:sixty, :diode, at(2, 4))
   tab.click("The rest are dead")
   for _ in 0..2 {
-    expect tally(tab) == ["Checkpoint · 45 working · 1 dead · 15 to try"]
+    expect key_counts(tab) == ["Checkpoint · 45 working · 1 dead · 15 to try"]
     expect to_try(tab) == "4 R Caps A S D G H J K L ; ' Enter V"
     expect causes(tab) == [] and tab.is_disabled("Start repairs") and tab.is_visible(why_again)
     tab.reload()
   }
 
   tab.click("F, dead")
-  expect tally(tab) == ["Checkpoint · 61 working · 0 dead · 0 to try"]
+  expect key_counts(tab) == ["Checkpoint · 61 working · 0 dead · 0 to try"]
   tab.click("Undo")
-  expect tally(tab) == ["Checkpoint · 45 working · 1 dead · 15 to try"]
+  expect key_counts(tab) == ["Checkpoint · 45 working · 1 dead · 15 to try"]
   tab.click("The rest respond")
   expect causes(tab) == ["A backwards or faulty diode at “F” 1 key"]
     and not tab.is_visible(why_again)
@@ -225,7 +225,7 @@ test "a key that's typed isn't asked for again, though it already showed as work
   tab.click("Mark keys as they type")
   for key in ["a", "w"] { tab.press(key) }
   tab.click("The rest are dead")
-  expect tally(tab) == ["Checkpoint · 6 working · 1 dead · 2 to try"] and to_try(tab) == "D X"
+  expect key_counts(tab) == ["Checkpoint · 6 working · 1 dead · 2 to try"] and to_try(tab) == "D X"
 }
 
 test "only the old marks that one dead key took away come back with it" {
@@ -244,12 +244,12 @@ test "a double click on “The rest are dead” leaves the keys that it brings u
   set_time_limit(120s)
   tab = at_retest(:macropad, :diode, at(1, 1))
   tab.double_click("The rest are dead")
-  expect tally(tab) == ["Checkpoint · 4 working · 1 dead · 4 to try"]
+  expect key_counts(tab) == ["Checkpoint · 4 working · 1 dead · 4 to try"]
 }
 
 test "a socket that's knocked loose while another key's switch is reseated is found" {
   tab = at_retest(:macropad, :switch, at(1, 1))
-  expect tally(tab) == ["Checkpoint · 0 working · 0 dead · 9 to try"]
+  expect key_counts(tab) == ["Checkpoint · 0 working · 0 dead · 9 to try"]
   mark_dead(tab, ["E"])
   tab.click("Start repairs")
   expect heading(tab) == "Reseat the switch for “E”"
@@ -260,11 +260,11 @@ test "old marks stand while a switch is off, and not once it's back" {
     journal_with_dead(:macropad, :switch, [at(1, 1)], :repair(:joint(:socket, at(1, 1))))
   )
   tab.click("Done")
-  expect tally(tab) == ["Checkpoint · 8 working · 0 dead · 1 to try"]
+  expect key_counts(tab) == ["Checkpoint · 8 working · 0 dead · 1 to try"]
   for label in ["S, not tried", "Continue"] { tab.click(label) }
   expect heading(tab) == "Press in the switch for “S”"
   tab.click("Done")
-  expect tally(tab) == ["Checkpoint · 0 working · 0 dead · 9 to try"]
+  expect key_counts(tab) == ["Checkpoint · 0 working · 0 dead · 9 to try"]
     and not tab.is_visible(why_again)
 }
 
@@ -273,7 +273,8 @@ test "a mark can be undone when the checkpoint is the first card" {
   expect tab.is_disabled("Undo")
   tab.click("Q, not tried")
   tab.click("Undo")
-  expect tally(tab) == ["Checkpoint · 0 working · 0 dead · 9 to try"] and tab.is_disabled("Undo")
+  expect key_counts(tab) == ["Checkpoint · 0 working · 0 dead · 9 to try"]
+    and tab.is_disabled("Undo")
 }
 
 test "a double click that starts a build marks no key" {
@@ -281,7 +282,7 @@ test "a double click that starts a build marks no key" {
   tab = open_tab("/")
   for box in ["Controller", "Diodes"] { tab.click(box) }
   tab.double_click("Start building")
-  expect tally(tab) == ["Checkpoint · 0 working · 0 dead · 61 to try"]
+  expect key_counts(tab) == ["Checkpoint · 0 working · 0 dead · 61 to try"]
 }
 
 test "sockets that came soldered are bypassed, and then have a checkpoint of their own" {
@@ -289,7 +290,7 @@ test "sockets that came soldered are bypassed, and then have a checkpoint of the
   expect tab.has_text(css(".advice"), "Touch the copper rings")
   expect tab.texts(css("figcaption")) == ["Touch the copper rings"]
   for label in ["The rest respond", "Continue"] { tab.click(label) }
-  expect tally(tab) == ["Checkpoint · 0 working · 0 dead · 9 to try"]
+  expect key_counts(tab) == ["Checkpoint · 0 working · 0 dead · 9 to try"]
   expect not tab.has_text(css(".advice"), "Touch the copper rings")
   expect tab.texts(css("figcaption")) == ["Touch just the contacts"]
   expect tab.is_focused(css("#checkpoint"))
@@ -301,8 +302,6 @@ test "the diodes' checkpoint says nothing of sockets that aren't there" {
   expect tab.texts(css("figcaption")) == ["Touch both at once"]
 }
 
-fn advice(tab: BrowserTab) -> Text { tab.texts(css(".advice")).join(" ") }
-
 test "a socket that's retested along with a diode is tried by its contacts" {
   set_time_limit(120s)
   tab = repairing(:macropad, :socket, ["Q", "S"])
@@ -311,7 +310,7 @@ test "a socket that's retested along with a diode is tried by its contacts" {
     tab.click(label)
   }
 
-  expect tally(tab) == ["Checkpoint · 7 working · 0 dead · 2 to try"]
+  expect key_counts(tab) == ["Checkpoint · 7 working · 0 dead · 2 to try"]
   expect advice(tab)
     == "Plug in USB. On a key with no socket, bridge the two switch holes with tweezers. On a key with an empty socket, bridge its two contacts with tweezers. Keep the tips off the copper rings, which type even if the socket is loose. Click a key once if it types, and again if it's dead."
   expect tab.texts(css("figcaption")) == ["Touch just the contacts"]
@@ -329,14 +328,12 @@ test "two checkpoints in a row each name their test, and neither speaks of a swi
 // A macropad at a part's checkpoint, or at its retest once each of these parts has been uncovered
 // and repaired, at a key of its own.
 fn uncovered(presoldered: Presoldered, part: Part, repaired: [Part]) -> Journal {
-  var log = journal_up_to(:macropad, :checkpoint(part), presoldered: presoldered)
-  if repaired.is_empty() { return log }
+  if repaired.is_empty() {
+    return journal_up_to(:macropad, :checkpoint(part), presoldered: presoldered)
+  }
+
   dead = [at(0, 0), at(1, 1)][..repaired.size]
-  log.entries += [
-    :marked(Layout.macropad.positions(), :responds),
-    :marked(dead, :dead),
-    :ended_checkpoint,
-  ]
+  var log = journal_at_repair(:macropad, part, dead, presoldered: presoldered)
   for i, key in dead {
     others = log.replay().build.other_causes()
     for cause in others.filter(it => it.faults == [:joint(repaired[i], key)]) {

@@ -1,6 +1,6 @@
 import test_tabs { BrowserTab, css, open_tab }
 import ./layouts { Layout }
-import ./page_helpers { heading, resumed, started, tally }
+import ./page_helpers { heading, key_counts, resumed, started }
 
 with test_tabs
 
@@ -324,9 +324,9 @@ test "holding Ctrl+Z, and letting go of Ctrl first, doesn't pass a Z that's mark
   tab.key_repeat("z")
   tab.key_up("z")
   tab.press("c")
-  expect tally(tab) == ["Checkpoint · 8 working · 1 dead · 0 to try"]
+  expect key_counts(tab) == ["Checkpoint · 8 working · 1 dead · 0 to try"]
   tab.press("z")
-  expect tally(tab) == ["Checkpoint · 9 working · 0 dead · 0 to try"]
+  expect key_counts(tab) == ["Checkpoint · 9 working · 0 dead · 0 to try"]
 }
 
 test "a key that went down in a shortcut marks nothing until it's pressed again" {

@@ -1,6 +1,6 @@
 import ./build { Build }
 import ./faults { Fault }
-import ./journal { Journal }
+import ./journal { Entry, Journal }
 import ./layouts { Layout }
 import ./matrix { Line, Position }
 import ./parts { Part }
@@ -11,6 +11,11 @@ pub fn at(row: u8, column: u8) -> Position { Position { row, column } }
 pub fn row_pin(index: u8) -> Fault { :pin(Line { axis: :row, index }) }
 pub fn column_pin(index: u8) -> Fault { :pin(Line { axis: :column, index }) }
 
+// The entries for a checkpoint at which every key is marked, and just these are dead.
+pub fn checkpoint_entries(layout: Layout, dead: [Position]) -> List<Entry> {
+  [:marked(layout.positions(), :responds), :marked(dead, :dead), :ended_checkpoint]
+}
+
 // A build that has gone without a fault, as far as this step.
 pub fn journal_up_to(
   layout: Layout,
@@ -20,34 +25,39 @@ pub fn journal_up_to(
   var log = Journal { layout, presoldered }
   for step in log.replay().build.forecast() {
     if step == stop { break }
-    if step is :checkpoint(_) {
-      log.entries += [:marked(layout.positions(), :responds), :ended_checkpoint]
-    } else {
-      log.entries.push(:did([step]))
-    }
+    log.entries += entries_for(layout, step, [])
   }
 
   log
 }
 
+// A build that has come to its first repair, after just these keys were dead at a part's
+// checkpoint.
+pub fn journal_at_repair(
+  layout: Layout,
+  part: Part,
+  dead: [Position],
+  presoldered: Presoldered = Presoldered {},
+) -> Journal {
+  var log = journal_up_to(layout, :checkpoint(part), presoldered: presoldered)
+  log.entries += checkpoint_entries(layout, dead)
+  log
+}
+
 // A build in which these keys die at one part's checkpoint and stay dead, as far as this step.
 pub fn journal_with_dead(layout: Layout, part: Part, dead: [Position], stop: Step) -> Journal {
-  var log = journal_up_to(layout, :checkpoint(part))
+  var log = journal_at_repair(layout, part, dead)
   for _ in 0..40 {
     step = log.replay().build.next()
     if step == stop { return log }
-    if step is :checkpoint(_) {
-      log.entries += [
-        :marked(layout.positions(), :responds),
-        :marked(dead, :dead),
-        :ended_checkpoint,
-      ]
-    } else {
-      log.entries.push(:did([step]))
-    }
+    log.entries += entries_for(layout, step, dead)
   }
 
   panic("the repairs never came to that step")
+}
+
+fn entries_for(layout: Layout, step: Step, dead: [Position]) -> List<Entry> {
+  if step is :checkpoint(_) { checkpoint_entries(layout, dead) } else { [:did([step])] }
 }
 
 // A fault that appears just before one of the first checkpoints, and whose first repair may not

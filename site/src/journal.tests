@@ -1,6 +1,7 @@
 import random
 import ./helpers {
-  Mishap, appearing, at, is_felt, journal_up_to, journal_with_dead, mishap_at, row_pin, shows,
+  Mishap, appearing, at, is_felt, journal_at_repair, journal_up_to, journal_with_dead, mishap_at,
+  row_pin, shows,
 }
 import ./old_journals { JournalV2 }
 import ./session { Saved }
@@ -31,10 +32,7 @@ test "each new layer has every key tried again" {
 }
 
 test "after a repair, only the keys that were dead have to be tried" {
-  var journal = journal_up_to(:macropad, :checkpoint(:socket))
-  journal.add(:marked(Layout.macropad.positions(), :responds))
-  journal.add(:marked([at(0, 1)], :dead))
-  journal.add(:ended_checkpoint)
+  var journal = journal_at_repair(:macropad, :socket, [at(0, 1)])
   journal.add(:did([:repair(:joint(:socket, at(0, 1)))]))
   expect journal.replay().marks().keys(:untried) == [at(0, 1)]
 }

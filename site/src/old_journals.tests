@@ -1,23 +1,22 @@
 import test_tabs { BrowserTab, css }
 import ./faults { Fault }
-import ./helpers { at, journal_up_to }
+import ./helpers { at, checkpoint_entries, journal_up_to }
 import ./matrix { Position }
-import ./page_helpers { heading, opened_from, tally }
+import ./page_helpers { heading, key_counts, opened_from, steps_done }
 import ./session { Saved }
 
 with test_tabs
-
-fn round(dead: [Position], repairs: [Fault]) -> List<Entry> {
-  marks: List<Entry> = [:marked(dead, :dead), :ended_checkpoint]
-  marks + repairs.map(fault => Entry.did([:repair(fault)]))
-}
 
 // Opens a macropad that the first version saved. These keys were dead at its first checkpoint, and
 // came back after the last round of repairs. Then one socket was fitted.
 fn opened_after(dead: [Position], rounds: [List<Fault>]) -> BrowserTab {
   var entries = journal_up_to(:macropad, :checkpoint(:diode)).entries
   entries.push(:marked(Layout.macropad.positions(), :responds))
-  for repairs in rounds { entries += round(dead, repairs) }
+  for repairs in rounds {
+    entries += [:marked(dead, :dead), :ended_checkpoint]
+    entries += repairs.map(fault => Entry.did([:repair(fault)]))
+  }
+
   entries += [:marked(dead, :responds), :ended_checkpoint, :did([:fit(:socket, at(0, 0))])]
   opened_from("\{\"journal\":{json.encode(JournalV1 { layout: :macropad, entries })}}")
 }
@@ -54,29 +53,30 @@ const sixty_in_a_retest: Str = embed "old_saves/sixty_in_a_retest.json"
 test "a macropad that was finished after S alone was tried again stays finished" {
   tab = opened_from(finished_macropad)
   expect heading(tab) == "Every key works"
-  expect tab.texts(css(".tally")) == ["37 of 37 steps done"]
+  expect steps_done(tab) == "37 of 37 steps done"
 }
 
 test "a repair that was chosen after F alone was tried again is still due" {
   tab = opened_from(sixty_at_a_repair)
   expect heading(tab) == "Replace the diode for “F”"
-  expect tab.texts(css(".tally")) == ["71 of 208 steps done"]
+  expect steps_done(tab) == "71 of 208 steps done"
 }
 
 test "a retest that was left open keeps its marks, and has more keys to try" {
-  expect tally(opened_from(sixty_in_a_retest)) == ["Checkpoint · 45 working · 1 dead · 15 to try"]
+  expect key_counts(opened_from(sixty_in_a_retest))
+    == ["Checkpoint · 45 working · 1 dead · 15 to try"]
 }
 
 test "a retest that Undo goes back to doesn't trust the old marks that once ended it" {
   tab = opened_from(sixty_at_a_repair)
   tab.click("Undo")
-  expect tally(tab) == ["Checkpoint · 45 working · 1 dead · 15 to try"]
+  expect key_counts(tab) == ["Checkpoint · 45 working · 1 dead · 15 to try"]
 }
 
 test "a finish that's undone takes a new mark on every key" {
   tab = opened_from(finished_macropad)
   tab.click("Undo")
-  expect tally(tab) == ["Checkpoint · 1 working · 0 dead · 8 to try"]
+  expect key_counts(tab) == ["Checkpoint · 1 working · 0 dead · 8 to try"]
     and tab.is_disabled("Continue")
 }
 
@@ -86,10 +86,10 @@ const macropad_with_a_switch_off: Str = embed "old_saves/macropad_with_a_switch_
 test "a build that was left between taking a switch off and its repair goes on from there" {
   tab = opened_from(macropad_with_a_switch_off)
   expect heading(tab) == "Reflow the socket for “S”"
-  expect tab.texts(css(".tally")) == ["40 of 44 steps done"]
+  expect steps_done(tab) == "40 of 44 steps done"
   expect tab.is_visible("Turn the board over, like a page")
   tab.click("Done")
-  expect tally(tab) == ["Checkpoint · 8 working · 0 dead · 1 to try"]
+  expect key_counts(tab) == ["Checkpoint · 8 working · 0 dead · 1 to try"]
 }
 
 // The page wrote this before any part could come soldered.
@@ -98,7 +98,7 @@ const macropad_after_a_choice: Str = embed "old_saves/macropad_after_a_choice.js
 test "a build that was left among a chosen cause's repairs goes on from there" {
   tab = opened_from(macropad_after_a_choice)
   expect heading(tab) == "Reflow the diode for “S”"
-  expect tab.texts(css(".tally")) == ["16 of 39 steps done"]
+  expect steps_done(tab) == "16 of 39 steps done"
   for _ in 0..2 { tab.click("Undo") }
   expect heading(tab) == "Bridge row 2 between its pin and “A”"
 }
@@ -109,8 +109,8 @@ const macropad_after_a_second_new_switch: Str =
 
 test "a build whose switch was replaced twice in one search opens at the test of the second" {
   tab = opened_from(macropad_after_a_second_new_switch)
-  expect tally(tab) == ["Checkpoint · 0 working · 0 dead · 9 to try"]
-  expect tab.texts(css(".tally")) == ["47 of 48 steps done"]
+  expect key_counts(tab) == ["Checkpoint · 0 working · 0 dead · 9 to try"]
+  expect steps_done(tab) == "47 of 48 steps done"
   tab.click("Undo")
   expect heading(tab) == "Replace the switch for “S”"
 }
@@ -122,7 +122,7 @@ test "a search that the third version had paused carries on, if that's where it'
   while log.replay().build.next() != :fit(:switch, s) { log.undo() }
   log.add(:did([:fit(:switch, s)]))
   for fault in [Fault.joint(:switch, s), Fault.dud(:socket, s)] {
-    log.entries += [:marked(Layout.macropad.positions(), :responds)] + round([s], [])
+    log.entries += checkpoint_entries(:macropad, [s])
     expect log.replay().build.repairs == [fault]
     log.add(:did([:repair(fault)]))
   }

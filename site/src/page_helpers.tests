@@ -47,7 +47,16 @@ fn measure(tab: BrowserTab, shape: Str, name: Str) -> Int? {
   (try tab.attribute(css(shape), name)).to_int()
 }
 
-pub fn tally(tab: BrowserTab) -> List<Text> { tab.texts(css(".words .eyebrow")) }
+pub fn advice(tab: BrowserTab) -> Text { tab.texts(css(".advice")).join(" and ") }
+
+// How many keys a checkpoint's card calls working, dead and to try.
+pub fn key_counts(tab: BrowserTab) -> List<Text> { tab.texts(css(".words .eyebrow")) }
+
+// The plan's count of steps.
+pub fn steps_done(tab: BrowserTab) -> Text { tab.texts(css(".tally")).join(" and ") }
+
+// The last card's count of keys, checkpoints and repairs.
+pub fn totals(tab: BrowserTab) -> Text { tab.texts(css(".finish .eyebrow")).join(" and ") }
 
 pub fn causes(tab: BrowserTab) -> List<Text> { tab.texts(css(".findings li")) }
 
@@ -60,12 +69,23 @@ pub fn mark_dead(tab: BrowserTab, legends: [Str]) {
   }
 }
 
+// Marks just these keys dead, and presses Done until the next checkpoint. Returns the cards it saw.
+pub fn cards_after(tab: BrowserTab, dead: [Str]) -> List<Text> {
+  mark_dead(tab, dead)
+  tab.click(if dead.is_empty() { "Continue" } else { "Start repairs" })
+  var cards = List<Text>()
+  while tab.is_visible("Done") {
+    cards.push(heading(tab))
+    tab.click("Done")
+  }
+
+  cards
+}
+
 // Opens on the first repair, after just these keys were dead at a part's checkpoint.
 pub fn repairing(layout: Layout, part: Part, legends: [Text]) -> BrowserTab {
   dead = layout.keys().filter(key => legends.has(key.legend)).map(key => key.at)
-  var log = helpers.journal_up_to(layout, :checkpoint(part))
-  log.entries += [:marked(layout.positions(), :responds), :marked(dead, :dead), :ended_checkpoint]
-  opened(log)
+  opened(helpers.journal_at_repair(layout, part, dead))
 }
 
 // The steps of the plan's current chapter of repairs.

@@ -1,6 +1,6 @@
 import test_tabs { BrowserTab, css }
 import ./helpers { at }
-import ./page_helpers { heading, mark_dead, resumed, started }
+import ./page_helpers { heading, mark_dead, resumed, started, steps_done, totals }
 
 with test_tabs
 
@@ -8,7 +8,7 @@ fn chapter_names(tab: BrowserTab) -> List<Text> { tab.texts(css(".chapter .name"
 
 test "the plan counts the steps of each chapter" {
   tab = resumed(:numpad, :fit(:socket, at(1, 1)))
-  expect tab.texts(css(".tally")) == ["30 of 67 steps done"]
+  expect steps_done(tab) == "30 of 67 steps done"
   expect tab.texts(css("[aria-current=step] .name")) == ["Sockets 5/17 steps"]
   expect chapter_names(tab) == [
     "Controller 2/2 steps",
@@ -60,6 +60,6 @@ test "a whole build, with one repair, ends with keycaps and a summary" {
 
   expect heading(tab) == "Every key works"
   expect tab.count(css(".up .keycap")) == 9
-  expect tab.texts(css(".panel .eyebrow")) == ["Finished · 9 keys · 4 checkpoints · 1 repair"]
-  expect tab.texts(css(".tally")) == ["37 of 37 steps done"]
+  expect totals(tab) == "Finished · 9 keys · 4 checkpoints · 1 repair"
+  expect steps_done(tab) == "37 of 37 steps done"
 }

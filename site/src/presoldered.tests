@@ -1,7 +1,6 @@
 import ./build { Build }
 import ./faults { Fault }
-import ./helpers { at, journal_up_to }
-import ./journal { Journal }
+import ./helpers { at, journal_at_repair }
 import ./layouts { Layout }
 
 test "the plan is a bare kit's, less the steps that place and solder what came soldered" (
@@ -20,21 +19,9 @@ test "the plan is a bare kit's, less the steps that place and solder what came s
 
 const everything = Presoldered { controller: true, diodes: true, sockets: true }
 
-// A macropad that came fully soldered, on which just S was dead at this part's checkpoint.
-fn with_s_dead(part: Part) -> Journal {
-  var log = journal_up_to(:macropad, :checkpoint(part), presoldered: everything)
-  log.entries += [
-    :marked(Layout.macropad.positions(), :responds),
-    :marked([at(1, 1)], :dead),
-    :ended_checkpoint,
-  ]
-
-  log
-}
-
 test "a diode that came under its socket is uncovered, and only that socket is fitted again" {
   s = at(1, 1)
-  build = with_s_dead(:diode).replay().build
+  build = journal_at_repair(:macropad, :diode, [s], presoldered: everything).replay().build
   expect build.forecast()[..6] == [
     :remove(:socket, s), :repair(:joint(:diode, s)), :checkpoint(:diode),
     :fit(:socket, s), :checkpoint(:socket), :fit(:switch, at(0, 0)),
@@ -45,7 +32,7 @@ test "a diode that came under its socket is uncovered, and only that socket is f
 
 test "the diodes' retest keeps its old marks, but passes no socket" {
   s = at(1, 1)
-  var log = with_s_dead(:diode)
+  var log = journal_at_repair(:macropad, :diode, [s], presoldered: everything)
   for fault in [Fault.joint(:diode, s), Fault.dud(:diode, s)] { log.add(:cleared(fault)) }
   expect log.replay().marks().keys(:untried) == [s]
   log.add(:marked([s], :responds))
@@ -55,8 +42,10 @@ test "the diodes' retest keeps its old marks, but passes no socket" {
 }
 
 test "a socket that came soldered is blamed at its own checkpoint" {
-  expect with_s_dead(:socket).replay().build.forecast()[..3]
-    == [:repair(:joint(:socket, at(1, 1))), :checkpoint(:socket), :fit(:switch, at(0, 0))]
+  s = at(1, 1)
+  build = journal_at_repair(:macropad, :socket, [s], presoldered: everything).replay().build
+  expect build.forecast()[..3]
+    == [:repair(:joint(:socket, s)), :checkpoint(:socket), :fit(:switch, at(0, 0))]
 }
 
 test "a saved build can't have sockets without diodes" {

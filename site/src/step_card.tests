@@ -1,7 +1,10 @@
 import test_tabs { BrowserTab, css }
 import ./helpers { at, journal_with_dead, row_pin }
 import ./layouts { Layout }
-import ./page_helpers { causes, heading, mark_dead, opened, repairing, repairs, resumed, tally }
+import ./page_helpers {
+  cards_after, causes, heading, key_counts, mark_dead, opened, repairing, repairs, resumed,
+  steps_done, totals,
+}
 
 with test_tabs
 
@@ -54,17 +57,17 @@ test "a good track gets no wire, and two bent pins are found without another tes
   tab.click("Done")
   expect heading(tab) == "Reseat the switch for “C”" and not tab.is_visible(turn_over)
   tab.click("Done")
-  expect tally(tab) == ["Checkpoint · 0 working · 0 dead · 61 to try"]
+  expect key_counts(tab) == ["Checkpoint · 0 working · 0 dead · 61 to try"]
   for label in ["The rest respond", "Continue"] { tab.click(label) }
-  expect tab.texts(css(".panel .eyebrow")) == ["Finished · 61 keys · 4 checkpoints · 2 repairs"]
-  expect tab.texts(css(".tally")) == ["206 of 206 steps done"] and tab.count(css(".bridge")) == 0
+  expect totals(tab) == "Finished · 61 keys · 4 checkpoints · 2 repairs"
+  expect steps_done(tab) == "206 of 206 steps done" and tab.count(css(".bridge")) == 0
 }
 
 test "a suspect that's cleared after some work waits for the retest, and isn't asked for again" {
   set_time_limit(120s)
   tab = repairing(:macropad, :diode, ["Q", "S"])
   for label in ["Done", "It's fine"] { tab.click(label) }
-  expect tally(tab) == ["Checkpoint · 7 working · 0 dead · 2 to try"]
+  expect key_counts(tab) == ["Checkpoint · 7 working · 0 dead · 2 to try"]
   mark_dead(tab, ["S"])
   expect causes(tab) == ["A backwards or faulty diode at “S” 1 key"]
   tab.click("Start repairs")
@@ -82,8 +85,9 @@ test "a clearing outlasts a reload, can be undone, and ends in a retest if no su
   tab.click("Undo")
   expect heading(tab) == "Reflow the diode for “S”"
   for _ in 0..2 { tab.click("It's fine") }
-  expect tally(tab) == ["Checkpoint · 8 working · 0 dead · 1 to try"] and tab.is_visible(turn_over)
-  expect tab.texts(css(".tally")) == ["15 of 36 steps done"]
+  expect key_counts(tab) == ["Checkpoint · 8 working · 0 dead · 1 to try"]
+    and tab.is_visible(turn_over)
+  expect steps_done(tab) == "15 of 36 steps done"
   expect tab.texts(css(".chapter.done .name")).last() == "Test the diodes"
   expect tab.texts(css("[aria-current=step] .name")) == ["Test the diodes"]
   mark_dead(tab, ["S"])
@@ -124,53 +128,40 @@ test "the focus goes to Done when the last suspect is cleared and there's a part
   expect heading(tab) == "Solder the diode for “Q”" and tab.is_focused("Done")
 }
 
-// Marks just these keys dead, and presses Done until the next checkpoint. Returns the cards it saw.
-fn round(tab: BrowserTab, dead: [Str]) -> List<Text> {
-  mark_dead(tab, dead)
-  tab.click(if dead.is_empty() { "Continue" } else { "Start repairs" })
-  var cards = List<Text>()
-  while tab.is_visible("Done") {
-    cards.push(heading(tab))
-    tab.click("Done")
-  }
-
-  cards
-}
-
 // S responded once its switch was off and its socket reflowed, and the switch has gone back on.
 fn with_switch_back_on() -> BrowserTab {
   tab = resumed(:macropad, :checkpoint(:switch))
-  expect round(tab, ["S"]) == ["Reseat the switch for “S”"]
-  expect round(tab, ["S"]) == ["Replace the switch for “S”"]
-  expect round(tab, ["S"]) == ["Take off the switch for “S”", "Reflow the socket for “S”"]
-  expect round(tab, []) == ["Press in the switch for “S”"]
+  expect cards_after(tab, ["S"]) == ["Reseat the switch for “S”"]
+  expect cards_after(tab, ["S"]) == ["Replace the switch for “S”"]
+  expect cards_after(tab, ["S"]) == ["Take off the switch for “S”", "Reflow the socket for “S”"]
+  expect cards_after(tab, []) == ["Press in the switch for “S”"]
   tab
 }
 
 test "a socket that only fails with a switch in it is replaced, at the cost of one good switch" {
   set_time_limit(240s)
   tab = with_switch_back_on()
-  expect round(tab, ["S"]) == ["Reseat the switch for “S”"]
-  expect round(tab, ["S"]) == ["Take off the switch for “S”", "Replace the socket for “S”"]
-  expect round(tab, []) == ["Press in the switch for “S”"]
-  expect round(tab, []) == []
-  expect tab.texts(css(".panel .eyebrow")) == ["Finished · 9 keys · 10 checkpoints · 5 repairs"]
+  expect cards_after(tab, ["S"]) == ["Reseat the switch for “S”"]
+  expect cards_after(tab, ["S"]) == ["Take off the switch for “S”", "Replace the socket for “S”"]
+  expect cards_after(tab, []) == ["Press in the switch for “S”"]
+  expect cards_after(tab, []) == []
+  expect totals(tab) == "Finished · 9 keys · 10 checkpoints · 5 repairs"
 }
 
 test "a switch that went back on badly only needs reseating" {
   set_time_limit(240s)
   tab = with_switch_back_on()
-  expect round(tab, ["S"]) == ["Reseat the switch for “S”"]
-  expect round(tab, []) == []
-  expect tab.texts(css(".panel .eyebrow")) == ["Finished · 9 keys · 8 checkpoints · 4 repairs"]
+  expect cards_after(tab, ["S"]) == ["Reseat the switch for “S”"]
+  expect cards_after(tab, []) == []
+  expect totals(tab) == "Finished · 9 keys · 8 checkpoints · 4 repairs"
 }
 
 test "a key that has responded with its switch back on starts a new search if it dies again" {
   set_time_limit(240s)
   tab = with_switch_back_on()
-  expect round(tab, ["C"]) == ["Reseat the switch for “C”"]
-  expect round(tab, ["S"]) == ["Reseat the switch for “S”"]
-  expect round(tab, ["S"]) == ["Replace the switch for “S”"]
+  expect cards_after(tab, ["C"]) == ["Reseat the switch for “C”"]
+  expect cards_after(tab, ["S"]) == ["Reseat the switch for “S”"]
+  expect cards_after(tab, ["S"]) == ["Replace the switch for “S”"]
 }
 
 fn blames_controller(tab: BrowserTab) -> Bool {

@@ -1,5 +1,5 @@
 import test_tabs { BrowserTab, css, open_tab }
-import ./page_helpers { causes, heading, mark_dead, started }
+import ./page_helpers { causes, heading, mark_dead, started, steps_done, totals }
 
 with test_tabs
 
@@ -7,8 +7,6 @@ const boxes: List<Text> = ["Controller", "Diodes", "Sockets"]
 const reminder = "Flash the controller's firmware before you start, then unplug it."
 
 fn ticked(tab: BrowserTab) -> List<Text> { boxes.filter(box => tab.is_checked(box)) }
-
-fn steps_done(tab: BrowserTab) -> Text { tab.texts(css(".tally")).join(" and ") }
 
 fn pass_checkpoint(tab: BrowserTab) {
   for label in ["The rest respond", "Continue"] { tab.click(label) }
@@ -93,7 +91,7 @@ test "a diode that came soldered can be replaced, and then only that one is sold
     pass_checkpoint(tab)
   }
 
-  expect tab.texts(css(".panel .eyebrow")) == ["Finished · 9 keys · 4 checkpoints · 1 repair"]
+  expect totals(tab) == "Finished · 9 keys · 4 checkpoints · 1 repair"
 }
 
 test "a pin of a controller that came soldered can be blamed" {
