@@ -1,6 +1,4 @@
-import ./helpers {
-  Mishap, appearing, at, is_felt, journal_at_repair, journal_up_to, mishap_at, row_pin,
-}
+import ./helpers { at, journal_at_repair, journal_up_to, row_pin }
 
 // Builds without a fault, as far as the checkpoint for this part.
 fn built_up_to(layout: Layout, part: Part) -> Build {
@@ -51,43 +49,6 @@ test "a key that had passed, and is then marked dead, has to respond again" {
   // untested.
   build.record(build.layout.positions().filter(key => key.row != 0))
   expect build.forecast()[..2] == [:repair(row_pin(0)), :checkpoint(part)]
-}
-
-fn expect_mended(layout: Layout, mishaps: [Mishap]) {
-  var build = Build(layout), hidden = List<Fault>(), round = 0
-  while build.next() != :finished {
-    step = build.next()
-    if step is :repair(fault) and hidden.find(fault) is some(index) { _ = hidden.remove(index) }
-    if step is not :checkpoint(_) {
-      build.advance()
-      continue
-    }
-
-    hidden += appearing(mishaps, layout, round)
-    felt = hidden.filter(fault => is_felt(build, fault))
-    build.record(layout.positions().filter(key => not felt.any(fault => fault.silences(key))))
-    round += 1
-    expect round < 100
-  }
-
-  expect not hidden.any(fault => is_felt(build, fault))
-}
-
-test "following the steps mends whatever is really wrong" (layout: Layout, mishaps: [Mishap; 6]) {
-  set_time_limit(120s)
-  expect_mended(layout, mishaps)
-}
-
-test "a bad diode is found, though its row and its column are both broken just beyond it" {
-  expect_mended(:macropad, [
-    mishap_at(:joint(:diode, at(0, 1)), 1),
-    mishap_at(:gap(:row, at(0, 2)), 2),
-    mishap_at(:gap(:column, at(1, 1)), 4),
-    // These put the searches along the row and the column out of step.
-    mishap_at(:controller, 0),
-    mishap_at(:gap(:row, at(0, 0)), 0),
-    mishap_at(:gap(:row, at(1, 0)), 3, round: 2),
-  ])
 }
 
 // A macropad on which just these keys were dead at this part's checkpoint.

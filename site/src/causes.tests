@@ -1,10 +1,11 @@
 // A builder who presses anything, followed by a slow model of the rules for clearing and choosing.
 import random
 import ./build { Build }
-import ./helpers { Mishap, appearing, journal_up_to, shows }
+import ./helpers { journal_up_to }
 import ./layouts { Layout }
 import ./matrix { Axis }
 import ./presoldered { Presoldered }
+import ./simulation { Mishap, appearing, shows }
 
 data Model {
   // The suspects that have been repaired or cleared to no avail.

@@ -1,4 +1,3 @@
-import ./build { Build }
 import ./faults { Fault }
 import ./journal { Entry, Journal }
 import ./layouts { Layout }
@@ -58,43 +57,4 @@ pub fn journal_with_dead(layout: Layout, part: Part, dead: [Position], stop: Ste
 
 fn entries_for(layout: Layout, step: Step, dead: [Position]) -> List<Entry> {
   if step is :checkpoint(_) { checkpoint_entries(layout, dead) } else { [:did([step])] }
-}
-
-// A fault that appears just before one of the first checkpoints, and whose first repair may not
-// take.
-pub data Mishap { kind: Fault, key: u8, round: u8, is_stubborn: Bool }
-
-pub fn mishap_at(kind: Fault, key: u8, round: u8 = 0) -> Mishap {
-  Mishap { kind, key, round, is_stubborn: false }
-}
-
-fn Mishap.fault(self, layout: Layout) -> Fault {
-  key = layout.positions()[Int(@key) % layout.keys().size]
-  match @kind {
-    :controller => :controller
-    :pin(line) => :pin(key.line(line.axis))
-    :gap(axis, _) => :gap(axis, key)
-    :joint(part, _) => :joint(part, key)
-    :dud(part, _) => :dud(part, key)
-  }
-}
-
-// The faults that appear before this round. A stubborn one is listed twice.
-pub fn appearing(mishaps: [Mishap], layout: Layout, round: Int) -> List<Fault> {
-  mishaps
-    .filter(it => Int(it.round) % 8 == round)
-    .flat_map(it => List.filled(if it.is_stubborn { 2 } else { 1 }, it.fault(layout)))
-}
-
-// A part can only silence its key while it's on the board and isn't bypassed, and a stabilizer
-// never does.
-pub fn is_felt(build: Build, fault: Fault) -> Bool {
-  (part, key) = fault.culprit() else return true
-  part != :stabilizer and build.stacks[key].condition(part) is not (:missing | :bypassed)
-}
-
-// A part's fault only shows while its key has the part that `covers` gives for that key.
-pub fn shows(build: Build, fault: Fault, covers: [Part]) -> Bool {
-  (_, key) = fault.culprit() else return true
-  is_felt(build, fault) and build.stacks[key].has(covers[Int(key.row + key.column) % covers.size])
 }

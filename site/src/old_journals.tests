@@ -4,8 +4,7 @@ import ./helpers { at, checkpoint_entries, journal_up_to }
 import ./matrix { Position }
 import ./page_helpers { heading, key_counts, opened_from, steps_done }
 import ./session { Saved }
-
-with test_tabs
+import ./simulation { Mishap, Simulation }
 
 // Opens a macropad that the first version saved. These keys were dead at its first checkpoint, and
 // came back after the last round of repairs. Then one socket was fitted.
@@ -21,7 +20,7 @@ fn opened_after(dead: [Position], rounds: [List<Fault>]) -> BrowserTab {
   opened_from("\{\"journal\":{json.encode(JournalV1 { layout: :macropad, entries })}}")
 }
 
-test "a build whose diodes were replaced in one step each keeps its place" {
+test "a build whose diodes were replaced in one step each keeps its place" with test_tabs {
   dead = [at(0, 0), at(1, 1)]
   tab = opened_after(dead, [
     dead.map(key => Fault.joint(:diode, key)),
@@ -33,7 +32,7 @@ test "a build whose diodes were replaced in one step each keeps its place" {
   expect heading(tab) == "Solder the socket for “E”"
 }
 
-test "a build that didn't try the key at the start of a wire keeps its place" {
+test "a build that didn't try the key at the start of a wire keeps its place" with test_tabs {
   tab = opened_after([at(1, 1), at(1, 2)], [[:gap(:row, at(1, 1))]])
   expect heading(tab) == "Solder the socket for “W”"
 }
@@ -45,35 +44,65 @@ test "that key's mark waits for the checkpoint, if another key's part went back 
     == [wire, refit, :marked([at(1, 0)], :responds), mark]
 }
 
+// The second version of the page asked for just the keys that hadn't passed, and took the rest to
+// respond.
+fn try_as_version_2(edit run: Simulation, dead: [Position]) {
+  var board = copy run.progress.build
+  asked = board.layout.positions().filter(key => not board.stacks[key].has_passed())
+  found = asked.filter(key => dead.has(key))
+  board.forget_refits()
+  board.record(board.layout.positions().filter(key => not found.has(key)))
+  run.note(:marked(asked, :responds))
+  run.note(:marked(found, :dead))
+  run.note(:ended_on_old_marks)
+  expect run.progress.build == board
+}
+
+test "a build that the second version saved opens as it was left" (
+  layout: Layout,
+  mishaps: [Mishap; 4],
+  rounds: u8,
+) {
+  set_time_limit(120s)
+  left = simulation.follow_steps(layout, mishaps, 1 + Int(rounds) % 16, try_as_version_2)
+
+  // That version had only one way to end a checkpoint.
+  entries = left.entries.map(it => if it == :ended_on_old_marks { :ended_checkpoint } else { it })
+  fields = json.encode(JournalV2 { layout, entries })[1..]
+  saved = json.decode_saved<Saved>("\{\"journal\":\{\"stet_version\":2,{fields}}")
+  expect saved.journal?.replay().build == left.progress.build
+}
+
 // The second version of the page wrote these, byte for byte.
 const finished_macropad: Str = embed "old_saves/finished_macropad.json"
 const sixty_at_a_repair: Str = embed "old_saves/sixty_at_a_repair.json"
 const sixty_in_a_retest: Str = embed "old_saves/sixty_in_a_retest.json"
 
-test "a macropad that was finished after S alone was tried again stays finished" {
+test "a macropad that was finished after S alone was tried again stays finished" with test_tabs {
   tab = opened_from(finished_macropad)
   expect heading(tab) == "Every key works"
   expect steps_done(tab) == "37 of 37 steps done"
 }
 
-test "a repair that was chosen after F alone was tried again is still due" {
+test "a repair that was chosen after F alone was tried again is still due" with test_tabs {
   tab = opened_from(sixty_at_a_repair)
   expect heading(tab) == "Replace the diode for “F”"
   expect steps_done(tab) == "71 of 208 steps done"
 }
 
-test "a retest that was left open keeps its marks, and has more keys to try" {
+test "a retest that was left open keeps its marks, and has more keys to try" with test_tabs {
   expect key_counts(opened_from(sixty_in_a_retest))
     == ["Checkpoint · 45 working · 1 dead · 15 to try"]
 }
 
-test "a retest that Undo goes back to doesn't trust the old marks that once ended it" {
+test "a retest that Undo goes back to doesn't trust the old marks that once ended it"
+    with test_tabs {
   tab = opened_from(sixty_at_a_repair)
   tab.click("Undo")
   expect key_counts(tab) == ["Checkpoint · 45 working · 1 dead · 15 to try"]
 }
 
-test "a finish that's undone takes a new mark on every key" {
+test "a finish that's undone takes a new mark on every key" with test_tabs {
   tab = opened_from(finished_macropad)
   tab.click("Undo")
   expect key_counts(tab) == ["Checkpoint · 1 working · 0 dead · 8 to try"]
@@ -83,7 +112,8 @@ test "a finish that's undone takes a new mark on every key" {
 // The page wrote this before a suspect could be cleared or a cause chosen.
 const macropad_with_a_switch_off: Str = embed "old_saves/macropad_with_a_switch_off.json"
 
-test "a build that was left between taking a switch off and its repair goes on from there" {
+test "a build that was left between taking a switch off and its repair goes on from there"
+    with test_tabs {
   tab = opened_from(macropad_with_a_switch_off)
   expect heading(tab) == "Reflow the socket for “S”"
   expect steps_done(tab) == "40 of 44 steps done"
@@ -95,7 +125,7 @@ test "a build that was left between taking a switch off and its repair goes on f
 // The page wrote this before any part could come soldered.
 const macropad_after_a_choice: Str = embed "old_saves/macropad_after_a_choice.json"
 
-test "a build that was left among a chosen cause's repairs goes on from there" {
+test "a build that was left among a chosen cause's repairs goes on from there" with test_tabs {
   tab = opened_from(macropad_after_a_choice)
   expect heading(tab) == "Reflow the diode for “S”"
   expect steps_done(tab) == "16 of 39 steps done"
@@ -107,7 +137,8 @@ test "a build that was left among a chosen cause's repairs goes on from there" {
 const macropad_after_a_second_new_switch: Str =
   embed "old_saves/macropad_after_a_second_new_switch.json"
 
-test "a build whose switch was replaced twice in one search opens at the test of the second" {
+test "a build whose switch was replaced twice in one search opens at the test of the second"
+    with test_tabs {
   tab = opened_from(macropad_after_a_second_new_switch)
   expect key_counts(tab) == ["Checkpoint · 0 working · 0 dead · 9 to try"]
   expect steps_done(tab) == "47 of 48 steps done"
@@ -128,7 +159,7 @@ test "a search that the third version had paused carries on, if that's where it'
   }
 }
 
-test "a build that the third version saved keeps its ticks" {
+test "a build that the third version saved keeps its ticks" with test_tabs {
   tab = opened_from(
     `{"journal":{"stet_version":3,"layout":"macropad","presoldered":{"controller":true},"entries":[]}}`
   )
