@@ -1,6 +1,6 @@
 import test_tabs { css, open_tab, wait }
 import ./helpers { at }
-import ./page_helpers { causes, resumed }
+import ./page_helpers { likely_causes, resumed }
 
 with test_tabs
 
@@ -22,14 +22,14 @@ test "flipping the board mirrors its keys" {
 
 test "the first screen traces an example, and then whichever keys are clicked" {
   tab = open_tab("/")
-  expect causes(tab)
+  expect likely_causes(tab)
     == ["A break in row 3 between “J” and “K” 5 keys", "The controller's pin for column 3 5 keys"]
   tab.click("Bring them all back")
-  expect causes(tab) == []
+  expect likely_causes(tab) == []
   tab.click("G, responds")
-  expect causes(tab) == ["A bad diode joint at “G” 1 key"]
+  expect likely_causes(tab) == ["A bad diode joint at “G” 1 key"]
   tab.click(css("label", showing: "Macropad"))
-  expect causes(tab) == ["The controller's pin for column 3 3 keys"]
+  expect likely_causes(tab) == ["The controller's pin for column 3 3 keys"]
 }
 
 test "on the screen, a highlight is as far from the USB edge on the back as on the front" {

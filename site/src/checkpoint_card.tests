@@ -4,7 +4,8 @@ import ./journal { Journal }
 import ./layouts { Layout }
 import ./matrix { Position }
 import ./page_helpers {
-  advice, causes, heading, key_counts, mark_dead, opened, repairing, resumed, ring_centers, started,
+  advice, heading, key_counts, likely_causes, mark_dead, opened, repairing, resumed, ring_centers,
+  started,
 }
 import ./presoldered { Presoldered }
 
@@ -16,9 +17,9 @@ test "nothing is blamed, and nothing goes on, until every key is marked" {
   tab.click("Q, not tried")
   tab.double_click("W, not tried")
   expect key_counts(tab) == ["Checkpoint · 1 working · 1 dead · 7 to try"]
-  expect tab.is_disabled("Start repairs") and causes(tab) == []
+  expect tab.is_disabled("Start repairs") and likely_causes(tab) == []
   tab.click("The rest respond")
-  expect causes(tab) == ["A bad diode joint at “W” 1 key"]
+  expect likely_causes(tab) == ["A bad diode joint at “W” 1 key"]
   tab.press("f2")
   tab.press_in("W, dead", "enter")
   tab.click("Continue")
@@ -28,7 +29,7 @@ test "nothing is blamed, and nothing goes on, until every key is marked" {
 test "a dead row is traced to its pin, repaired from the back, and tried again" {
   tab = resumed(:macropad, :checkpoint(:diode))
   mark_dead(tab, ["A", "S", "D"])
-  expect causes(tab) == ["The controller's pin for row 2 3 keys"]
+  expect likely_causes(tab) == ["The controller's pin for row 2 3 keys"]
   expect ring_centers(tab) == ["120,88"] and tab.count(css(".up .cut-off")) == 3
   tab.click("Start repairs")
   expect heading(tab) == "Reflow the pin for row 2"
@@ -41,7 +42,7 @@ test "the far columns of a wide board are traced to their own wiring" {
   set_time_limit(120s)
   tab = resumed(:sixty, :checkpoint(:diode))
   mark_dead(tab, ["Bksp", `\\`, "Enter", "RShift", "RCtrl", "K", ","])
-  expect causes(tab) == [
+  expect likely_causes(tab) == [
     "A break in column 9 between “I” and “K” 2 keys",
     "The controller's pin for column 14 5 keys",
   ]
@@ -55,7 +56,8 @@ test "one working key clears its row" {
   tab = resumed(:macropad, :checkpoint(:socket))
   mark_dead(tab, ["A", "S", "D"])
   tab.click("D, dead")
-  expect causes(tab) == ["A bad socket joint at “A” 1 key", "A bad socket joint at “S” 1 key"]
+  expect likely_causes(tab)
+    == ["A bad socket joint at “A” 1 key", "A bad socket joint at “S” 1 key"]
   expect tab.count(css(".up .cut-off")) == 0
 }
 
@@ -63,30 +65,13 @@ test "a column that dies partway is bridged, and the wire stays in the drawing" 
   set_time_limit(120s)
   tab = resumed(:macropad, :checkpoint(:switch))
   mark_dead(tab, ["S", "X"])
-  expect causes(tab) == ["A break in column 2 between “W” and “S” 2 keys"]
+  expect likely_causes(tab) == ["A break in column 2 between “W” and “S” 2 keys"]
   tab.click("Start repairs")
   expect heading(tab) == "Bridge column 2 between “W” and “S”"
   expect ring_centers(tab) == ["396,384", "396,576"]
   tab.click("Done")
   tab.click("Flip")
   expect tab.count(css(".up .bridge[d^='M396 384'][d$='396 576']")) == 1
-}
-
-test "when a repair doesn't help, the switch comes off for a look at the socket" {
-  set_time_limit(120s)
-  tab = resumed(:macropad, :checkpoint(:switch))
-  for title in ["Reseat the switch", "Replace the switch", "Take off the switch"] {
-    mark_dead(tab, ["S"])
-    tab.click("Start repairs")
-    expect heading(tab) == "{title} for “S”"
-    tab.click("Done")
-  }
-
-  expect heading(tab) == "Reflow the socket for “S”"
-  tab.click("Done")
-  mark_dead(tab, [])
-  tab.click("Continue")
-  expect heading(tab) == "Press in the switch for “S”"
 }
 
 test "keys that had passed, and then stop, hold up the finish until they're tried again" {
@@ -106,7 +91,7 @@ test "keys that had passed, and then stop, hold up the finish until they're trie
 test "a board with no life in it is one fault" {
   tab = resumed(:numpad, :checkpoint(:diode))
   tab.click("The rest are dead")
-  expect causes(tab) == ["No power to the controller 17 keys"]
+  expect likely_causes(tab) == ["No power to the controller 17 keys"]
 }
 
 test "marks survive a reload, and Undo goes back to correct one" {
@@ -182,7 +167,7 @@ test "a pin that fails while a diode is reflowed is found" {
   expect key_counts(tab) == ["Checkpoint · 5 working · 13 dead · 43 to try"]
   expect tab.texts(css(".up .tile-responds")) == ["4", "=", "R", "]", "V"]
   tab.click("The rest respond")
-  expect causes(tab) == ["The controller's pin for row 3 13 keys"]
+  expect likely_causes(tab) == ["The controller's pin for row 3 13 keys"]
   tab.click("Start repairs")
   expect heading(tab) == "Reflow the pin for row 3"
 }
@@ -207,7 +192,9 @@ test "a key that's still dead has its row and its column tried again" {
   for _ in 0..2 {
     expect key_counts(tab) == ["Checkpoint · 45 working · 1 dead · 15 to try"]
     expect to_try(tab) == "4 R Caps A S D G H J K L ; ' Enter V"
-    expect causes(tab) == [] and tab.is_disabled("Start repairs") and tab.is_visible(why_again)
+    expect likely_causes(tab) == []
+      and tab.is_disabled("Start repairs")
+      and tab.is_visible(why_again)
     tab.reload()
   }
 
@@ -216,8 +203,16 @@ test "a key that's still dead has its row and its column tried again" {
   tab.click("Undo")
   expect key_counts(tab) == ["Checkpoint · 45 working · 1 dead · 15 to try"]
   tab.click("The rest respond")
-  expect causes(tab) == ["A backwards or faulty diode at “F” 1 key"]
+  expect likely_causes(tab) == ["A backwards or faulty diode at “F” 1 key"]
     and not tab.is_visible(why_again)
+}
+
+test "a retest that follows no repair doesn't speak of one" {
+  tab = repairing(:macropad, :diode, ["S"])
+  for label in ["It's fine", "It's fine", "The rest are dead"] { tab.click(label) }
+  expect tab.texts(css(".again")) == [
+    "Handling the board can break the wiring that keys share, so try each dead key's row and column again.",
+  ]
 }
 
 test "a key that's typed isn't asked for again, though it already showed as working" {
@@ -228,7 +223,7 @@ test "a key that's typed isn't asked for again, though it already showed as work
   expect key_counts(tab) == ["Checkpoint · 6 working · 1 dead · 2 to try"] and to_try(tab) == "D X"
 }
 
-test "only the old marks that one dead key took away come back with it" {
+test "when a dead key responds, only the old marks that it took away come back" {
   tab = at_retest(:macropad, :diode, at(1, 1))
   for label in ["The rest are dead", "Q, responds"] { tab.click(label) }
   expect to_try(tab) == "W E A D Z X"

@@ -1,3 +1,4 @@
+import ./build { Build }
 import ./faults { Fault }
 import ./journal { Entry, Journal }
 import ./layouts { Layout }
@@ -57,4 +58,14 @@ pub fn journal_with_dead(layout: Layout, part: Part, dead: [Position], stop: Ste
 
 fn entries_for(layout: Layout, step: Step, dead: [Position]) -> List<Entry> {
   if step is :checkpoint(_) { checkpoint_entries(layout, dead) } else { [:did([step])] }
+}
+
+// Builds without a fault, as far as the checkpoint for this part.
+pub fn built_up_to(layout: Layout, part: Part) -> Build {
+  journal_up_to(layout, :checkpoint(part)).replay().build
+}
+
+// A macropad on which just these keys were dead at this part's checkpoint.
+pub fn with_dead(part: Part, dead: [Position]) -> Build {
+  journal_at_repair(:macropad, part, dead).replay().build
 }

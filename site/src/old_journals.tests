@@ -37,7 +37,7 @@ test "a build that didn't try the key at the start of a wire keeps its place" wi
   expect heading(tab) == "Solder the socket for “W”"
 }
 
-test "that key's mark waits for the checkpoint, if another key's part went back on first" {
+test "the mark that's filled in for a wire's start waits until other keys' parts are back on" {
   (wire, refit) = (Entry.did([:repair(:gap(:row, at(1, 1)))]), Entry.did([:fit(:switch, at(0, 0))]))
   mark = Entry.marked([at(1, 0)], :dead)
   expect filled_in(JournalV1 { layout: :macropad, entries: [wire, refit, mark] })
@@ -146,7 +146,7 @@ test "a build whose switch was replaced twice in one search opens at the test of
   expect heading(tab) == "Replace the switch for “S”"
 }
 
-test "a search that the third version had paused carries on, if that's where it's taken up" {
+test "a search that the third version had paused carries on once the switch is back on" {
   saved = json.decode_saved<Saved>(macropad_after_a_second_new_switch)
   var log = saved.journal else panic("this save has a build")
   s = at(1, 1)

@@ -7,6 +7,8 @@ import ./parts { Part }
 import ./session { Saved }
 import ./steps { Step }
 
+pub const turn_over = "Turn the board over, like a page"
+
 // Opens the page on a saved build that has reached this step without a fault.
 pub fn resumed(layout: Layout, step: Step) -> BrowserTab {
   opened(helpers.journal_up_to(layout, step))
@@ -58,7 +60,7 @@ pub fn steps_done(tab: BrowserTab) -> Text { tab.texts(css(".tally")).join(" and
 // The last card's count of keys, checkpoints and repairs.
 pub fn totals(tab: BrowserTab) -> Text { tab.texts(css(".finish .eyebrow")).join(" and ") }
 
-pub fn causes(tab: BrowserTab) -> List<Text> { tab.texts(css(".findings li")) }
+pub fn likely_causes(tab: BrowserTab) -> List<Text> { tab.texts(css(".findings li")) }
 
 // Marks these keys as dead at a checkpoint, and all the others as working.
 pub fn mark_dead(tab: BrowserTab, legends: [Str]) {

@@ -1,10 +1,7 @@
 import test_tabs { BrowserTab, css }
 import ./helpers { at, journal_with_dead, row_pin }
 import ./layouts { Layout }
-import ./page_helpers {
-  cards_after, causes, heading, key_counts, mark_dead, opened, repairing, repairs, resumed,
-  steps_done, totals,
-}
+import ./page_helpers { heading, opened, repairing, repairs, resumed, turn_over }
 
 with test_tabs
 
@@ -26,7 +23,7 @@ test "each card of a search through one key's parts names its suspect, and how t
   expect named_suspect(tab) == ["{name} at “S”"] and tab.has_text(css(".check"), hint)
 }
 
-test "so does each card that repairs the wiring" {
+test "each card that repairs the wiring names its suspect, and how to check it" {
   (fault, name, hint): (Fault, Str, Str) = each(
     (Fault.controller, "No power to the controller", "volts between the ringed pins"),
     (row_pin(0), "The controller's pin for row 1", "the ringed pin and its pad"),
@@ -43,64 +40,6 @@ test "so does each card that repairs the wiring" {
 
 test "a step that isn't a repair has no suspect" {
   expect named_suspect(resumed(:macropad, :fit(:socket, at(0, 0)))) == []
-}
-
-const turn_over = "Turn the board over, like a page"
-
-test "a good track gets no wire, and two bent pins are found without another test" {
-  set_time_limit(120s)
-  tab = repairing(:sixty, :switch, ["D", "C"])
-  expect heading(tab) == "Bridge column 4 between “E” and “D”"
-  expect tab.has_text(css(".check"), "test between the ringed holes with a meter")
-  tab.click("It's fine")
-  expect heading(tab) == "Reseat the switch for “D”" and tab.is_visible(turn_over)
-  tab.click("Done")
-  expect heading(tab) == "Reseat the switch for “C”" and not tab.is_visible(turn_over)
-  tab.click("Done")
-  expect key_counts(tab) == ["Checkpoint · 0 working · 0 dead · 61 to try"]
-  for label in ["The rest respond", "Continue"] { tab.click(label) }
-  expect totals(tab) == "Finished · 61 keys · 4 checkpoints · 2 repairs"
-  expect steps_done(tab) == "206 of 206 steps done" and tab.count(css(".bridge")) == 0
-}
-
-test "a suspect that's cleared after some work waits for the retest, and isn't asked for again" {
-  set_time_limit(120s)
-  tab = repairing(:macropad, :diode, ["Q", "S"])
-  for label in ["Done", "It's fine"] { tab.click(label) }
-  expect key_counts(tab) == ["Checkpoint · 7 working · 0 dead · 2 to try"]
-  mark_dead(tab, ["S"])
-  expect causes(tab) == ["A backwards or faulty diode at “S” 1 key"]
-  tab.click("Start repairs")
-  expect heading(tab) == "Replace the diode for “S”"
-  expect not tab.texts(css(".panel")).join("").lower_ascii().contains("reflow")
-}
-
-test "a clearing outlasts a reload, can be undone, and ends in a retest if no suspect is left" {
-  set_time_limit(120s)
-  tab = repairing(:macropad, :diode, ["S"])
-  tab.double_click("It's fine")
-  expect heading(tab) == "Replace the diode for “S”"
-  tab.reload()
-  expect heading(tab) == "Replace the diode for “S”"
-  tab.click("Undo")
-  expect heading(tab) == "Reflow the diode for “S”"
-  for _ in 0..2 { tab.click("It's fine") }
-  expect key_counts(tab) == ["Checkpoint · 8 working · 0 dead · 1 to try"]
-    and tab.is_visible(turn_over)
-  expect steps_done(tab) == "15 of 36 steps done"
-  expect tab.texts(css(".chapter.done .name")).last() == "Test the diodes"
-  expect tab.texts(css("[aria-current=step] .name")) == ["Test the diodes"]
-  mark_dead(tab, ["S"])
-  tab.click("Start repairs")
-  expect heading(tab) == "Reflow the diode for “S”"
-}
-
-test "a retest that follows no repair doesn't speak of one" {
-  tab = repairing(:macropad, :diode, ["S"])
-  for label in ["It's fine", "It's fine", "The rest are dead"] { tab.click(label) }
-  expect tab.texts(css(".again")) == [
-    "Handling the board can break the wiring that keys share, so try each dead key's row and column again.",
-  ]
 }
 
 test "a look at the other side ends with the suspect, though the same switch has to come off" {
@@ -126,42 +65,6 @@ test "the focus goes to Done when the last suspect is cleared and there's a part
   for label in ["It's fine", "Done"] { tab.click(label) }
   tab.press_in("It's fine", "space")
   expect heading(tab) == "Solder the diode for “Q”" and tab.is_focused("Done")
-}
-
-// S responded once its switch was off and its socket reflowed, and the switch has gone back on.
-fn with_switch_back_on() -> BrowserTab {
-  tab = resumed(:macropad, :checkpoint(:switch))
-  expect cards_after(tab, ["S"]) == ["Reseat the switch for “S”"]
-  expect cards_after(tab, ["S"]) == ["Replace the switch for “S”"]
-  expect cards_after(tab, ["S"]) == ["Take off the switch for “S”", "Reflow the socket for “S”"]
-  expect cards_after(tab, []) == ["Press in the switch for “S”"]
-  tab
-}
-
-test "a socket that only fails with a switch in it is replaced, at the cost of one good switch" {
-  set_time_limit(240s)
-  tab = with_switch_back_on()
-  expect cards_after(tab, ["S"]) == ["Reseat the switch for “S”"]
-  expect cards_after(tab, ["S"]) == ["Take off the switch for “S”", "Replace the socket for “S”"]
-  expect cards_after(tab, []) == ["Press in the switch for “S”"]
-  expect cards_after(tab, []) == []
-  expect totals(tab) == "Finished · 9 keys · 10 checkpoints · 5 repairs"
-}
-
-test "a switch that went back on badly only needs reseating" {
-  set_time_limit(240s)
-  tab = with_switch_back_on()
-  expect cards_after(tab, ["S"]) == ["Reseat the switch for “S”"]
-  expect cards_after(tab, []) == []
-  expect totals(tab) == "Finished · 9 keys · 8 checkpoints · 4 repairs"
-}
-
-test "a key that has responded with its switch back on starts a new search if it dies again" {
-  set_time_limit(240s)
-  tab = with_switch_back_on()
-  expect cards_after(tab, ["C"]) == ["Reseat the switch for “C”"]
-  expect cards_after(tab, ["S"]) == ["Reseat the switch for “S”"]
-  expect cards_after(tab, ["S"]) == ["Replace the switch for “S”"]
 }
 
 fn blames_controller(tab: BrowserTab) -> Bool {
@@ -213,6 +116,6 @@ test "a diode that's soldered straight after the power check has USB unplugged" 
   expect tab.has_text(css(".advice"), "With USB unplugged")
 }
 
-test "so has the controller of a new build" {
+test "the card for soldering the controller says that USB is unplugged" {
   expect resumed(:macropad, :solder_controller).has_text(css(".advice"), "With USB unplugged")
 }

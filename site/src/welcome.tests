@@ -1,5 +1,5 @@
 import test_tabs { BrowserTab, css, open_tab }
-import ./page_helpers { causes, heading, mark_dead, started, steps_done, totals }
+import ./page_helpers { heading, likely_causes, mark_dead, started, steps_done, totals }
 
 with test_tabs
 
@@ -125,7 +125,7 @@ test "the fault finder ignores the ticks" {
   tab = open_tab("/")
   for label in ["Bring them all back", "G, responds"] { tab.click(label) }
   for box in boxes { tab.click(box) }
-  expect causes(tab) == ["A bad diode joint at “G” 1 key"]
+  expect likely_causes(tab) == ["A bad diode joint at “G” 1 key"]
   expect tab.count(css(".part-diode, .part-socket")) == 0
 }
 

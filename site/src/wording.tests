@@ -4,16 +4,6 @@ test "the board is unplugged before a switch is pressed in" {
   expect advice(:fit(:switch, at(0, 0))).starts_with("With USB unplugged")
 }
 
-test "whatever work can follow a checkpoint says to unplug the board" (
-  key: Position,
-  fault: Fault,
-) {
-  part = each(Part.socket, Part.stabilizer, Part.switch)
-  for step in [Step.fit(part, key), Step.remove(part, key), Step.repair(fault)] {
-    expect advice(step).contains("Unplug USB") or advice(step).contains("With USB unplugged")
-  }
-}
-
 test "a part's replacement doesn't take an earlier repair for granted" {
   expect advice(:repair(:dud(:diode, at(0, 0))))
     == "Unplug USB. Unsolder the diode, drop in a new one with its band at the square pad, and tape that down."

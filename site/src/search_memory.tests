@@ -1,0 +1,94 @@
+// A key's search pauses while one of its parts is off, and resumes if it dies under that part
+// again.
+import test_tabs { BrowserTab }
+import ./build { Build }
+import ./faults { Fault }
+import ./helpers { at, built_up_to, journal_up_to, with_dead }
+import ./page_helpers { cards_after, resumed, totals }
+import ./parts { Part }
+import ./presoldered { Presoldered }
+
+// Follows the steps, with S dead or not at each checkpoint in turn. Returns the faults repaired.
+fn repairs_after(edit build: Build, is_dead: [Bool]) -> List<Fault> {
+  var repaired = List<Fault>()
+  for dead in is_dead {
+    build.record(build.layout.positions().filter(key => not (dead and key == at(1, 1))))
+    while build.next() is not (:checkpoint(_) | :finished) {
+      if build.next() is :repair(fault) { repaired.push(fault) }
+      build.advance()
+    }
+  }
+
+  repaired
+}
+
+test "only the part that a key dies under again has its joint redone" {
+  s = at(1, 1)
+  var build = built_up_to(:macropad, :switch)
+  expect repairs_after(edit build, [true; 5]).last() == :joint(:diode, s)
+  (is_dead, redone): (List<Bool>, Part) =
+    each(([false, true, true], Part.socket), ([false, false, true, true], Part.switch))
+  expect repairs_after(edit build, is_dead) == [:joint(redone, s), :dud(:diode, s)]
+}
+
+test "what was cleared is still set aside once the switch is back on" {
+  s = at(1, 1)
+  var build = with_dead(:switch, [s])
+  for _ in 0..2 { build.clear() }
+  for _ in 0..2 { build.advance() }
+  expect repairs_after(edit build, [false, true, true]) == [:joint(:switch, s), :dud(:socket, s)]
+}
+
+test "a socket that came soldered is one of the parts that its key died with" {
+  s = at(1, 1)
+  presoldered = Presoldered { diodes: true, sockets: true }
+  var build = journal_up_to(:macropad, :checkpoint(:diode), presoldered: presoldered).replay().build
+  expect repairs_after(edit build, [true, false, true, true, true])
+    == [:joint(:diode, s), :joint(:socket, s), :dud(:socket, s), :dud(:diode, s)]
+}
+
+test "a search that was carried on starts over once it has run out" {
+  s = at(1, 1)
+  var build = built_up_to(:macropad, :switch)
+  expect repairs_after(edit build, [true; 6]).last() == :dud(:diode, s)
+  expect repairs_after(edit build, [false, false, true, true, true])
+    == [:joint(:switch, s), :joint(:switch, s), :dud(:switch, s)]
+}
+
+// S responded once its switch was off and its socket reflowed, and the switch has gone back on.
+fn with_switch_back_on() -> BrowserTab {
+  tab = resumed(:macropad, :checkpoint(:switch))
+  expect cards_after(tab, ["S"]) == ["Reseat the switch for “S”"]
+  expect cards_after(tab, ["S"]) == ["Replace the switch for “S”"]
+  expect cards_after(tab, ["S"]) == ["Take off the switch for “S”", "Reflow the socket for “S”"]
+  expect cards_after(tab, []) == ["Press in the switch for “S”"]
+  tab
+}
+
+test "a socket that only fails with a switch in it is replaced, at the cost of one good switch"
+    with test_tabs {
+  set_time_limit(240s)
+  tab = with_switch_back_on()
+  expect cards_after(tab, ["S"]) == ["Reseat the switch for “S”"]
+  expect cards_after(tab, ["S"]) == ["Take off the switch for “S”", "Replace the socket for “S”"]
+  expect cards_after(tab, []) == ["Press in the switch for “S”"]
+  expect cards_after(tab, []) == []
+  expect totals(tab) == "Finished · 9 keys · 10 checkpoints · 5 repairs"
+}
+
+test "a switch that went back on badly only needs reseating" with test_tabs {
+  set_time_limit(240s)
+  tab = with_switch_back_on()
+  expect cards_after(tab, ["S"]) == ["Reseat the switch for “S”"]
+  expect cards_after(tab, []) == []
+  expect totals(tab) == "Finished · 9 keys · 8 checkpoints · 4 repairs"
+}
+
+test "a key that has responded with its switch back on starts a new search if it dies again"
+    with test_tabs {
+  set_time_limit(240s)
+  tab = with_switch_back_on()
+  expect cards_after(tab, ["C"]) == ["Reseat the switch for “C”"]
+  expect cards_after(tab, ["S"]) == ["Reseat the switch for “S”"]
+  expect cards_after(tab, ["S"]) == ["Replace the switch for “S”"]
+}
