@@ -4,8 +4,8 @@ import ./journal { Journal }
 import ./layouts { Layout }
 import ./matrix { Position }
 import ./page_helpers {
-  advice, heading, key_counts, likely_causes, mark_dead, opened, repairing, resumed, ring_centers,
-  started,
+  advice, cards_after, heading, key_counts, likely_causes, mark_dead, opened, repairing, resumed,
+  ring_centers, started, steps_done,
 }
 import ./presoldered { Presoldered }
 
@@ -309,6 +309,31 @@ test "a socket that's retested along with a diode is tried by its contacts" {
   expect advice(tab)
     == "Plug in USB. On a key with no socket, bridge the two switch holes with tweezers. On a key with an empty socket, bridge its two contacts with tweezers. Keep the tips off the copper rings, which type even if the socket is loose. Click a key once if it types, and again if it's dead."
   expect tab.texts(css("figcaption")) == ["Touch just the contacts"]
+}
+
+test "a retest with three kinds of key says how to try each, and pictures the first key's socket" {
+  set_time_limit(120s)
+  tab = repairing(:macropad, :switch, ["Q", "S"])
+  for label in [
+    "It's something else", "A bad diode joint at “Q” 1 key", "Done", "Done", "Done",
+    "It's something else", "A bad socket joint at “S” 1 key", "Done", "Done",
+  ] {
+    tab.click(label)
+  }
+
+  expect key_counts(tab) == ["Checkpoint · 7 working · 0 dead · 2 to try"]
+  expect advice(tab)
+    == "Plug in USB. On a key with no socket, bridge the two switch holes with tweezers. On a key with an empty socket, bridge its two contacts with tweezers. Keep the tips off the copper rings, which type even if the socket is loose. On a key with a switch, press it. Click a key once if it types, and again if it's dead."
+  expect tab.texts(css(".close-up .legend")) == ["Q"]
+  expect tab.texts(css("figcaption")) == ["Touch just the contacts"]
+}
+
+test "a retest of a diode that came under its socket has the other sockets bypassed" {
+  tab = started("Macropad", ticks: ["Controller", "Diodes", "Sockets"])
+  expect cards_after(tab, ["S"]) == ["Take off the socket for “S”", "Reflow the diode for “S”"]
+  expect steps_done(tab) == "3 of 16 steps done"
+  expect advice(tab)
+    == "Plug in USB. On a key with no socket, bridge the two switch holes with tweezers. On a key with a socket, bypass that socket. Touch the copper rings and not the sockets' contacts, which have their own test next. Click a key once if it types, and again if it's dead."
 }
 
 test "two checkpoints in a row each name their test, and neither speaks of a switch to press" {

@@ -353,3 +353,16 @@ test "a key that went down in a shortcut marks nothing until it's pressed again"
   for key in keys { tab.press(key) }
   expect working(tab) == ["Q", "Bksp", "Shift", "Z", "M", "Enter", "←"]
 }
+
+test "a key that's typed with Shift marks itself, but one that's typed with Alt doesn't" {
+  tab = resumed(:ortho, :checkpoint(:diode))
+  tab.click("Mark keys as they type")
+  for keys in ["shift+q", "alt+w"] {
+    tab.press(keys)
+    expect working(tab) == ["Q"]
+  }
+
+  tab.press("shift")
+  expect working(tab) == ["Q", "Shift"]
+  expect key_counts(tab) == ["Checkpoint · 2 working · 0 dead · 45 to try"]
+}

@@ -162,3 +162,29 @@ test "a clearing outlasts a reload, can be undone, and ends in a retest if no su
   tab.click("Start repairs")
   expect heading(tab) == "Reflow the diode for “S”"
 }
+
+test "a wide key's diode is reached and retested a layer at a time, and its stabilizer stays on"
+    with test_tabs {
+  set_time_limit(120s)
+  tab = repairing(:numpad, :switch, ["+"])
+  for label in ["It's something else", "A bad diode joint at “+” 1 key"] { tab.click(label) }
+  layers: List<(List<Text>, Text, Int)> = [
+    (["Take off the switch", "Take off the socket", "Reflow the diode"], "Test the diodes", 1),
+    (["Solder the socket"], "Test the sockets", 1),
+    (["Press in the switch"], "Test the switches", 17),
+  ]
+
+  for (work, test_name, to_try) in layers {
+    for title in work {
+      expect heading(tab) == "{title} for “+”"
+      tab.click("Done")
+    }
+
+    expect tab.texts(css("#test-name")) == [test_name]
+    expect key_counts(tab) == ["Checkpoint · {17 - to_try} working · 0 dead · {to_try} to try"]
+    for label in ["The rest respond", "Continue"] { tab.click(label) }
+  }
+
+  expect totals(tab) == "Finished · 17 keys · 6 checkpoints · 1 repair"
+  expect steps_done(tab) == "75 of 75 steps done"
+}

@@ -92,3 +92,22 @@ test "a key that has responded with its switch back on starts a new search if it
   expect cards_after(tab, ["S"]) == ["Reseat the switch for “S”"]
   expect cards_after(tab, ["S"]) == ["Replace the switch for “S”"]
 }
+
+test "a corner key whose socket fails under its switch is asked for both wires again"
+    with test_tabs {
+  set_time_limit(240s)
+  tab = resumed(:macropad, :checkpoint(:switch))
+  (reseat, take_off) = ("Reseat the switch for “C”", "Take off the switch for “C”")
+  wires: List<Text> = ["Bridge row 3 between “X” and “C”", "Bridge column 3 between “D” and “C”"]
+  for card in [reseat, "Replace the switch for “C”"] + wires {
+    expect cards_after(tab, ["C"]) == [card]
+  }
+
+  expect cards_after(tab, ["C"]) == [take_off, "Reflow the socket for “C”"]
+  expect cards_after(tab, []) == ["Press in the switch for “C”"]
+  for card in [reseat] + wires { expect cards_after(tab, ["C"]) == [card] }
+  expect cards_after(tab, ["C"]) == [take_off, "Replace the socket for “C”"]
+  expect cards_after(tab, []) == ["Press in the switch for “C”"]
+  expect cards_after(tab, []) == []
+  expect totals(tab) == "Finished · 9 keys · 14 checkpoints · 9 repairs"
+}

@@ -101,6 +101,14 @@ test "a line's repair speaks of the controller exactly when the whole line is de
   }
 }
 
+test "the controller check for a line has a wire touched to the pins of the lines that cross it" {
+  (dead, line, crossing): (List<Text>, Str, Str) =
+    each((["W", "S", "X"], "column 2", "row"), (["A", "S", "D"], "row 2", "column"))
+  tab = repairing(:macropad, :diode, dead)
+  expect heading(tab) == "Reflow the pin for {line}"
+  expect tab.has_text(css(".panel"), "to each {crossing}'s pin")
+}
+
 test "a diode that's soldered straight after the power check has USB unplugged" {
   set_time_limit(120s)
   tab = resumed(:macropad, :checkpoint(:diode))
