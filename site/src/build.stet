@@ -11,7 +11,7 @@ import ./matrix { Position }
 import ./parts { Condition, Part, Stack, Touch }
 import ./pcb { Pcb }
 import ./presoldered { Presoldered }
-import ./shelf { Shelf }
+import ./search_memory { Memory }
 import ./steps { Step }
 
 pub type Build {
@@ -21,9 +21,7 @@ pub type Build {
   // The keys that responded at the latest checkpoint.
   pub readonly working: List<Position> = [],
   pub readonly repairs: List<Fault> = [],
-  // The suspects that have been repaired or cleared, and haven't brought a key back.
-  tried: List<Fault> = [],
-  shelf: Shelf = Shelf {},
+  pub readonly memory: Memory = Memory(),
   // The keys that have had one of their own parts repaired since the latest checkpoint.
   mended: List<Position> = [],
   // Whether clearing suspects is all that has happened since the latest checkpoint.
@@ -57,7 +55,7 @@ pub type Build {
   }
 
   claim diagnosis.blames_keys_once(@repairs)
-  claim every (_, at) in @shelf.taken_off { @stacks.has(at) }
+  claim @memory.is_about(@stacks)
 
   // A dead key doesn't count as having passed, even with its outer parts taken off.
   claim every at, stack in @stacks { @working.has(at) or not stack.has_passed() }
@@ -70,7 +68,7 @@ pub type Build {
 
 pub fn Build.new(layout: Layout, presoldered: Presoldered = Presoldered {}) -> Build {
   claim result.layout == layout
-  claim result.working.is_empty() and result.repairs.is_empty() and result.tried.is_empty()
+  claim result.working.is_empty() and result.repairs.is_empty() and result.memory.tried.is_empty()
 
   // The board has just the parts that came soldered, and none of them has been tested.
   claim result.controller == if presoldered.controller { :fitted } else { :missing }
@@ -180,23 +178,16 @@ pub fn Build.suspect(self) -> Fault? { @repairs.first() }
 
 // This fault has been cleared or repaired, and isn't going to be asked for.
 pub spec fn Build.has_set_aside(self, fault: Fault) -> Bool {
-  @tried.has(fault) and not @repairs.has(fault)
+  @memory.tried.has(fault) and not @repairs.has(fault)
 }
 
 // If just these keys respond, then this fault's keys are all dead, and each has a suspect left.
-// `resumes` is false for a checkpoint that an earlier version ended.
-pub spec fn Build.is_still_searching(
-  self,
-  fault: Fault,
-  working: [Position],
-  resumes: Bool,
-) -> Bool {
-  tried = if resumes { @tried_so_far(working) } else { @tried }
+pub spec fn Build.is_still_searching(self, fault: Fault, working: [Position]) -> Bool {
   pattern = pattern_of(@stacks, working)
   pattern.allows(fault)
     and (any key in pattern.keys { fault.silences(key.at) })
     and every key in pattern.keys {
-      if fault.silences(key.at) { not diagnosis.has_run_out(pattern, key, tried) }
+      if fault.silences(key.at) { not diagnosis.has_run_out(pattern, key, @memory.tried) }
     }
 }
 
@@ -274,13 +265,13 @@ pub fn Build.advance(edit self) {
   // A key that has had a part taken off has to respond again before that goes back on.
   claim if (old self).next() is :remove(_, at) { not @working.has(at) }
 
-  // No step loses what's on the shelf, and each part that comes off is noted there.
-  claim @shelf.tried == (old @shelf).tried
-  claim @shelf.taken_off
+  // No step loses a paused search, and each part that comes off is noted.
+  claim @memory.paused == (old @memory).paused
+  claim @memory.taken_off
     == if (old self).next() is :remove(part, at) {
-      (old @shelf).taken_off + [(part, at)]
+      (old @memory).taken_off + [(part, at)]
     } else {
-      (old @shelf).taken_off
+      (old @memory).taken_off
     }
 
   // A diode that's worked on from the back is left loose, and stays so until a step on the front.
@@ -309,8 +300,13 @@ pub fn Build.advance(edit self) {
   }
 
   // Only a repair that has been done counts as tried.
-  claim @tried
-    == if (old self).next() is :repair(fault) { old @tried + [fault] } else { old @tried }
+  claim @memory.tried
+    == if (old self).next() is :repair(fault) {
+      old @memory.tried + [fault]
+    } else {
+      old @memory.tried
+    }
+
   claim @working == old @working and @layout == old @layout
   claim every at: Position { @stacks.has(at) == (old @stacks).has(at) }
 
@@ -324,7 +320,7 @@ pub fn Build.advance(edit self) {
     :try_stabilizer(at) => @stacks[at].set(:stabilizer, :tested)
     :remove(part, at) => {
       @stacks[at].set(part, :missing)
-      @shelf.taken_off.push((part, at))
+      @memory.note_taken_off(part, at)
 
       // The repair may yet be dropped, and the key mustn't then pass on what this has uncovered.
       @stacks[at].record_test(false)
@@ -340,7 +336,7 @@ pub fn Build.advance(edit self) {
       }
 
       @repairs.retain(other => other != fault)
-      @tried.push(fault)
+      @memory.note_tried(fault)
     }
     :checkpoint(_) | :finished => return
   }
@@ -352,7 +348,7 @@ pub fn Build.advance(edit self) {
 pub fn Build.clear(edit self) {
   claim has_same_board(self, old self)
   claim if (old self).suspect() is some(fault) {
-    @tried == old @tried + [fault] and @has_set_aside(fault) and @next() != :finished
+    @memory.tried == old @memory.tried + [fault] and @has_set_aside(fault) and @next() != :finished
   } else {
     identical(self, old self)
   }
@@ -364,8 +360,9 @@ pub fn Build.clear(edit self) {
   // Either the repairs reach every dead key again, or just the suspect's is dropped.
   spec searched = pattern_of(old @stacks, old @working)
   claim if (old self).suspect() is some(suspect) {
-    if @has_only_cleared
-        and every key in searched.dead() { not diagnosis.has_run_out(searched, key, @tried) } {
+    if @has_only_cleared and every key in searched.dead() {
+      not diagnosis.has_run_out(searched, key, @memory.tried)
+    } {
       diagnosis.explains(@repairs, searched)
     } else {
       every fault: Fault {
@@ -375,11 +372,11 @@ pub fn Build.clear(edit self) {
   }
 
   fault = @suspect() else return
-  @tried.push(fault)
+  @memory.note_tried(fault)
   pattern = pattern_of(@stacks, @working)
   if @has_only_cleared
-      and not pattern.dead().any(key => diagnosis.has_run_out(pattern, key, @tried)) {
-    @repairs = diagnosis.diagnose(pattern, @tried)
+      and not pattern.dead().any(key => diagnosis.has_run_out(pattern, key, @memory.tried)) {
+    @repairs = diagnosis.diagnose(pattern, @memory.tried)
   } else {
     @repairs.retain(other => other != fault)
   }
@@ -415,15 +412,14 @@ pub fn Build.choose(edit self, cause: Cause) -> Bool {
   // The suspect that's passed over isn't cleared, and nothing but the cause is brought back.
   claim if result {
     every fault: Fault {
-      @tried.has(fault) == ((old @tried).has(fault) and not cause.faults.has(fault))
+      @memory.tried.has(fault) == ((old @memory.tried).has(fault) and not cause.faults.has(fault))
     }
   }
 
   if not @other_causes().has(cause) { return false }
   unexplained = @stacks.keys().filter(at => not cause.silences(at))
   @repairs = cause.faults + @repairs[1..].filter(fault => unexplained.any(at => fault.silences(at)))
-  @tried.retain(fault => not cause.faults.has(fault))
-  @shelf.tried.retain(fault => not cause.faults.has(fault))
+  @memory.forget(cause.faults)
   @has_only_cleared = false
   true
 }
@@ -440,6 +436,13 @@ pub spec fn has_same_board(now: Build, before: Build) -> Bool {
 fn is_wired(layout: Layout, step: Step, at: Position) -> Bool {
   step is :repair(:gap(axis, before))
     and (at == before or layout.key_before(axis, before)?.at == at)
+}
+
+// Resumes the paused searches of the keys that are dead again, before a checkpoint is recorded.
+pub fn Build.resume_searches(edit self, working: [Position]) {
+  claim identical(self, Build { ..old self, memory: (old @memory).resumed(old @stacks, working) })
+
+  @memory = @memory.resumed(@stacks, working)
 }
 
 // Ends a checkpoint at which these keys responded, and lines up repairs for the others.
@@ -481,59 +484,25 @@ pub fn Build.record(edit self, working: [Position]) {
     }
   }
 
-  claim if (old self).next() is :checkpoint(_) { @repairs == (old self).suspects(working) }
-
-  // A repair stops counting as tried once it has brought a key back, so only those that failed do.
-  spec so_far = (old self).tried_so_far(working)
   claim if (old self).next() is :checkpoint(_) {
-    every fault in @tried {
-      so_far.has(fault) and not working.any(at => fault.silences(at))
-    }
+    @memory == (old @memory).after_checkpoint(pattern_of(old @stacks, working), old @stacks)
   }
 
   // The search doesn't go back over old ground while any dead key has yet to be searched right down
   // to its diode.
   claim every at, _ in old @stacks {
     if not working.has(at)
-        and not so_far.has(:dud(:diode, at))
+        and not (old @memory.tried).has(:dud(:diode, at))
         and (old self).next() is :checkpoint(_) {
-      every fault in so_far { @tried.has(fault) or working.any(key => fault.silences(key)) }
-    }
-  }
-
-  // What has been tried on a key's own parts is kept for as long as one of them is off, unless the
-  // search starts over. Nothing is kept for a key that has them all back.
-  spec starts_over = diagnosis.starts_over(pattern_of(old @stacks, working), so_far)
-  claim if (old self).next() is :checkpoint(_) {
-    every fault: Fault {
-      @shelf.tried.has(fault)
-        == (not starts_over
-          and ((old @tried).has(fault) or (old @shelf).tried.has(fault))
-          and any (part, at) in (old @shelf).taken_off {
-            fault.culprit()?.1 == at and not (old @stacks)[at].has(part)
-          })
-    }
-  }
-
-  claim every (part, at) in (old @shelf).taken_off {
-    @shelf.taken_off.has((part, at)) or (old @stacks)[at].has(part)
-  }
-
-  // If a key is dead again once a part is back on, all that was kept counts as tried, but for that
-  // part's joint.
-  claim if (old self).next() is :checkpoint(_) and not starts_over {
-    every (part, at) in (old @shelf).taken_off {
-      every fault in (old @shelf).tried {
-        if (old @stacks)[at].has(part) and not working.has(at) and fault.culprit()?.1 == at {
-          @tried.has(fault) or fault == :joint(part, at)
-        }
+      every fault in old @memory.tried {
+        @memory.tried.has(fault) or working.any(key => fault.silences(key))
       }
     }
   }
 
   // What has been set aside stays so, until one of its keys responds or runs out of suspects.
   claim every fault: Fault {
-    if (old self).has_set_aside(fault) and (old self).is_still_searching(fault, working, true) {
+    if (old self).has_set_aside(fault) and (old self).is_still_searching(fault, working) {
       @has_set_aside(fault)
     }
   }
@@ -547,28 +516,13 @@ pub fn Build.record(edit self, working: [Position]) {
   claim every at: Position { @stacks.has(at) == (old @stacks).has(at) }
 
   if @next() is not :checkpoint(_) { return }
-  (pattern, tried) = (pattern_of(@stacks, working), @tried_so_far(working))
-  @repairs = @suspects(working)
-  @tried = diagnosis.worth_remembering(pattern, tried)
-  @shelf.restock(@stacks, tried)
-  if diagnosis.starts_over(pattern, tried) { @shelf.tried = [] }
+  pattern = pattern_of(@stacks, working)
+  @memory = @memory.after_checkpoint(pattern, @stacks)
+  @repairs = diagnosis.diagnose(pattern, @memory.tried)
   @working = working
   @mended = []
   @has_only_cleared = true
   record_tests(edit @stacks, working, @repairs.is_empty())
-}
-
-// Earlier versions of the page began a new search at a key whose part had just gone back on.
-pub fn Build.forget_refits(edit self) {
-  claim identical(self, Build { ..old self, shelf: @shelf })
-  claim every working: List<Position> { @tried_so_far(working) == @tried }
-
-  @shelf.taken_off.retain(((part, at)) => not @stacks[at].has(part))
-}
-
-// What counts as tried, if just these keys respond.
-fn Build.tried_so_far(self, working: [Position]) -> List<Fault> {
-  @tried + @shelf.resumed(@stacks, working)
 }
 
 fn record_tests(edit stacks: Map<Position, Stack>, working: [Position], all_respond: Bool) {
@@ -633,19 +587,21 @@ pub fn Build.suspects(self, working: [Position]) -> List<Fault> {
   }
 
   // Nothing that counts as tried is blamed again while its keys have other suspects.
+  spec resumed = Build { ..self, memory: @memory.resumed(@stacks, working) }
   claim every fault in result {
-    not (@tried_so_far(working).has(fault) and @is_still_searching(fault, working, true))
+    not (resumed.memory.tried.has(fault) and resumed.is_still_searching(fault, working))
   }
 
   // Unless a repair has been tried on keys that are all still dead, these are as few as can be.
-  claim if not @stacks.is_empty() and every fault in @tried_so_far(working) {
+  claim if not @stacks.is_empty() and every fault in resumed.memory.tried {
     any at in working { fault.silences(at) }
   } {
     diagnosis.is_smallest(result, pattern_of(@stacks, working))
   }
 
   pattern = pattern_of(@stacks, working)
-  diagnosis.diagnose(pattern, diagnosis.worth_remembering(pattern, @tried_so_far(working)))
+  memory = @memory.resumed(@stacks, working).after_checkpoint(pattern, @stacks)
+  diagnosis.diagnose(pattern, memory.tried)
 }
 
 fn pattern_of(stacks: Map<Position, Stack>, working: [Position]) -> Pattern {

@@ -1,4 +1,4 @@
-import ./helpers { at, built_up_to, row_pin, with_dead }
+import ./helpers { at, built_up_to, end_checkpoint, row_pin, with_dead }
 
 // Two for the controller, one a row, three a key, two a stabilizer and three checkpoints.
 expect Layout.all.map(layout => Build(layout).forecast().size) == [35, 67, 152, 203]
@@ -21,7 +21,7 @@ test "a buried diode is uncovered, and each layer is tested as it goes back on" 
   for _ in 0..20 {
     if build.repairs.has(:joint(:diode, key)) { break }
     if build.next() is :checkpoint(_) {
-      build.record(build.layout.positions().filter(other => other != key))
+      end_checkpoint(edit build, build.layout.positions().filter(other => other != key))
     } else {
       build.advance()
     }
@@ -40,6 +40,6 @@ test "a key that had passed, and is then marked dead, has to respond again" {
 
   // Reflowing a pin touches none of the keys' own parts, so only their marks can make them
   // untested.
-  build.record(build.layout.positions().filter(key => key.row != 0))
+  end_checkpoint(edit build, build.layout.positions().filter(key => key.row != 0))
   expect build.forecast()[..2] == [:repair(row_pin(0)), :checkpoint(part)]
 }

@@ -1,7 +1,7 @@
 // A builder who presses anything, followed by a slow model of the rules for clearing and choosing.
 import random
 import ./build { Build }
-import ./helpers { journal_up_to }
+import ./helpers { end_checkpoint, journal_up_to }
 import ./layouts { Layout }
 import ./matrix { Axis }
 import ./presoldered { Presoldered }
@@ -101,7 +101,7 @@ fn Model.diagnosis(self, board: Build) -> List<Fault> {
 }
 
 fn Model.test_keys(edit self, edit board: Build, working: [Position]) {
-  board.record(working)
+  end_checkpoint(edit board, working)
   for key in board.layout.positions() { @follow_search(board, key) }
   @failed.retain(fault => not working.any(key => fault.silences(key)))
   run_out = @run_out(board)

@@ -108,36 +108,6 @@ spec fn is_new_or_last_resort(fault: Fault, pattern: Pattern, tried: [Fault]) ->
   }
 }
 
-// The repairs to keep in mind after a checkpoint. One is forgotten when a key that it affects works
-// again. If no dead key has a suspect left then some repair didn't take, so the search starts over.
-// It mustn't do so sooner, since one key's fault can hide behind a dead key nearer the controller.
-pub fn worth_remembering(pattern: Pattern, tried: [Fault]) -> List<Fault> {
-  claim every key in pattern.keys {
-    if not pattern.working.has(key.at)
-        and key.outermost != :stabilizer
-        and not tried.has(:dud(:diode, key.at)) {
-      every fault in tried { result.has(fault) == pattern.allows(fault) }
-    }
-  }
-
-  claim every key in pattern.keys {
-    if not pattern.working.has(key.at) and not has_run_out(pattern, key, tried) {
-      not has_run_out(pattern, key, result)
-        and every fault in tried { result.has(fault) == pattern.allows(fault) }
-    }
-  }
-
-  claim starts_over(pattern, tried)
-    or every fault in tried { result.has(fault) == pattern.allows(fault) }
-
-  if starts_over(pattern, tried) { [] } else { tried.filter(fault => pattern.allows(fault)) }
-}
-
-pub fn starts_over(pattern: Pattern, tried: [Fault]) -> Bool {
-  dead = pattern.dead()
-  not dead.is_empty() and dead.all(key => has_run_out(pattern, key, tried))
-}
-
 // Whether all that could be wrong with this dead key has been tried.
 pub fn has_run_out(pattern: Pattern, key: Probe, tried: [Fault]) -> Bool {
   // A key isn't given up on while any of its parts, or either of its pins, could be the cause.

@@ -4,7 +4,7 @@ import ./helpers { at, column_pin, row_pin }
 import ./layouts { Layout }
 
 // Reads a picture such as "x.. ...", which has a word for each row and an x for each dead key.
-fn drawn(picture: Str, outermost: Part = :diode) -> Pattern {
+pub fn drawn(picture: Str, outermost: Part = :diode) -> Pattern {
   var pattern = Pattern { keys: [], working: [] }
   for row, word in picture.words().list() {
     for column, mark in word.bytes {
@@ -36,37 +36,6 @@ test "a break is found whatever order the keys are listed in" {
   pattern = drawn("..xxx .....")
   expect diagnose(Pattern { ..pattern, keys: pattern.keys.reversed() }, [])
     == [:gap(:row, at(0, 2))]
-}
-
-// The first fault that's blamed in each round, when no repair ever helps.
-fn rounds(pattern: Pattern, count: Int) -> List<Fault> {
-  var tried = List<Fault>(), firsts = List<Fault>()
-  for _ in 0..count {
-    tried = worth_remembering(pattern, tried)
-    found = diagnose(pattern, tried)
-    firsts.push(found[0])
-    tried += found
-  }
-
-  firsts
-}
-
-test "a key that stays dead is searched from the outside in, and then over again" {
-  key = at(0, 0)
-  expect rounds(drawn("x. ..", outermost: :switch), 7) == [
-    :joint(:switch, key), :dud(:switch, key), :joint(:socket, key), :dud(:socket, key),
-    :joint(:diode, key), :dud(:diode, key), :joint(:switch, key),
-  ]
-}
-
-test "a row that stays dead gets a wire from its pin, before its keys are blamed" {
-  expect rounds(drawn("xxx ..."), 3) == [row_pin(0), :gap(:row, at(0, 0)), :joint(:diode, at(0, 0))]
-}
-
-test "a repair is forgotten once it has worked, so that the same fault can be found again" {
-  tried: List<Fault> = [:controller, row_pin(0), row_pin(1), :joint(:diode, at(1, 1))]
-  expect worth_remembering(drawn("xxx ..."), tried) == [row_pin(0)]
-  expect worth_remembering(drawn("... ..."), tried) == []
 }
 
 // Whether this many faults can explain the dead keys, found by trying every fault there is.

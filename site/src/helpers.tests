@@ -69,3 +69,9 @@ pub fn built_up_to(layout: Layout, part: Part) -> Build {
 pub fn with_dead(part: Part, dead: [Position]) -> Build {
   journal_at_repair(:macropad, part, dead).replay().build
 }
+
+// Does to the board what the journal does as a checkpoint ends.
+pub fn end_checkpoint(edit build: Build, working: [Position]) {
+  build.resume_searches(working)
+  build.record(working)
+}

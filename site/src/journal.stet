@@ -268,11 +268,8 @@ fn Progress.apply(edit self, entry: Entry) -> Bool {
     if (old @build).has_set_aside(fault) and not @build.has_set_aside(fault) {
       (entry is :chose(cause, _) and cause.faults.has(fault))
         or (is_ending
-          and not (old @build).is_still_searching(
-            fault,
-            @build.working,
-            entry == :ended_checkpoint,
-          ))
+          and not searched(old @build, entry == :ended_checkpoint, @build.working)
+            .is_still_searching(fault, @build.working))
     }
   }
 
@@ -329,7 +326,8 @@ fn Progress.end_checkpoint(edit self, take last_marks: Marks, resumes: Bool) -> 
 
   claim every fault: Fault {
     if (old @build).has_set_aside(fault)
-        and (old @build).is_still_searching(fault, @build.working, resumes) {
+        and searched(old @build, resumes, @build.working)
+          .is_still_searching(fault, @build.working) {
       @build.has_set_aside(fault)
     }
   }
@@ -337,10 +335,16 @@ fn Progress.end_checkpoint(edit self, take last_marks: Marks, resumes: Bool) -> 
   if not last_marks.is_complete() { return false }
   @done.push(@build.next())
   @just_left = @build.next()
-  if not resumes { @build.forget_refits() }
+  if resumes { @build.resume_searches(last_marks.keys(:responds)) }
   @build.record(last_marks.keys(:responds))
   @new_marks = no_marks(@build)
   true
+}
+
+spec fn searched(board: Build, resumes: Bool, working: [Position]) -> Build {
+  var resumed = copy board
+  if resumes { resumed.resume_searches(working) }
+  resumed
 }
 
 // Does these steps for as long as each is the one that's due, and returns whether any was.

@@ -50,7 +50,6 @@ fn try_as_version_2(edit run: Simulation, dead: [Position]) {
   var board = copy run.progress.build
   asked = board.layout.positions().filter(key => not board.stacks[key].has_passed())
   found = asked.filter(key => dead.has(key))
-  board.forget_refits()
   board.record(board.layout.positions().filter(key => not found.has(key)))
   run.note(:marked(asked, :responds))
   run.note(:marked(found, :dead))

@@ -2,7 +2,7 @@
 import test_tabs { css }
 import ./causes { Cause }
 import ./faults { Fault }
-import ./helpers { at, row_pin, with_dead }
+import ./helpers { at, end_checkpoint, row_pin, with_dead }
 import ./page_helpers {
   heading, key_counts, likely_causes, mark_dead, repairing, resumed, steps_done, totals, turn_over,
 }
@@ -83,7 +83,7 @@ test "a suspect that's passed over comes up again, even one that was cleared bef
   }
 
   build.advance()
-  build.record(build.working)
+  end_checkpoint(edit build, build.working)
   expect build.repairs == [:joint(:socket, s)]
 }
 

@@ -1,18 +1,55 @@
-// A key's search pauses while one of its parts is off, and resumes if it dies under that part
-// again.
 import test_tabs { BrowserTab }
 import ./build { Build }
-import ./faults { Fault }
-import ./helpers { at, built_up_to, journal_up_to, with_dead }
+import ./diagnosis { drawn }
+import ./helpers { at, built_up_to, end_checkpoint, journal_up_to, row_pin, with_dead }
 import ./page_helpers { cards_after, resumed, totals }
-import ./parts { Part }
 import ./presoldered { Presoldered }
+
+// What still counts as tried after a checkpoint, on a board that has had no part taken off.
+fn remembered(pattern: Pattern, tried: [Fault]) -> List<Fault> {
+  Memory { tried }.after_checkpoint(pattern, Map()).tried
+}
+
+// The first fault that's blamed in each round, when no repair ever helps.
+fn first_suspects(pattern: Pattern, count: Int) -> List<Fault> {
+  var tried = List<Fault>(), firsts = List<Fault>()
+  for _ in 0..count {
+    tried = remembered(pattern, tried)
+    found = diagnosis.diagnose(pattern, tried)
+    firsts.push(found[0])
+    tried += found
+  }
+
+  firsts
+}
+
+test "a key that stays dead is searched from the outside in, and then over again" {
+  key = at(0, 0)
+  expect first_suspects(drawn("x. ..", outermost: :switch), 7) == [
+    :joint(:switch, key), :dud(:switch, key), :joint(:socket, key), :dud(:socket, key),
+    :joint(:diode, key), :dud(:diode, key), :joint(:switch, key),
+  ]
+}
+
+test "a row that stays dead gets a wire from its pin, before its keys are blamed" {
+  expect first_suspects(drawn("xxx ..."), 3)
+    == [row_pin(0), :gap(:row, at(0, 0)), :joint(:diode, at(0, 0))]
+}
+
+test "a repair is forgotten once it has worked, so that the same fault can be found again" {
+  tried: List<Fault> = [:controller, row_pin(0), row_pin(1), :joint(:diode, at(1, 1))]
+  expect remembered(drawn("xxx ..."), tried) == [row_pin(0)]
+  expect remembered(drawn("... ..."), tried) == []
+}
 
 // Follows the steps, with S dead or not at each checkpoint in turn. Returns the faults repaired.
 fn repairs_after(edit build: Build, is_dead: [Bool]) -> List<Fault> {
   var repaired = List<Fault>()
   for dead in is_dead {
-    build.record(build.layout.positions().filter(key => not (dead and key == at(1, 1))))
+    end_checkpoint(
+      edit build,
+      build.layout.positions().filter(key => not (dead and key == at(1, 1))),
+    )
     while build.next() is not (:checkpoint(_) | :finished) {
       if build.next() is :repair(fault) { repaired.push(fault) }
       build.advance()
