@@ -2,16 +2,16 @@
 //
 // There's no fixed list of steps. Each one is worked out from the state of the board, so a part
 // that a repair has taken off is asked for again by the same rule that asked for it the first time.
+// Which repairs to ask for is up to search.stet.
 import ./causes { Cause }
-import ./diagnosis
-import ./faults { Fault, Pattern, Probe }
+import ./faults { Fault }
 import ./highlights
 import ./layouts { Layout }
 import ./matrix { Position }
 import ./parts { Condition, Part, Stack, Touch }
 import ./pcb { Pcb }
 import ./presoldered { Presoldered }
-import ./search_memory { Memory }
+import ./search { Search }
 import ./steps { Step }
 
 pub type Build {
@@ -20,12 +20,7 @@ pub type Build {
   pub readonly stacks: Map<Position, Stack>,
   // The keys that responded at the latest checkpoint.
   pub readonly working: List<Position> = [],
-  pub readonly repairs: List<Fault> = [],
-  pub readonly memory: Memory = Memory(),
-  // The keys that have had one of their own parts repaired since the latest checkpoint.
-  mended: List<Position> = [],
-  // Whether clearing suspects is all that has happened since the latest checkpoint.
-  has_only_cleared: Bool = false,
+  pub readonly search: Search = Search(),
 }
   // No key of the layout is left out, and nor is any wide or tall key's stabilizer.
   claim every key in @layout.keys() {
@@ -33,29 +28,24 @@ pub type Build {
   }
 
   // No repair is ever waiting for a fault that a working key rules out.
-  claim every fault in @repairs {
+  claim every fault in @search.repairs {
     every at in @working { not fault.silences(at) }
   }
 
   // Nor is one waiting unless some key is dead.
-  claim @repairs.is_empty() or any at, _ in @stacks { not @working.has(at) }
+  claim @search.repairs.is_empty() or any at, _ in @stacks { not @working.has(at) }
 
   claim if @controller is :missing | :loose { @working.is_empty() }
-  claim if @has_only_cleared {
+  claim if @search.has_only_cleared {
     every _, stack in @stacks { stack.has(:diode) }
   }
 
-  // A stabilizer carries no signal, so it's never blamed.
-  claim every fault in @repairs { fault is not (:joint(:stabilizer, _) | :dud(:stabilizer, _)) }
-
-  // A part that's to be repaired is on the board, and isn't bypassed. A key has only one such
-  // repair at a time, so no part is taken off while its own repair waits.
-  claim every fault in @repairs {
+  // A part that's to be repaired is on the board, and isn't bypassed.
+  claim every fault in @search.repairs {
     if fault.culprit() is some((part, at)) { @stacks.has(at) and @stacks[at].relies_on(part) }
   }
 
-  claim diagnosis.blames_keys_once(@repairs)
-  claim @memory.is_about(@stacks)
+  claim @search.memory.is_about(@stacks)
 
   // A dead key doesn't count as having passed, even with its outer parts taken off.
   claim every at, stack in @stacks { @working.has(at) or not stack.has_passed() }
@@ -68,7 +58,8 @@ pub type Build {
 
 pub fn Build.new(layout: Layout, presoldered: Presoldered = Presoldered {}) -> Build {
   claim result.layout == layout
-  claim result.working.is_empty() and result.repairs.is_empty() and result.memory.tried.is_empty()
+  claim result.working.is_empty()
+  claim result.search.repairs.is_empty() and result.search.memory.tried.is_empty()
 
   // The board has just the parts that came soldered, and none of them has been tested.
   claim result.controller == if presoldered.controller { :fitted } else { :missing }
@@ -121,7 +112,7 @@ pub fn Build.next(self) -> Step {
   }
 
   // Repairs come before anything else.
-  claim result.is_repair() == not @repairs.is_empty()
+  claim result.is_repair() == not @search.repairs.is_empty()
 
   // A repair is the suspect's own, and a part only comes off if it covers the suspect.
   claim if result is :repair(fault) { @suspect() == fault }
@@ -143,7 +134,7 @@ pub fn Build.next(self) -> Step {
   // A socket is only bypassed at the diodes' own checkpoint.
   claim if result is :checkpoint(part) and @touches().has(:rings) { part == :diode }
 
-  if @repairs.first() is some(fault) { return @step_toward(fault) }
+  if @suspect() is some(fault) { return @step_toward(fault) }
   if @controller == :missing { return :place_controller }
   if @controller == :loose { return :solder_controller }
   @next_for(:diode)
@@ -155,7 +146,7 @@ pub fn Build.next(self) -> Step {
 
 // No repair is waiting, and all that came soldered still is.
 pub spec fn Build.is_intact(self, kit: Presoldered) -> Bool {
-  @repairs.is_empty()
+  @search.repairs.is_empty()
     and (not kit.controller or @controller is not (:missing | :loose))
     and every _, stack in @stacks {
       every part: Part {
@@ -174,22 +165,7 @@ pub fn Build.touches(self) -> List<Touch> {
 }
 
 // The cause that the next step is meant to repair, or to uncover.
-pub fn Build.suspect(self) -> Fault? { @repairs.first() }
-
-// This fault has been cleared or repaired, and isn't going to be asked for.
-pub spec fn Build.has_set_aside(self, fault: Fault) -> Bool {
-  @memory.tried.has(fault) and not @repairs.has(fault)
-}
-
-// If just these keys respond, then this fault's keys are all dead, and each has a suspect left.
-pub spec fn Build.is_still_searching(self, fault: Fault, working: [Position]) -> Bool {
-  pattern = pattern_of(@stacks, working)
-  pattern.allows(fault)
-    and (any key in pattern.keys { fault.silences(key.at) })
-    and every key in pattern.keys {
-      if fault.silences(key.at) { not diagnosis.has_run_out(pattern, key, @memory.tried) }
-    }
-}
+pub fn Build.suspect(self) -> Fault? { @search.suspect() }
 
 // This is none once every key that takes this part has a tested one.
 fn Build.next_for(self, part: Part) -> Step? {
@@ -265,15 +241,6 @@ pub fn Build.advance(edit self) {
   // A key that has had a part taken off has to respond again before that goes back on.
   claim if (old self).next() is :remove(_, at) { not @working.has(at) }
 
-  // No step loses a paused search, and each part that comes off is noted.
-  claim @memory.paused == (old @memory).paused
-  claim @memory.taken_off
-    == if (old self).next() is :remove(part, at) {
-      (old @memory).taken_off + [(part, at)]
-    } else {
-      (old @memory).taken_off
-    }
-
   // A diode that's worked on from the back is left loose, and stays so until a step on the front.
   spec side = highlights.side_for((old self).next())
   claim if (old self).next() is :fit(:diode, at) | :repair(:joint(:diode, at) | :dud(:diode, at)) {
@@ -294,23 +261,18 @@ pub fn Build.advance(edit self) {
     if (old self).is_intact(kit) { @is_intact(kit) }
   }
 
-  // A repair waits until it's done.
-  claim every fault: Fault {
-    @repairs.has(fault) == ((old @repairs).has(fault) and (old self).next() != :repair(fault))
+  // The search hears of each piece of work.
+  claim if (old self).next() is :checkpoint(_) | :finished {
+    identical(self, old self)
+  } else {
+    @search == (old @search).after_work((old self).next())
   }
-
-  // Only a repair that has been done counts as tried.
-  claim @memory.tried
-    == if (old self).next() is :repair(fault) {
-      old @memory.tried + [fault]
-    } else {
-      old @memory.tried
-    }
 
   claim @working == old @working and @layout == old @layout
   claim every at: Position { @stacks.has(at) == (old @stacks).has(at) }
 
-  match @next() {
+  step = @next()
+  match step {
     :place_controller => @controller = :loose
     :solder_controller => @controller = :fitted
     :place_diodes(row) => for at, edit stack in @stacks {
@@ -320,107 +282,54 @@ pub fn Build.advance(edit self) {
     :try_stabilizer(at) => @stacks[at].set(:stabilizer, :tested)
     :remove(part, at) => {
       @stacks[at].set(part, :missing)
-      @memory.note_taken_off(part, at)
 
       // The repair may yet be dropped, and the key mustn't then pass on what this has uncovered.
-      @stacks[at].record_test(false)
+      @stacks[at].call_for_retest()
     }
     :repair(fault) => {
       if fault.culprit() is some((part, at)) {
         @stacks[at].set(part, if fault is :dud(:diode, _) { :loose } else { :fitted })
-        @mended.push(at)
       }
 
       for at, edit stack in @stacks {
-        if is_wired(@layout, :repair(fault), at) and stack.has_passed() { stack.record_test(false) }
+        if is_wired(@layout, step, at) and stack.has_passed() { stack.call_for_retest() }
       }
-
-      @repairs.retain(other => other != fault)
-      @memory.note_tried(fault)
     }
     :checkpoint(_) | :finished => return
   }
 
-  @has_only_cleared = false
+  @search = @search.after_work(step)
+}
+
+// Whether this step solders one end of a wire to this key.
+fn is_wired(layout: Layout, step: Step, at: Position) -> Bool {
+  step is :repair(:gap(axis, before))
+    and (at == before or layout.key_before(axis, before)?.at == at)
 }
 
 // Notes that the suspect has been checked, and is fine.
 pub fn Build.clear(edit self) {
   claim has_same_board(self, old self)
-  claim if (old self).suspect() is some(fault) {
-    @memory.tried == old @memory.tried + [fault] and @has_set_aside(fault) and @next() != :finished
-  } else {
-    identical(self, old self)
-  }
+  claim identical(@search, (old @search).after_clearing(@stacks, @working))
+  claim if (old self).suspect() is not none { @next() != :finished }
 
-  claim every fault: Fault {
-    if (old self).has_set_aside(fault) { @has_set_aside(fault) }
-  }
-
-  // Either the repairs reach every dead key again, or just the suspect's is dropped.
-  spec searched = pattern_of(old @stacks, old @working)
-  claim if (old self).suspect() is some(suspect) {
-    if @has_only_cleared and every key in searched.dead() {
-      not diagnosis.has_run_out(searched, key, @memory.tried)
-    } {
-      diagnosis.explains(@repairs, searched)
-    } else {
-      every fault: Fault {
-        @repairs.has(fault) == ((old @repairs).has(fault) and fault != suspect)
-      }
-    }
-  }
-
-  fault = @suspect() else return
-  @memory.note_tried(fault)
-  pattern = pattern_of(@stacks, @working)
-  if @has_only_cleared
-      and not pattern.dead().any(key => diagnosis.has_run_out(pattern, key, @memory.tried)) {
-    @repairs = diagnosis.diagnose(pattern, @memory.tried)
-  } else {
-    @repairs.retain(other => other != fault)
-  }
+  @search = @search.after_clearing(@stacks, @working)
 }
 
-// What could be wrong, if it isn't the suspect.
-pub fn Build.other_causes(self) -> List<Cause> {
-  suspect = @suspect() else return []
-  causes.other_than(suspect, pattern_of(@stacks, @working), @stacks, @mended)
-}
+pub fn Build.other_causes(self) -> List<Cause> { @search.other_causes(@stacks, @working) }
 
 // Puts this cause's repairs in place of the suspect's. Returns false if it isn't one of the others.
 pub fn Build.choose(edit self, cause: Cause) -> Bool {
   claim has_same_board(self, old self)
   claim result == (old self).other_causes().has(cause)
-  claim result or identical(self, old self)
-
-  // The cause's repairs come next. Another stays only if it has a key that the cause wouldn't
-  // silence.
   claim if result {
-    not cause.faults.is_empty() and @repairs[..cause.faults.size] == cause.faults
-  }
-
-  claim if result {
-    every fault: Fault {
-      @repairs.has(fault)
-        == (cause.faults.has(fault)
-          or ((old @repairs)[1..].has(fault)
-            and any at, _ in @stacks { fault.silences(at) and not cause.silences(at) }))
-    }
-  }
-
-  // The suspect that's passed over isn't cleared, and nothing but the cause is brought back.
-  claim if result {
-    every fault: Fault {
-      @memory.tried.has(fault) == ((old @memory.tried).has(fault) and not cause.faults.has(fault))
-    }
+    not cause.faults.is_empty() and @search == (old @search).after_choosing(cause, @stacks)
+  } else {
+    identical(self, old self)
   }
 
   if not @other_causes().has(cause) { return false }
-  unexplained = @stacks.keys().filter(at => not cause.silences(at))
-  @repairs = cause.faults + @repairs[1..].filter(fault => unexplained.any(at => fault.silences(at)))
-  @memory.forget(cause.faults)
-  @has_only_cleared = false
+  @search = @search.after_choosing(cause, @stacks)
   true
 }
 
@@ -432,17 +341,18 @@ pub spec fn has_same_board(now: Build, before: Build) -> Bool {
     and now.working == before.working
 }
 
-// Whether this step solders one end of a wire to this key.
-fn is_wired(layout: Layout, step: Step, at: Position) -> Bool {
-  step is :repair(:gap(axis, before))
-    and (at == before or layout.key_before(axis, before)?.at == at)
+// What would be blamed, if a checkpoint found that just these keys respond.
+pub fn Build.suspects(self, working: [Position]) -> List<Fault> {
+  claim result == @search.resumed(@stacks, working).after_checkpoint(@stacks, working).repairs
+
+  @search.resumed(@stacks, working).after_checkpoint(@stacks, working).repairs
 }
 
-// Resumes the paused searches of the keys that are dead again, before a checkpoint is recorded.
+// Resumes the paused search of each key that's dead again. This comes just before `record`.
 pub fn Build.resume_searches(edit self, working: [Position]) {
-  claim identical(self, Build { ..old self, memory: (old @memory).resumed(old @stacks, working) })
+  claim has_same_board(self, old self) and @search == (old @search).resumed(@stacks, working)
 
-  @memory = @memory.resumed(@stacks, working)
+  @search = @search.resumed(@stacks, working)
 }
 
 // Ends a checkpoint at which these keys responded, and lines up repairs for the others.
@@ -467,7 +377,7 @@ pub fn Build.record(edit self, working: [Position]) {
   // they all respond, any socket that was bypassed is waiting for a test of its own.
   claim if (old self).next() is :checkpoint(_) {
     every at, stack in @stacks {
-      if (old @stacks)[at].condition(:socket) == :bypassed and @repairs.is_empty() {
+      if (old @stacks)[at].condition(:socket) == :bypassed and @search.repairs.is_empty() {
         stack.condition(:socket) == :fitted
       } else {
         stack.has_passed() == working.has(at)
@@ -477,34 +387,9 @@ pub fn Build.record(edit self, working: [Position]) {
     identical(self, old self)
   }
 
-  // The repairs reach every dead key, and no working one.
+  // The search hears what was found.
   claim if (old self).next() is :checkpoint(_) {
-    @working == working and every at, _ in old @stacks {
-      working.has(at) != any fault in @repairs { fault.silences(at) }
-    }
-  }
-
-  claim if (old self).next() is :checkpoint(_) {
-    @memory == (old @memory).after_checkpoint(pattern_of(old @stacks, working), old @stacks)
-  }
-
-  // The search doesn't go back over old ground while any dead key has yet to be searched right down
-  // to its diode.
-  claim every at, _ in old @stacks {
-    if not working.has(at)
-        and not (old @memory.tried).has(:dud(:diode, at))
-        and (old self).next() is :checkpoint(_) {
-      every fault in old @memory.tried {
-        @memory.tried.has(fault) or working.any(key => fault.silences(key))
-      }
-    }
-  }
-
-  // What has been set aside stays so, until one of its keys responds or runs out of suspects.
-  claim every fault: Fault {
-    if (old self).has_set_aside(fault) and (old self).is_still_searching(fault, working) {
-      @has_set_aside(fault)
-    }
+    @working == working and @search == (old @search).after_checkpoint(old @stacks, working)
   }
 
   claim every kit: Presoldered {
@@ -516,13 +401,9 @@ pub fn Build.record(edit self, working: [Position]) {
   claim every at: Position { @stacks.has(at) == (old @stacks).has(at) }
 
   if @next() is not :checkpoint(_) { return }
-  pattern = pattern_of(@stacks, working)
-  @memory = @memory.after_checkpoint(pattern, @stacks)
-  @repairs = diagnosis.diagnose(pattern, @memory.tried)
+  @search = @search.after_checkpoint(@stacks, working)
   @working = working
-  @mended = []
-  @has_only_cleared = true
-  record_tests(edit @stacks, working, @repairs.is_empty())
+  record_tests(edit @stacks, working, @search.repairs.is_empty())
 }
 
 fn record_tests(edit stacks: Map<Position, Stack>, working: [Position], all_respond: Bool) {
@@ -569,50 +450,6 @@ pub fn Build.passed(self) -> List<Position> {
   }
 
   @stacks.keys().filter(at => @stacks[at].has_passed())
-}
-
-// What would be blamed, if just these keys responded.
-pub fn Build.suspects(self, working: [Position]) -> List<Fault> {
-  claim every at, _ in @stacks {
-    working.has(at) != any fault in result { fault.silences(at) }
-  }
-
-  claim every fault in result { fault is not (:joint(:stabilizer, _) | :dud(:stabilizer, _)) }
-  claim diagnosis.blames_keys_once(result)
-  claim result.is_empty() or @stacks.is_empty() or any at, _ in @stacks { not working.has(at) }
-  claim every fault in result {
-    if fault.culprit() is some((part, at)) {
-      @stacks.has(at) and (part == :diode or @stacks[at].relies_on(part))
-    }
-  }
-
-  // Nothing that counts as tried is blamed again while its keys have other suspects.
-  spec resumed = Build { ..self, memory: @memory.resumed(@stacks, working) }
-  claim every fault in result {
-    not (resumed.memory.tried.has(fault) and resumed.is_still_searching(fault, working))
-  }
-
-  // Unless a repair has been tried on keys that are all still dead, these are as few as can be.
-  claim if not @stacks.is_empty() and every fault in resumed.memory.tried {
-    any at in working { fault.silences(at) }
-  } {
-    diagnosis.is_smallest(result, pattern_of(@stacks, working))
-  }
-
-  pattern = pattern_of(@stacks, working)
-  memory = @memory.resumed(@stacks, working).after_checkpoint(pattern, @stacks)
-  diagnosis.diagnose(pattern, memory.tried)
-}
-
-fn pattern_of(stacks: Map<Position, Stack>, working: [Position]) -> Pattern {
-  claim result.keys.all_distinct(key => key.at)
-  claim every at, _ in stacks {
-    any key in result.keys { key.at == at and key.outermost != :stabilizer }
-  }
-
-  claim result.keys.map(key => key.at) == stacks.keys() and result.working == working
-
-  Pattern { keys: stacks.map((at, stack) => Probe { at, outermost: stack.outermost() }), working }
 }
 
 // The steps that are left, if every checkpoint from here on passes.

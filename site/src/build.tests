@@ -19,7 +19,7 @@ test "a buried diode is uncovered, and each layer is tested as it goes back on" 
   var build = built_up_to(:macropad, :switch)
   key = at(1, 1)
   for _ in 0..20 {
-    if build.repairs.has(:joint(:diode, key)) { break }
+    if build.search.repairs.has(:joint(:diode, key)) { break }
     if build.next() is :checkpoint(_) {
       end_checkpoint(edit build, build.layout.positions().filter(other => other != key))
     } else {

@@ -107,7 +107,7 @@ fn Model.test_keys(edit self, edit board: Build, working: [Position]) {
   run_out = @run_out(board)
   @barred.retain(fault => not (run_out + working).any(key => fault.silences(key)))
   if run_out == dead_keys(board) and not run_out.is_empty() { (@failed, @paused) = ([], []) }
-  expect board.repairs == @diagnosis(board)
+  expect board.search.repairs == @diagnosis(board)
   self = Model {
     failed: @failed,
     barred: @barred,
@@ -142,9 +142,9 @@ fn Model.clear(edit self, edit board: Build, suspect: Fault) {
   board.clear()
   expect board.stacks == before.stacks and board.working == before.working
   if @has_only_cleared and @run_out(board).is_empty() {
-    expect board.repairs == @diagnosis(board)
+    expect board.search.repairs == @diagnosis(board)
   } else {
-    expect board.repairs == before.repairs[1..]
+    expect board.search.repairs == before.search.repairs[1..]
   }
 }
 
@@ -157,9 +157,10 @@ fn Model.choose(edit self, edit board: Build, chosen: [Fault]) {
   expect board.choose(Cause { faults: chosen })
   expect board.stacks == before.stacks and board.working == before.working
   silenced = chosen.flat_map(fault => keys_of(board, fault))
-  staying =
-    before.repairs[1..].filter(fault => not keys_of(board, fault).all(key => silenced.has(key)))
-  expect board.repairs == chosen + staying
+  staying = before.search.repairs[1..].filter(
+    fault => not keys_of(board, fault).all(key => silenced.has(key))
+  )
+  expect board.search.repairs == chosen + staying
 }
 
 test "whatever is pressed, the list and the repairs are the model's, and what's cleared stays so" (
@@ -192,7 +193,7 @@ test "whatever is pressed, the list and the repairs are the model's, and what's 
         layout.positions().filter(key => not felt.any(it => it.silences(key))),
       )
     } else if board.suspect() is some(suspect) {
-      expect not board.repairs.any(fault => model.barred.has(fault))
+      expect not board.search.repairs.any(fault => model.barred.has(fault))
       others = model.others(board, suspect)
       expect board.other_causes().map(cause => cause.faults) == others
       match rng.below(10) {

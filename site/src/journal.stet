@@ -231,7 +231,7 @@ fn Progress.apply(edit self, entry: Entry) -> Bool {
 
   // No repair is chosen on the strength of an old mark in a dead key's row or column.
   claim if result and entry is :ended_checkpoint | :ended_without_resuming {
-    rest_on_new_marks(@build.repairs, old @new_marks)
+    rest_on_new_marks(@build.search.repairs, old @new_marks)
   }
 
   // A board is only finished by a checkpoint at which every key got a new mark that it responds.
@@ -261,15 +261,16 @@ fn Progress.apply(edit self, entry: Entry) -> Bool {
   // A suspect that's cleared isn't asked for again until it's chosen, or a checkpoint finds that
   // one of its keys responds or has run out of suspects.
   claim if entry is :cleared(fault) {
-    result == ((old @build).suspect() == fault) and (not result or @build.has_set_aside(fault))
+    result == ((old @build).suspect() == fault)
+      and (not result or @build.search.has_set_aside(fault))
   }
 
   claim every fault: Fault {
-    if (old @build).has_set_aside(fault) and not @build.has_set_aside(fault) {
+    if (old @build).search.has_set_aside(fault) and not @build.search.has_set_aside(fault) {
       (entry is :chose(cause, _) and cause.faults.has(fault))
         or (is_ending
-          and not searched(old @build, entry == :ended_checkpoint, @build.working)
-            .is_still_searching(fault, @build.working))
+          and not searched(old @build, entry == :ended_checkpoint, @build.working).search
+            .is_still_searching(fault, (old @build).stacks, @build.working))
     }
   }
 
@@ -316,7 +317,7 @@ fn Progress.end_checkpoint(edit self, take last_marks: Marks, resumes: Bool) -> 
   claim result == every at, _ in (old @build).stacks { last_marks.of(at) != :untried }
   claim if result {
     every at, _ in (old @build).stacks {
-      (last_marks.of(at) == :dead) == any fault in @build.repairs { fault.silences(at) }
+      (last_marks.of(at) == :dead) == any fault in @build.search.repairs { fault.silences(at) }
     }
   }
 
@@ -325,10 +326,10 @@ fn Progress.end_checkpoint(edit self, take last_marks: Marks, resumes: Bool) -> 
   }
 
   claim every fault: Fault {
-    if (old @build).has_set_aside(fault)
-        and searched(old @build, resumes, @build.working)
-          .is_still_searching(fault, @build.working) {
-      @build.has_set_aside(fault)
+    if (old @build).search.has_set_aside(fault)
+        and searched(old @build, resumes, @build.working).search
+          .is_still_searching(fault, (old @build).stacks, @build.working) {
+      @build.search.has_set_aside(fault)
     }
   }
 
@@ -353,7 +354,7 @@ fn Progress.work_through(edit self, steps: [Step]) -> Bool {
   claim if result and not @build.stacks.is_empty() { @build.next() != :finished }
   claim @build.working == (old @build).working and @build.layout == (old @build).layout
   claim every fault: Fault {
-    if (old @build).has_set_aside(fault) { @build.has_set_aside(fault) }
+    if (old @build).search.has_set_aside(fault) { @build.search.has_set_aside(fault) }
   }
 
   claim every at: Position { @build.stacks.has(at) == (old @build).stacks.has(at) }

@@ -59,7 +59,7 @@ test "a suspect that two tabs clear is only cleared once, and isn't a step" {
   before = journal.replay()
   for _ in 0..2 { journal.add(:cleared(joint)) }
   after = journal.replay()
-  expect after.build.repairs == [:dud(:diode, at(1, 1))]
+  expect after.build.search.repairs == [:dud(:diode, at(1, 1))]
   expect after.done == before.done and after.build.stacks == before.build.stacks
   journal.undo()
   expect journal.replay() == before

@@ -153,7 +153,7 @@ test "a search that the third version had paused carries on once the switch is b
   log.add(:did([:fit(:switch, s)]))
   for fault in [Fault.joint(:switch, s), Fault.dud(:socket, s)] {
     log.entries += checkpoint_entries(:macropad, [s])
-    expect log.replay().build.repairs == [fault]
+    expect log.replay().build.search.repairs == [fault]
     log.add(:did([:repair(fault)]))
   }
 }

@@ -141,7 +141,19 @@ pub fn Stack.set(edit self, part: Part, condition: Condition) {
 pub fn Stack.record_test(edit self, responds: Bool) {
   claim @has_passed() == (responds and @has(:diode))
 
-  outcome: Condition = if responds { :tested } else { :fitted }
+  @set_outermost(if responds { :tested } else { :fitted })
+}
+
+// The key has been worked on, so it has to pass again.
+pub fn Stack.call_for_retest(edit self) {
+  claim not @has_passed()
+
+  @set_outermost(:fitted)
+}
+
+fn Stack.set_outermost(edit self, outcome: Condition) {
+  proved require outcome is :fitted | :tested
+
   if @socket == :bypassed {
     @diode = outcome
   } else if @has(@outermost()) {

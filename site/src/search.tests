@@ -1,7 +1,4 @@
-// Which repair comes next, as repairs fail and suspects are cleared or chosen.
 import test_tabs { css }
-import ./causes { Cause }
-import ./faults { Fault }
 import ./helpers { at, end_checkpoint, row_pin, with_dead }
 import ./page_helpers {
   heading, key_counts, likely_causes, mark_dead, repairing, resumed, steps_done, totals, turn_over,
@@ -11,18 +8,18 @@ import ./parts { Part }
 test "clearing a suspect chooses all the repairs again, as if its repair had failed" {
   (s, x) = (at(1, 1), at(2, 1))
   var build = with_dead(:diode, [s, x])
-  expect build.repairs == [:gap(:column, s)]
+  expect build.search.repairs == [:gap(:column, s)]
   build.clear()
-  expect build.repairs == [:joint(:diode, s), :joint(:diode, x)]
+  expect build.search.repairs == [:joint(:diode, s), :joint(:diode, x)]
   build.clear()
-  expect build.repairs == [:dud(:diode, s), :joint(:diode, x)]
+  expect build.search.repairs == [:dud(:diode, s), :joint(:diode, x)]
 }
 
 test "once one dead key has no suspect left, clearing leaves the other repairs as they are" {
   (q, s) = (at(0, 0), at(1, 1))
   var build = with_dead(:diode, [q, s])
   for _ in 0..2 { build.clear() }
-  expect build.repairs == [:joint(:diode, s)]
+  expect build.search.repairs == [:joint(:diode, s)]
   build.clear()
   expect build.next() == :checkpoint(:diode)
 }
@@ -41,9 +38,9 @@ test "a choice drops the repairs whose keys it would all silence, and keeps the 
   (a, s, d, c) = (at(1, 0), at(1, 1), at(1, 2), at(2, 2))
   var build = with_dead(:diode, [a, s, d, c])
   for _ in 0..3 { build.clear() }
-  expect build.repairs == [a, s, d, c].map(key => Fault.joint(:diode, key))
+  expect build.search.repairs == [a, s, d, c].map(key => Fault.joint(:diode, key))
   expect build.choose(Cause { faults: [row_pin(1)] })
-  expect build.repairs == [row_pin(1), :joint(:diode, c)]
+  expect build.search.repairs == [row_pin(1), :joint(:diode, c)]
 }
 
 test "after a choice, clearing a suspect drops just its own repair" {
@@ -51,7 +48,7 @@ test "after a choice, clearing a suspect drops just its own repair" {
   duds = [at(1, 0), at(1, 1), at(1, 2)].map(key => Fault.dud(:diode, key))
   expect build.choose(Cause { faults: duds })
   build.clear()
-  expect build.repairs == duds[1..]
+  expect build.search.repairs == duds[1..]
 }
 
 test "whatever covers a chosen part comes off first, a key at a time" {
@@ -84,7 +81,7 @@ test "a suspect that's passed over comes up again, even one that was cleared bef
 
   build.advance()
   end_checkpoint(edit build, build.working)
-  expect build.repairs == [:joint(:socket, s)]
+  expect build.search.repairs == [:joint(:socket, s)]
 }
 
 test "a key is left out of every part's causes once any part of its own has been repaired" {
