@@ -3,30 +3,31 @@
 import json { Json }
 import ./build { Build }
 import ./causes { Cause }
+import ./faults { Fault }
 import ./layouts { Layout }
 import ./marks { Mark, Marks }
 import ./matrix { Position }
-import ./old_journals { JournalV3 }
 import ./parts { Part, Stack }
 import ./presoldered { Presoldered }
 import ./steps { Step }
-import ./faults { Fault }
+
+part history
 
 pub type Entry =
   | did(List<Step>)
   | marked(keys: List<Position>, mark: Mark)
   | ended_checkpoint
-  // An earlier version of the page ended a checkpoint, and trusted every key that had passed.
-  | ended_on_old_marks
-  // An earlier version ended a checkpoint. Like the one above, it didn't carry on with the search
-  // of a key that was dead again once a part was back on.
-  | ended_without_resuming
   | cleared(suspect: Fault)
   | chose(cause: Cause, passed_over: Fault)
+  // These two are historic. They only come from earlier versions' saves, and history.stet has
+  // their rules.
+  | ended_by_version_2
+  | ended_by_version_3
 
-pub Entry is Json
-
-fn Entry.is_outdated(self) -> Bool { self is :ended_on_old_marks | :ended_without_resuming }
+pub Entry is Json {
+  ended_by_version_2 as "ended_on_old_marks"
+  ended_by_version_3 as "ended_without_resuming"
+}
 
 pub data Journal {
   layout: Layout,
@@ -39,11 +40,7 @@ pub Journal is Json {
   // Entries are replayed by today's rules, so a change to which steps come up needs a new version.
   version = 4
   fn upgrade(take old: JournalV3) -> Journal {
-    Journal {
-      layout: old.layout,
-      presoldered: old.presoldered,
-      entries: old_journals.without_resuming(old),
-    }
+    Journal { layout: old.layout, presoldered: old.presoldered, entries: from_version_3(old) }
   }
 }
 
@@ -87,7 +84,7 @@ pub fn Journal.replay(self) -> Progress {
 
     invariant if all_respond { progress.is_untroubled(@presoldered) }
 
-    _ = progress.apply(entry)
+    _ = if entry.is_historic() { progress.apply_historic(entry) } else { progress.apply(entry) }
   }
 
   progress
@@ -107,13 +104,10 @@ spec fn vouches_for(entry: Entry, part: Part, at: Position) -> Bool {
 
 // An entry is dropped if it doesn't apply, as when another tab has already done that step.
 pub fn Journal.add(edit self, entry: Entry) {
-  // Nothing that's done from now on goes by an earlier version's rules.
-  claim @entries == old @entries
-    or (@entries == old @entries + [entry]
-      and entry is not (:ended_on_old_marks | :ended_without_resuming))
+  claim @entries == old @entries or (@entries == old @entries + [entry] and not entry.is_historic())
 
   var progress = @replay()
-  if not entry.is_outdated() and progress.apply(entry) { @entries.push(entry) }
+  if progress.apply(entry) { @entries.push(entry) }
 }
 
 pub fn Journal.undo(edit self) { _ = @entries.pop() }
@@ -194,7 +188,7 @@ spec fn are_lines_tried(at: Position, tried: Marks) -> Bool {
   }
 }
 
-// Returns whether the entry applied.
+// Returns whether the entry applied. A historic one never does.
 fn Progress.apply(edit self, entry: Entry) -> Bool {
   claim result or identical(self, old self)
   claim every at: Position { @build.stacks.has(at) == (old @build).stacks.has(at) }
@@ -210,13 +204,8 @@ fn Progress.apply(edit self, entry: Entry) -> Bool {
 
   // A checkpoint ends once every key is marked, and passes just those that are marked as
   // responding.
-  spec is_ending = entry is :ended_checkpoint | :ended_on_old_marks | :ended_without_resuming
-  spec last_marks = if entry == :ended_on_old_marks {
-    (old self).earlier_marks()
-  } else {
-    (old self).marks()
-  }
-
+  spec is_ending = entry == :ended_checkpoint
+  spec last_marks = (old self).marks()
   claim if is_ending {
     result
       == ((old @build).next() is :checkpoint(_)
@@ -230,12 +219,10 @@ fn Progress.apply(edit self, entry: Entry) -> Bool {
   }
 
   // No repair is chosen on the strength of an old mark in a dead key's row or column.
-  claim if result and entry is :ended_checkpoint | :ended_without_resuming {
-    rest_on_new_marks(@build.search.repairs, old @new_marks)
-  }
+  claim if result and is_ending { rest_on_new_marks(@build.search.repairs, old @new_marks) }
 
   // A board is only finished by a checkpoint at which every key got a new mark that it responds.
-  claim if result and entry != :ended_on_old_marks and @build.next() == :finished {
+  claim if result and @build.next() == :finished {
     every at, _ in @build.stacks { is_ending and (old @new_marks).of(at) == :responds }
   }
 
@@ -265,12 +252,13 @@ fn Progress.apply(edit self, entry: Entry) -> Bool {
       and (not result or @build.search.has_set_aside(fault))
   }
 
+  spec before = old @build
   claim every fault: Fault {
-    if (old @build).search.has_set_aside(fault) and not @build.search.has_set_aside(fault) {
+    if before.search.has_set_aside(fault) and not @build.search.has_set_aside(fault) {
       (entry is :chose(cause, _) and cause.faults.has(fault))
         or (is_ending
-          and not searched(old @build, entry == :ended_checkpoint, @build.working).search
-            .is_still_searching(fault, (old @build).stacks, @build.working))
+          and not before.search.resumed(before.stacks, @build.working)
+            .is_still_searching(fault, before.stacks, @build.working))
     }
   }
 
@@ -288,64 +276,56 @@ fn Progress.apply(edit self, entry: Entry) -> Bool {
     :chose(cause, passed_over) => return @choose(cause, passed_over)
     _ if @build.next() is not :checkpoint(_) => return false
     :marked(keys, mark) => @new_marks.set(keys, mark)
-    :ended_checkpoint => return @end_checkpoint(@marks(), resumes: true)
-    :ended_without_resuming => return @end_checkpoint(@marks(), resumes: false)
-    :ended_on_old_marks => return @end_checkpoint(@earlier_marks(), resumes: false)
+    :ended_checkpoint => return @end_checkpoint()
+    :ended_by_version_2 | :ended_by_version_3 => return false
   }
 
   true
 }
 
-// What an earlier version of the page would show.
-fn Progress.earlier_marks(self) -> Marks {
-  claim every at: Position { result.by_key.has(at) == @build.stacks.has(at) }
-  claim every at, stack in @build.stacks {
-    result.of(at)
-      == if @new_marks.of(at) == :untried and is_tested(stack) {
-        :responds
-      } else {
-        @new_marks.of(at)
-      }
+fn Progress.end_checkpoint(edit self) -> Bool {
+  proved require @build.next() is :checkpoint(_)
+
+  // Paused searches are resumed, and the repairs are the ones that the card listed.
+  spec before = old @build
+  claim if result {
+    @build.search == before.search.resumed(before.stacks, @build.working)
+      .after_checkpoint(before.stacks, @build.working)
   }
 
-  @new_marks.trusting(@build.passed())
+  claim if result { @build.search.repairs == (old self).suspects() }
+
+  shown = @marks()
+  if not shown.is_complete() { return false }
+  @build.resume_searches(shown.keys(:responds))
+  @record(shown)
+  true
 }
 
-fn Progress.end_checkpoint(edit self, take last_marks: Marks, resumes: Bool) -> Bool {
-  proved require @build.next() is :checkpoint(_)
+// Passes the keys that these marks call working, and lines up repairs for the others.
+fn Progress.record(edit self, last_marks: Marks) {
+  proved require @build.next() is :checkpoint(_) and last_marks.is_complete()
   proved require every at: Position { last_marks.by_key.has(at) == @build.stacks.has(at) }
-  claim result == every at, _ in (old @build).stacks { last_marks.of(at) != :untried }
-  claim if result {
-    every at, _ in (old @build).stacks {
-      (last_marks.of(at) == :dead) == any fault in @build.search.repairs { fault.silences(at) }
-    }
+  claim every at, _ in (old @build).stacks {
+    (last_marks.of(at) == :dead) == any fault in @build.search.repairs { fault.silences(at) }
   }
 
-  claim if result and @build.next() == :finished {
+  claim if @build.next() == :finished {
     every at, stack in (old @build).stacks { stack.has(:switch) and last_marks.of(at) == :responds }
   }
 
+  spec before = old @build
   claim every fault: Fault {
-    if (old @build).search.has_set_aside(fault)
-        and searched(old @build, resumes, @build.working).search
-          .is_still_searching(fault, (old @build).stacks, @build.working) {
+    if before.search.has_set_aside(fault)
+        and before.search.is_still_searching(fault, before.stacks, @build.working) {
       @build.search.has_set_aside(fault)
     }
   }
 
-  if not last_marks.is_complete() { return false }
   @done.push(@build.next())
   @just_left = @build.next()
-  if resumes { @build.resume_searches(last_marks.keys(:responds)) }
   @build.record(last_marks.keys(:responds))
   @new_marks = no_marks(@build)
-  true
-}
-
-spec fn searched(board: Build, resumes: Bool, working: [Position]) -> Build {
-  var resumed = copy board
-  if resumes { resumed.resume_searches(working) }
-  resumed
 }
 
 // Does these steps for as long as each is the one that's due, and returns whether any was.

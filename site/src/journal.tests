@@ -46,13 +46,6 @@ test "the key that a wire is soldered to has to be tried again" {
   expect journal.replay().marks().keys(:untried) == [at(1, 0), at(1, 1), at(1, 2)]
 }
 
-test "a checkpoint can't be ended by an earlier version's rules from now on" {
-  var journal = journal_up_to(:macropad, :checkpoint(:diode))
-  journal.add(:marked(Layout.macropad.positions(), :responds))
-  journal.add(each(:ended_on_old_marks, :ended_without_resuming))
-  expect journal.replay().build.next() == :checkpoint(:diode)
-}
-
 test "a suspect that two tabs clear is only cleared once, and isn't a step" {
   joint = Fault.joint(:diode, at(1, 1))
   var journal = journal_with_dead(:macropad, :diode, [at(1, 1)], :repair(joint))

@@ -1,12 +1,10 @@
 import test_tabs { BrowserTab, css }
-import ./faults { Fault }
 import ./helpers { at, checkpoint_entries, journal_up_to }
-import ./matrix { Position }
 import ./page_helpers { heading, key_counts, opened_from, steps_done }
 import ./session { Saved }
 import ./simulation { Mishap, Simulation }
 
-// Opens a macropad that the first version saved. These keys were dead at its first checkpoint, and
+// Opens a macropad that version 1 saved. These keys were dead at its first checkpoint, and
 // came back after the last round of repairs. Then one socket was fitted.
 fn opened_after(dead: [Position], rounds: [List<Fault>]) -> BrowserTab {
   var entries = journal_up_to(:macropad, :checkpoint(:diode)).entries
@@ -40,11 +38,11 @@ test "a build that didn't try the key at the start of a wire keeps its place" wi
 test "the mark that's filled in for a wire's start waits until other keys' parts are back on" {
   (wire, refit) = (Entry.did([:repair(:gap(:row, at(1, 1)))]), Entry.did([:fit(:switch, at(0, 0))]))
   mark = Entry.marked([at(1, 0)], :dead)
-  expect filled_in(JournalV1 { layout: :macropad, entries: [wire, refit, mark] })
+  expect from_version_1(JournalV1 { layout: :macropad, entries: [wire, refit, mark] })
     == [wire, refit, :marked([at(1, 0)], :responds), mark]
 }
 
-// The second version of the page asked for just the keys that hadn't passed, and took the rest to
+// Version 2 asked for just the keys that hadn't passed, and took the rest to
 // respond.
 fn try_as_version_2(edit run: Simulation, dead: [Position]) {
   var board = copy run.progress.build
@@ -53,29 +51,27 @@ fn try_as_version_2(edit run: Simulation, dead: [Position]) {
   board.record(board.layout.positions().filter(key => not found.has(key)))
   run.note(:marked(asked, :responds))
   run.note(:marked(found, :dead))
-  run.note(:ended_on_old_marks)
+  expect run.progress.apply_historic(:ended_by_version_2)
+  run.entries.push(:ended_checkpoint)
   expect run.progress.build == board
 }
 
-test "a build that the second version saved opens as it was left" (
+test "a build that version 2 saved opens as it was left" (
   layout: Layout,
   mishaps: [Mishap; 4],
   rounds: u8,
 ) {
   set_time_limit(120s)
   left = simulation.follow_steps(layout, mishaps, 1 + Int(rounds) % 16, try_as_version_2)
-
-  // That version had only one way to end a checkpoint.
-  entries = left.entries.map(it => if it == :ended_on_old_marks { :ended_checkpoint } else { it })
-  fields = json.encode(JournalV2 { layout, entries })[1..]
+  fields = json.encode(JournalV2 { layout, entries: left.entries })[1..]
   saved = json.decode_saved<Saved>("\{\"journal\":\{\"stet_version\":2,{fields}}")
   expect saved.journal?.replay().build == left.progress.build
 }
 
-// The second version of the page wrote these, byte for byte.
-const finished_macropad: Str = embed "old_saves/finished_macropad.json"
-const sixty_at_a_repair: Str = embed "old_saves/sixty_at_a_repair.json"
-const sixty_in_a_retest: Str = embed "old_saves/sixty_in_a_retest.json"
+// Version 2 wrote these, byte for byte.
+const finished_macropad: Str = embed "saves/finished_macropad.json"
+const sixty_at_a_repair: Str = embed "saves/sixty_at_a_repair.json"
+const sixty_in_a_retest: Str = embed "saves/sixty_in_a_retest.json"
 
 test "a macropad that was finished after S alone was tried again stays finished" with test_tabs {
   tab = opened_from(finished_macropad)
@@ -108,8 +104,8 @@ test "a finish that's undone takes a new mark on every key" with test_tabs {
     and tab.is_disabled("Continue")
 }
 
-// The page wrote this before a suspect could be cleared or a cause chosen.
-const macropad_with_a_switch_off: Str = embed "old_saves/macropad_with_a_switch_off.json"
+// Version 3 wrote this before a suspect could be cleared or a cause chosen.
+const macropad_with_a_switch_off: Str = embed "saves/macropad_with_a_switch_off.json"
 
 test "a build that was left between taking a switch off and its repair goes on from there"
     with test_tabs {
@@ -121,8 +117,8 @@ test "a build that was left between taking a switch off and its repair goes on f
   expect key_counts(tab) == ["Checkpoint · 8 working · 0 dead · 1 to try"]
 }
 
-// The page wrote this before any part could come soldered.
-const macropad_after_a_choice: Str = embed "old_saves/macropad_after_a_choice.json"
+// Version 3 wrote this before any part could come soldered.
+const macropad_after_a_choice: Str = embed "saves/macropad_after_a_choice.json"
 
 test "a build that was left among a chosen cause's repairs goes on from there" with test_tabs {
   tab = opened_from(macropad_after_a_choice)
@@ -132,9 +128,9 @@ test "a build that was left among a chosen cause's repairs goes on from there" w
   expect heading(tab) == "Bridge row 2 between its pin and “A”"
 }
 
-// The third version wrote this. It began S's search again when the switch went back on.
+// Version 3 wrote this. It began S's search again when the switch went back on.
 const macropad_after_a_second_new_switch: Str =
-  embed "old_saves/macropad_after_a_second_new_switch.json"
+  embed "saves/macropad_after_a_second_new_switch.json"
 
 test "a build whose switch was replaced twice in one search opens at the test of the second"
     with test_tabs {
@@ -145,7 +141,7 @@ test "a build whose switch was replaced twice in one search opens at the test of
   expect heading(tab) == "Replace the switch for “S”"
 }
 
-test "a search that the third version had paused carries on once the switch is back on" {
+test "a search that version 3 had paused carries on once the switch is back on" {
   saved = json.decode_saved<Saved>(macropad_after_a_second_new_switch)
   var log = saved.journal else panic("this save has a build")
   s = at(1, 1)
@@ -158,9 +154,21 @@ test "a search that the third version had paused carries on once the switch is b
   }
 }
 
-test "a build that the third version saved keeps its ticks" with test_tabs {
+test "a build that version 3 saved keeps its ticks" with test_tabs {
   tab = opened_from(
     `{"journal":{"stet_version":3,"layout":"macropad","presoldered":{"controller":true},"entries":[]}}`
   )
   expect heading(tab) == "Drop in the diodes for row 1"
+}
+
+test "a checkpoint can't be ended by an earlier version's rules from now on" {
+  var journal = journal_up_to(:macropad, :checkpoint(:diode))
+  journal.add(:marked(Layout.macropad.positions(), :responds))
+  journal.add(each(:ended_by_version_2, :ended_by_version_3))
+  expect journal.replay().build.next() == :checkpoint(:diode)
+}
+
+test "a historic entry is saved under the name that it has always had" {
+  expect json.encode([Entry.ended_by_version_2, Entry.ended_by_version_3])
+    == `["ended_on_old_marks","ended_without_resuming"]`
 }
