@@ -21,7 +21,7 @@ pub view CauseList(layout: Layout, others: List<Cause>, on.choose: Cause, on.clo
       for i, cause in others key i {
         <li>
           <button type="button" on.click={choose(cause, event)}>
-            <span>{wording.whole_cause(layout, cause)}</span>
+            <span>{wording.cause_name(layout, cause)}</span>
             if cause.faults is [fault] {
               " " <small>{wording.keys_silenced(layout, fault)}</small>
             }

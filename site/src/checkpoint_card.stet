@@ -13,6 +13,7 @@ import ./wording
 pub view CheckpointCard(
   board: Pcb,
   part: Part,
+  advice: Str,
   touches: List<Touch>,
   marks: Marks,
   is_asking_again: Bool,
@@ -50,7 +51,7 @@ pub view CheckpointCard(
           <h1>{wording.title(board.layout, :checkpoint(part))}</h1>
           <p id="test-name" class="badge primary">{wording.chapter_title(:checkpoint(part))}</p>
         </div>
-        <p class="advice">"{wording.how_to_try(touches)} {wording.advice(:checkpoint(part))}"</p>
+        <p class="advice">{advice}</p>
         <div class="row listen">
           <label>
             <input

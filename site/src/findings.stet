@@ -9,7 +9,7 @@ pub view Findings(layout: Layout, suspects: List<Fault>) {
     <ul tabindex="0" aria-label="Likely causes">
       for i, fault in suspects key i {
         <li>
-          <strong>{wording.cause(layout, fault)}</strong> " "
+          <strong>{wording.fault_name(layout, fault)}</strong> " "
           <small>{wording.keys_silenced(layout, fault)}</small>
         </li>
       }

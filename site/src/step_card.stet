@@ -14,7 +14,9 @@ import ./wording
 pub view StepCard(
   board: Pcb,
   step: Step,
+  advice: Str,
   suspect: Fault?,
+  controller_check: Text?,
   others: List<Cause>,
   to_come: List<Step>,
 ) {
@@ -57,18 +59,18 @@ pub view StepCard(
         if suspect is some(fault) {
           <dl>
             <dt>"Suspect"</dt>
-            <dd class="suspect">{wording.cause(board.layout, fault)}</dd>
+            <dd class="suspect">{wording.fault_name(board.layout, fault)}</dd>
             <dt>"Check first"</dt>
             <dd class="check">{wording.check(fault)}</dd>
             <dt>"If it's bad"</dt>
-            <dd class="advice">{wording.advice(step)}</dd>
-            if wording.controller_check(board.layout, fault) is some(check) {
+            <dd class="advice">{advice}</dd>
+            if controller_check is some(check) {
               <dt>"Also check"</dt>
               <dd>{check}</dd>
             }
           </dl>
         } else {
-          <p class="advice">{wording.advice(step)}</p>
+          <p class="advice">{advice}</p>
         }
       </div>
       <div class="row" on.keydown.enter={if event.repeat { event.prevent_default() }}>
@@ -104,7 +106,7 @@ pub view StepCard(
   }
 }
 
-pub view FinishCard(layout: Layout, done: List<Step>) {
+pub view FinishCard(layout: Layout, advice: Str, done: List<Step>) {
   totals = [
     layout.keys().size.with_noun("key", "keys"),
     done.count(step => step is :checkpoint(_)).with_noun("checkpoint", "checkpoints"),
@@ -115,7 +117,7 @@ pub view FinishCard(layout: Layout, done: List<Step>) {
     <div>
       <p class="eyebrow">"Finished · {totals.join(" · ")}"</p>
       <h1>{wording.title(layout, :finished)}</h1>
-      <p class="advice">{wording.advice(:finished)}</p>
+      <p class="advice">{advice}</p>
     </div>
     <textarea aria-label="First words" placeholder="Its first words…"></textarea>
   </section>

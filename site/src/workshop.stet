@@ -25,12 +25,16 @@ pub view Workshop(progress: Progress) {
   live work_side = highlights.side_for(@step)
   live side = if controls.is_peeking { @work_side.other() } else { @work_side }
   live must_turn = progress.just_left is some(last) and highlights.side_for(last) != @work_side
-  live checks_controller =
-    @step is :repair(fault) and wording.controller_check(@layout, fault) is not none
+  live touches = progress.build.touches()
+  live advice = wording.advice(@step, @touches)
+  live controller_check = wording.controller_check(@layout, @step)
 
   fn click_key(at: Position) { session.note(:marked([at], @marks.of(at).after_click())) }
 
-  <main class.repairing={@step.is_repair()} class.checking-controller={@checks_controller}>
+  <main
+    class.repairing={@step.is_repair()}
+    class.checking-controller={@controller_check is not none}
+  >
     <div class="work">
       <Bench
         board={@board}
@@ -79,17 +83,20 @@ pub view Workshop(progress: Progress) {
           key={part}
           board={@board}
           part={part}
-          touches={progress.build.touches()}
+          advice={@advice}
+          touches={@touches}
           marks={@marks}
           is_asking_again={progress.is_asking_again()}
           follows_a_repair={progress.follows_a_repair()}
           suspects={@suspects}
         />
-        :finished => <FinishCard layout={@layout} done={progress.done}/>
+        :finished => <FinishCard layout={@layout} advice={@advice} done={progress.done}/>
         else => <StepCard
           board={@board}
           step={@step}
+          advice={@advice}
           suspect={progress.build.suspect()}
+          controller_check={@controller_check}
           others={progress.build.other_causes()}
           to_come={@to_come}
         />
