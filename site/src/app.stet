@@ -10,9 +10,9 @@ view Page() {
 
   <div
     class="page"
-    on.keydown={controls.press(event)}
-    on.keyup={controls.release(event)}
-    on.mousedown={controls.point(event)}
+    on.keydown={controls.test_key_or_run_shortcut(event)}
+    on.keyup={controls.finish_modifier_test(event)}
+    on.mousedown={controls.guard_key_tests_from_click(event)}
     on.wheel={controls.forget_modifier()}
     on.focusout={controls.forget_modifier()}
   >

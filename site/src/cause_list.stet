@@ -2,18 +2,19 @@
 import widgets/dialog
 import ./causes { Cause }
 import ./layouts { Layout }
+import ./stray_input { ignore_repeat, is_first_click }
 import ./wording
 
 pub view CauseList(layout: Layout, others: List<Cause>, on.choose: Cause, on.close) {
   // A double click that opens the list mustn't also choose from it.
   fn choose(cause: Cause, click: PointerEvent) {
-    if click.click_count < 2 { on.choose(cause) }
+    if is_first_click(click) { on.choose(cause) }
   }
 
   <dialog.Dialog
     aria-labelledby="causes-title"
     on.close={on.close()}
-    on.keydown.enter={if event.repeat { event.prevent_default() }}
+    on.keydown.enter={ignore_repeat(event)}
   >
     <h2 id="causes-title">"What's really wrong?"</h2>
     <p class="muted">"Its repairs will come next, in place of this one."</p>

@@ -8,6 +8,7 @@ import ./marks { Mark, Marks }
 import ./parts { Part, Touch }
 import ./pcb { Pad, Pcb }
 import ./session
+import ./stray_input { is_first_click }
 import ./wording
 
 pub view CheckpointCard(
@@ -25,7 +26,7 @@ pub view CheckpointCard(
 
   // Dead keys can bring up more to try, which the second half of a double click mustn't mark too.
   fn mark_the_rest(mark: Mark, click: PointerEvent) {
-    if click.click_count < 2 { session.note(:marked(@untried, mark)) }
+    if is_first_click(click) { session.note(:marked(@untried, mark)) }
   }
 
   // The switch gives up the focus, so that the kit's space bar can't turn it off.

@@ -35,11 +35,13 @@ pub fn set_listening(is_on: Bool) {
   @kit_keys = if is_on { :mark_themselves } else { :do_nothing }
 }
 
-pub fn press(event: KeyEvent) {
+// At a checkpoint, a key that goes down is usually the kit being tested. Otherwise it may be a
+// shortcut.
+pub fn test_key_or_run_shortcut(event: KeyEvent) {
   due = @step else return
   if not event.repeat { forget_modifier() }
   guard_buttons(event)
-  if due is :checkpoint(_) and not is_chord(event) { return hear(event) }
+  if due is :checkpoint(_) and not is_shortcut(event) { return start_key_test(event) }
   if event.repeat { return }
 
   // At a checkpoint the kit itself is typing, so a plain letter mustn't do anything.
@@ -57,22 +59,32 @@ pub fn press(event: KeyEvent) {
 }
 
 // Until a modifier comes up, there's no telling a test of it from the start of a shortcut.
-pub fn release(event: KeyEvent) {
+pub fn finish_modifier_test(event: KeyEvent) {
   if @lone_modifier is some(at) and key_under_test(event) == at { note_response(at) }
   forget_modifier()
 }
 
 pub fn forget_modifier() { @lone_modifier = none }
 
-// While keys mark themselves, a click doesn't move the focus. Whatever had it could keep some of
-// them for itself, as the zoomable board does.
-pub fn point(event: PointerEvent) {
+// Keeps a click from spoiling a test of the kit. A modifier that's down is part of the click, and
+// so isn't being tested. And while keys mark themselves, the focus doesn't move, since whatever had
+// it could keep some of them for itself, as the zoomable board does.
+pub fn guard_key_tests_from_click(event: PointerEvent) {
   forget_modifier()
   if @kit_keys == :mark_themselves { event.prevent_default() }
 }
 
-// Keys are tested one at a time, so something like Ctrl+Z is meant for the page or the browser.
-fn is_chord(event: KeyEvent) -> Bool { (event.ctrl or event.meta) and event.key.char_count() == 1 }
+// Keys are tested one at a time, so something like Ctrl+Z is meant for the page or the browser, and
+// is let through to them.
+fn is_shortcut(event: KeyEvent) -> Bool {
+  (event.ctrl or event.meta) and event.key.char_count() == 1
+}
+
+// A key that goes down like this isn't marked. This is wider than `is_shortcut`, which can't take
+// its place or be widened to match. The kit's Alt+Left or Ctrl+Backspace mustn't mark a key, but
+// mustn't reach the browser either. And Ctrl by itself has to be held back too, so that it can be
+// tested.
+fn is_modified(event: KeyEvent) -> Bool { event.ctrl or event.alt or event.meta }
 
 // Tab and Escape are keys to be tested, so the way out is F2, which no layout has.
 pub fn guard_buttons(event: KeyEvent) {
@@ -86,7 +98,9 @@ pub fn guard_buttons(event: KeyEvent) {
 // Any kit may send these, whatever its legends say. The numpad's Enter is also named "Enter".
 pub fn is_held_back(event: KeyEvent) -> Bool { @is_guarding and event.key is "Tab" | "Enter" | " " }
 
-fn hear(event: KeyEvent) {
+// Keeps a key of the kit from the browser, and notes that it responded. A modifier has to wait
+// until it comes up.
+fn start_key_test(event: KeyEvent) {
   at = key_under_test(event) else return
   event.prevent_default()
 
@@ -95,7 +109,7 @@ fn hear(event: KeyEvent) {
   if event.key is "Control" | "Shift" | "Alt" | "Meta" {
     held = [event.ctrl, event.shift, event.alt, event.meta].count(is_down => is_down)
     if held <= 1 { @lone_modifier = at }
-  } else if not (event.ctrl or event.alt or event.meta) {
+  } else if not is_modified(event) {
     note_response(at)
   }
 }

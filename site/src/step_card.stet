@@ -9,6 +9,7 @@ import ./outline
 import ./pcb { Pcb }
 import ./session
 import ./steps { Step }
+import ./stray_input { ignore_repeat, is_first_click, is_second_click }
 import ./wording
 
 pub view StepCard(
@@ -31,13 +32,12 @@ pub view StepCard(
     @is_listing = false
   }
 
-  // The second half of a double click would land on a step that hasn't been read yet.
   fn tick_off(finished: [Step], click: PointerEvent) {
-    if click.click_count != 2 { session.note(:did(finished)) }
+    if not is_second_click(click) { session.note(:did(finished)) }
   }
 
   fn clear(fault: Fault, click: PointerEvent) {
-    if click.click_count < 2 { session.note(:cleared(fault)) }
+    if is_first_click(click) { session.note(:cleared(fault)) }
   }
 
   fn choose(cause: Cause, passed_over: Fault) {
@@ -73,14 +73,14 @@ pub view StepCard(
           <p class="advice">{advice}</p>
         }
       </div>
-      <div class="row" on.keydown.enter={if event.repeat { event.prevent_default() }}>
+      <div class="row" on.keydown.enter={ignore_repeat(event)}>
         // The key gives this button the focus when a repair's own buttons go.
         <button key={step.is_repair()} class="primary" autofocus on.click={tick_off([step], event)}>
           <Icon name={icons.check}/>"Done"
         </button>
         if suspect is some(fault) {
           <button on.click={clear(fault, event)}>"It's fine"</button>
-          <button aria-haspopup="dialog" on.click={if event.click_count < 2 { @is_listing = true }}>
+          <button aria-haspopup="dialog" on.click={if is_first_click(event) { @is_listing = true }}>
             "It's something else"
           </button>
         }
