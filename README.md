@@ -1,247 +1,265 @@
 # Keyboard Soldering Guide
 
-A web page that walks you through a keyboard kit. It rings the holes for each part in soldering
-order, turns its drawing over when you turn the board, and has you test each layer before the next
-one covers it. If keys are dead, it traces them to the wiring that they share and adds the repairs
-to your plan.
-
-It's written in Stet, whose pages are experimental, and has only been tried in Chromium.
+This web page walks you through a keyboard kit. It rings the holes for each part in soldering order,
+turns its drawing over when you turn the board, and has you test each layer before the next one
+covers it. If keys are dead, it traces them to the wiring that they share and adds the repairs to
+your plan. It's written in Stet, and has no server.
 
     stet run --watch    # serves the page, and prints its address
     stet test           # runs the tests
     stet prove          # proves the claims
     stet release        # writes the site to site/dist
 
-## Using it
+## An example
 
-1. Choose a macropad, a numpad, an ortho 40% or a 60%, and tick any parts that came already
-   soldered. The first screen has a fault finder to play with, which ignores the ticks.
-2. Do each step and press **Done** (or N). **Flip** (F) shows the same holes from the other side,
-   and **Undo** (Ctrl+Z) goes back. If you work ahead, tick off a row or a whole layer at once.
-3. At a checkpoint, click a key once if it types and again if it's dead. Or plug the kit into this
-   computer and turn on **Mark keys as they type**, which works if its keymap matches the legends.
-   A key counts as it goes down, unless Ctrl, Alt or Meta is held, and its repeats never do. Those
-   three and Shift count when they're let go, unless they were part of a shortcut.
-4. Check each suspect, do its repair if it's bad, and test again. If one didn't help, the next
-   suspect is tried, and whatever covers it comes off first. A key that has run out of suspects has
-   its joints redone until the others have too, and then the search starts over.
+You don't need a kit to follow this.
 
-**Came already soldered.** A ticked part is on the board from the start, at every key, and counts as
-untested. The steps that would have placed and soldered it are left out, but every checkpoint stays,
-and it can be blamed and repaired like any other. If every key responds, you're never asked to fit
-it. The ticks are saved with the build, Undo doesn't take them back, and a new build starts with
-none. With Controller ticked, the first screen reminds you to flash its firmware.
+1. Choose **Macropad**, and press **Start building**.
+2. Press **Done** twice, to seat and solder the controller. Then press **Finished all the diodes**.
+3. You're at a *checkpoint*, which asks "Which keys respond?" Click Q, W, E, Z, X and C once each,
+   and press **The rest are dead**. The page blames "The controller's pin for row 2".
+4. Press **Start repairs**. The drawing turns to the back and rings that pin, and the card says
+   "Reflow the pin for row 2". Press **Done**.
+5. Now only A, S and D are to try. Press **The rest respond**, and then **Continue**.
+6. Press **Finished all the sockets**, **The rest respond** and **Continue**, and do the same for
+   the switches. The page says "Every key works", with 9 keys, 4 checkpoints and 1 repair.
 
-The page doesn't take a kit that came with its sockets soldered but not its diodes, since a socket
-covers one leg of its diode. It won't start with Sockets ticked and Diodes not, and says why.
+## The rules that must always hold
 
-With both ticked, you test the diodes on the copper rings round the switch holes, which *bypasses*
-the sockets. Until every diode has passed, a socket isn't blamed, offered as a cause or passed,
-though it comes off if its diode needs a repair. The sockets' own checkpoint follows, with every key
-to try.
+Each key has a diode, a socket and a switch, and a wide or tall one has a stabilizer too. A socket
+covers one leg of its diode, and a switch covers all the rest. A *suspect* is the cause that a
+repair is for, and *its keys* are those that it would silence. Other terms are explained under [the
+other rules](#the-other-rules).
 
-**Trying a key.** A checkpoint's card names its test as the plan does. It says how to try each kind
-of key that's on the board, and no other: bare holes, a bypassed socket's rings, any other socket's
-contacts, or a switch. If some keys have an empty socket, its picture is of one of those.
+The page saves a *journal* of your steps, marks and choices, and works out the board from it. The
+proofs cover what each of those does to the board, and which step, side and rings come next,
+whatever came soldered. They call a part *tested* once you've marked its key as responding, however
+you tried it. For every rule, it's only tested that your clicks and key presses reach the journal,
+and that the board is worked out from all of it, in order, starting from what came soldered. So is
+all that's drawn or said, but for the words about USB.
 
-**Check first.** A *suspect* is the cause that a repair is for, and *its keys* are those that it
-would silence. Every repair card, "Take off" included, names its suspect and says how to check it
-without soldering. No card speaks of a repair that you didn't do. A diode's square pad has a square
-ring. The cards for a line's pin, and for a wire from that pin, also say that the controller or its
-firmware could be to blame, and how to tell. That check hasn't been tried on a real kit.
+### No part is prompted while something it would cover is unfitted or untested
 
-**It's fine** clears the suspect, and a double click clears only one. The search counts it as a
-repair that failed, but it isn't a step or a repair, and nothing is drawn. If you've only cleared
-suspects since the checkpoint, and every dead key has one left, all the repairs are chosen again
-from the same marks. Otherwise just that repair is dropped, and its keys wait for the retest, which
-comes even if no work was done. A cleared suspect isn't asked for again until you choose it, one of
-its keys responds, or one of its keys runs out of suspects.
+These are proved:
 
-**It's something else** lists the other causes, even those that were tried or cleared:
+- You're only asked to fit or repair a key's part when all that it covers is tested, and nothing is
+  on top of it. Only a socket that came soldered ever lies over an untested diode.
+- A checkpoint can't end until every key is marked, and it passes just those that are marked as
+  responding. No diode, socket or switch counts as tested without such a mark in the journal, and no
+  stabilizer without the step where it's tried by hand.
+- A part that's reflowed or replaced has to pass again, and so does a key that a wire is soldered
+  to.
+- A socket only passes at a checkpoint that calls for its contacts to be touched, so no switch is
+  asked for until its key has responded at such a test.
+- A key that's marked dead, even one that had passed, has to respond again before a socket or a
+  switch is added to it, or goes back on. A repair may still replace one that it already has.
+- A key starts a retest as working, with an *old* mark, and keeps it, exactly when three things
+  hold. It has passed with the parts that it has now, no key in its row or its column is marked
+  dead, and some key still has no switch.
+- A board isn't called finished until every key has all its parts tested, and was marked as
+  responding after the last step of work. If version 1 or 2 finished it, some marks may be old.
 
-- No power, a line's pin, or the break just past a line's last working key, if it would silence all
-  of the suspect's keys and none that responded.
-- For each of switch, socket and diode that all of those keys have, a bad joint at every one of
-  them, and a faulty part at every one. A bypassed socket doesn't count. A key is left out of all
-  these if any of its own parts has been repaired since the checkpoint.
+It's only tested that a click or a typed key marks the right key and no other, that the kit's keys
+don't work the page, that a checkpoint's card gives the ways of trying keys that it calls for, and
+which keys have stabilizers. Simulated boards, whose faults appear between checkpoints, test that
+you finish with no fault left if you try only the keys that are asked for, clear only what's fine
+and choose only what's wrong.
 
-The repairs for the cause that you choose come next, in soldering order. They replace the suspect's,
-and any waiting repair whose keys the cause would all silence. The suspect that you passed over may
-come up again, and so may one that you chose and then passed over, even if it had been cleared.
+### A highlight marks the same physical hole from either side
 
-Whatever you clear or choose, a dead key whose switch or socket has come off is tried again before
-that goes back on. "Turn the board over" goes by the card that you've just left. Undo takes back one
-clearing or choice, and shows the card before as it was.
+These are proved:
 
-**A fault that only shows when it's covered.** If a key responds with its switch or its socket off,
-and is dead at the first test after that goes back on, its search carries on. The part that has just
-gone on is reseated or reflowed once more, and whatever else was repaired or cleared among the key's
-own parts still counts as tried. That's forgotten once the key responds with all the parts that it
-had when it died, a bypassed socket included, or when the search starts over, even on account of
-another key. A pin or a wire isn't the key's own, so it can be asked for again. If the key dies at
-a test that doesn't follow a part going back on, its earlier repairs don't count at that test.
+- On both sides, each ring is as far from the USB edge and the top edge as its hole is.
+- A step that fits, tries, repairs or takes off a key's part rings that part's holes, and no others.
+  A pin's repair rings that pin, and the power check rings two pins that no row or column uses. A
+  bridge rings two holes of the broken line, one of them at the first key that's cut off.
+- Each step is done from a set side, such as the back for all work on a socket. A diode that goes in
+  from the back, new or as a replacement, is soldered by a step on the front.
 
-**Old marks.** After a repair, a key that has passed and wasn't worked on starts the checkpoint as
-working. That mark is *old*, and clicking the key, or typing it while keys mark themselves, gives it
-a new one. While a key is marked dead, the old marks in its row and its column go back to "not
-tried", since the repair may have broken the wiring that they share. **The rest respond** and **The
-rest are dead** mark just the keys that are to try at that moment, and a double click counts once.
-When every key has its switch, there are no old marks, and you press them all.
+It's only tested where the holes are, which spare pins carry the power, that a bridge starts at the
+nearest key or pin, and that fitting the controller rings all its pins. So is the drawing: that it
+turns to the step's side, puts the rings on the holes, and says when to turn the board over.
 
-**The kit's keys and yours.** The page can't tell them apart. So at a checkpoint, Tab, Shift+Tab,
-Space, either Enter and the keys on the kit's legends don't work its buttons, even in the question
-about a new build. If you need them, press F2, and press it again before you test the kit. The page
-knows a key only by its legend, so a kit that sends something else is marked by clicking, and the
-page can't tell a kit's F2 or Ctrl+Z from yours.
+### A whole row or column is never blamed if a key on it works
 
-**Saved builds.** Your place is saved in the browser. A checkpoint that an earlier version of the
-page ended stays ended, and a finished board stays finished. One that was left open, or that Undo
-goes back to, keeps your marks and may have more keys to try. A build from the page's first version
-stops short if it put a part on a key between soldering a wire there and testing it, or started one
-key's search over while another's was unfinished. Its marks include one for the key where each wire
-starts, which that version didn't ask for. A checkpoint that an earlier version ended also keeps the
-repairs that it chose and the sockets that it passed, whatever its card said. An earlier version of
-the page can't open a build that this one has saved.
+These are proved:
 
-The boards are typical kits, and not any maker's: a controller, through-hole diodes, hot-swap
-sockets, clip-in stabilizers and no plate. A socket covers one leg of its diode, and a switch covers
-the diode, the socket and any stabilizer. The faults that it knows are no power, a bad controller
-pin, a broken row or column track, and one key's bad joint or faulty part. It doesn't look for
-shorts, which make a key type too much. Nor does it take you through replacing a controller: it only
-mends a pin's joint, so if you go on past a dead pin or the wrong firmware, it blames the keys.
+- Whatever you clear or choose, no repair is waiting, and no cause is listed, for a fault that would
+  have silenced a key that responded. So a break isn't blamed either if a key beyond it works.
+- A checkpoint's repairs reach every dead key. They never blame a stabilizer or a part that isn't on
+  the board, and nothing else is asked for while one is waiting.
+- No cause is listed, and no repair is chosen, until every key in each dead key's row and column has
+  a new mark. The exception is a checkpoint that version 1 or 2 ended.
+- Until a repair has failed or a suspect has been cleared, a diagnosis has the fewest faults that
+  can explain the dead keys. The argument is in site/src/proofs/diagnosis.stet.
 
-## The rules
+It's only tested which is chosen among explanations of the same size, and in what order later
+suspects come.
 
-The page saves your ticks and a *journal* of your steps, marks and choices, and works out the board
-from those. The proofs cover what a step, a mark or a checkpoint does to the board, and which step,
-side and rings come next. For every rule below, these are only tested:
+### If one of a key's parts is faulty, following the repairs gets to replacing it
 
-- That your clicks and key presses reach the journal, and that the board is worked out from all of
-  it, in order, starting from your ticks.
-- All that's drawn or said, but for the words about USB. In the proofs, a part is *tested* once
-  you've marked its key as responding, however you tried it.
+These are proved:
 
-**No part is prompted while something it would cover is unfitted or untested** (`parts.stet`,
-`build.stet`, `journal.stet`).
+- The search doesn't start over until every dead key's diode has been replaced, or cleared of being
+  faulty. Before then, it only forgets a failed repair if you choose that again, or one of its keys
+  responds.
+- What has been repaired or cleared among a key's own parts is kept aside while one of them is off,
+  and no longer. If the key is dead at the first test after a part goes back on, its search
+  *resumes*: all of that still counts as tried, but for that part's joint. Starting over forgets it
+  all, even on account of another key. Earlier versions' checkpoints don't resume a search.
 
-- Proved: you're only asked to fit or repair a key's part when all that it covers is tested, and
-  nothing is on top of it. Only a socket that came soldered ever lies over an untested diode.
-- Proved: a checkpoint can't end until every key is marked, and it passes just those that are marked
-  as responding. Nothing else makes a diode, socket or switch tested, and one that's reflowed or
-  replaced has to pass again. So does a key that a wire is soldered to. A stabilizer only passes by
-  its own step, where it's tried by hand.
-- Proved: a socket only passes while its key is to be tried by the socket's contacts, and that way
-  is then on the checkpoint's list. So no switch is asked for until its key has responded at such a
-  test. That the card says what's on the list is only tested, for every mix of keys.
-- Proved: no part counts as tested unless the journal has a mark that its key responded, or for a
-  stabilizer, the step that tried it.
-- Proved: a key that's marked dead, even one that had passed, has to respond again before a socket
-  or a switch is added to it, or goes back on. A repair may still replace one that it already has.
-- Proved: a key keeps an old mark exactly when three things hold. It has passed with the parts that
-  it has now, no key in its row or its column is marked dead, and some key still has no switch.
-- Proved: a board isn't called finished until every key of the layout has all its parts tested, and
-  was marked as responding after the last step of work. A board that an earlier version finished
-  may have had old marks among those.
-- Only tested: that a click marks the right key, that a typed key marks itself and no other, that
-  the kit's keys, Tab, Enter and Space don't work the page at a checkpoint, and which keys have
-  stabilizers. The tests can't press the numpad's keys, Caps or the right-hand modifiers, so they
-  only compare those keys' codes with a list.
-- Only tested: that following the repairs, and trying only the keys that are asked for, always got
-  to the end with no fault left on simulated boards, whose faults appear between checkpoints. So did
-  builders who cleared only what was really fine, and chose only what was really wrong.
+It's only tested that the faulty part is reached, even if it only fails once it's covered, and that
+no part is replaced twice on the way to a lone fault.
 
-**A highlight marks the same physical hole from either side** (`highlights.stet`).
+### Clearing a suspect or choosing a cause changes only the repairs
 
-- Proved: on both sides, each ring is as far from the USB edge and the top edge as its hole is.
-- Proved: a step that fits, tries, repairs or takes off a key's part rings that part's holes, and no
-  others. A pin's repair rings that pin, a bridge rings two holes of the broken line, one of them at
-  the first key that's cut off, and the power check rings two pins that no row or column uses.
-- Proved: which side each step is done from. All work on a socket is from the back, for instance.
-  A diode that goes in from the back, new or as a replacement, is soldered by a step on the front.
-- Only tested: where the holes are, which two spare pins carry the power, that a bridge starts at
-  the nearest key or pin, and that fitting the controller rings all its pins.
-- Only tested: that the drawing turns to the step's side, and puts the rings on the holes, which
-  ring is square, and when it says to turn the board over.
+These are proved:
 
-**A whole row or column is never blamed if a key on it works** (`diagnosis.stet`, `build.stet`,
-`journal.stet`).
+- Neither changes a part, passes a key or adds to the steps that are done.
+- A cleared suspect isn't asked for again until you choose it, one of its keys responds, or one of
+  its keys runs out of suspects. A key hasn't run out while one of its parts or pins could be the
+  cause and is untried.
+- A listed cause in the wiring silences all of the suspect's keys. One in a part is only at those
+  keys, and the part is on the board.
+- Once a choice is applied, its repairs come next, in place of the suspect's. Any other repair is
+  dropped if the cause would silence all its keys, and stays if not. The suspect that's passed over
+  isn't cleared, so it may come up again, even if it had been cleared before you chose it.
 
-- Proved: a line's pin is never blamed if a key on it responded, nor a break if a key beyond it did.
-  A checkpoint's repairs reach every dead key, and no working one. They never blame a stabilizer, or
-  a part that isn't on the board, and nothing else is asked for while one is waiting. Whatever you
-  clear or choose, no waiting repair is for a fault that would have silenced a working key.
-- Proved: no cause is listed, and no repair is chosen, until every key in each dead key's row and
-  column has a new mark. Repairs that an earlier version chose are kept as they were.
-- Proved: until a repair has failed or a suspect has been cleared, a diagnosis has the fewest faults
-  that can explain the dead keys, for any pattern on any layout. The argument is in
-  site/src/proofs/diagnosis.stet.
-- Proved: the search doesn't start over until every dead key's diode has been replaced, or cleared
-  of being faulty. Before then, it only forgets a failed repair if you choose that again, or one of
-  its keys responds.
-- Only tested: which is chosen among explanations of the same size, and the order of later suspects.
+It's only tested that the cause you pick is applied, and that an untried break also keeps a key from
+running out. A slow model in causes.tests checks that the list is complete and in soldering order,
+which keys it leaves out, and when a clearing chooses all the repairs again.
 
-**If one of a key's parts is faulty, following the repairs gets to replacing it** (`shelf.stet`,
-`build.stet`).
+### If every key responds, you're never asked to fit a part that came soldered
 
-- Proved: no step or checkpoint loses what has been tried on a key's own parts while one of them is
-  off, unless the search starts over, and none of it is kept aside once they're all back. If the key
-  is dead at the checkpoint after a part goes back on, all of it counts as tried but that part's
-  joint, unless the search starts over there.
-- Only tested: that the faulty part is reached, even if it only fails once it's covered, and that no
-  part is replaced twice on the way to a lone fault. Also that a checkpoint goes by this rule unless
-  an earlier version ended it.
+These are proved:
 
-**Clearing and choosing** (`causes.stet`, `build.stet`, `journal.stet`). The proofs above cover
-these too.
+- As long as you've never marked a key dead, no step places or solders such a part. It doesn't count
+  as tested until its key responds.
+- A socket is only bypassed at the diodes' checkpoints, and isn't passed, blamed or listed as a
+  cause while it is.
 
-- Proved: neither changes a part, passes a key or adds to the steps that are done.
-- Proved: a cleared suspect isn't asked for again until you choose it, one of its keys responds, or
-  one of its keys runs out of suspects. A key hasn't run out while one of its parts or pins could be
-  the cause and is untried. That a break counts too is only tested.
-- Proved: no cause on the list would silence a key that responded. One in the wiring silences all of
-  the suspect's keys, and one in a part is only at those keys, and at parts that are on the board.
-- Proved: once a choice is applied, its repairs come next, in place of the suspect's. Any other
-  repair is dropped if the cause would silence all its keys, and stays if not. The suspect that's
-  passed over isn't cleared. That the cause you pick is applied is only tested.
-- Only tested, against a slow model in `causes.tests`: that the list is complete and in soldering
-  order, which keys it leaves out, and when a clearing chooses all the repairs again.
+It's only tested that no other part starts on the board, that the plan is a bare kit's less just
+those steps, and that the first screen and the drawing follow what you tick. So are the rules that
+faults in those parts are repaired, and that you only refit what a repair took off or replaced.
 
-**If every key responds, you're never asked to fit a part that came soldered** (`presoldered.stet`,
-`build.stet`, `journal.stet`). The proofs above hold whatever is ticked.
+### Every card that has you solder or unsolder says that USB is to be unplugged
 
-- Proved: as long as you've never marked a key dead, no step places or solders a ticked part. Such a
-  part doesn't count as tested until its key responds.
-- Only tested: that no unticked part starts on the board, and that after a dead key you only refit
-  what a repair took off or replaced.
-- Proved: a socket is only bypassed at the diodes' checkpoints, and isn't passed, blamed or listed
-  as a cause while it is.
-- Only tested: that the plan is a bare kit's less just those steps, on every layout with every
-  choice of ticks that can start, and that simulated faults in those parts are found and repaired.
-- Only tested: that the boxes, the reminder and the drawing follow the ticks. Testing on the copper
-  rings hasn't been tried on a real kit.
+It's proved that the instructions for soldering the controller, and for fitting, taking off or
+repairing anything, begin by saying so. It's only tested that the card shows them.
 
-**Every card that has you solder or unsolder says that USB is to be unplugged** (`wording.stet`).
+## The other rules
 
-- Proved: the instructions for soldering the controller, and for fitting, taking off or repairing
-  anything, begin by saying so. That the card shows them is only tested.
+These are only tested, as are the plan and the totals, except where the proofs above cover them.
 
-The plan, the totals, the other wording, saving, old saves and Undo are only tested. It isn't proved
-that the code never panics or always ends. Its sums and lookups are checked at run time, but none of
-these rules is left to such a check.
+**Starting.** You choose a macropad, a numpad, an ortho 40% or a 60%, and tick any parts that came
+already soldered. A ticked part starts on the board at every key, untested. Its steps are left out,
+but every checkpoint stays, and it can be blamed and repaired like any other. The ticks are saved
+with the build, Undo doesn't take them back, and a new build starts with none. With Controller
+ticked, the first screen reminds you to flash its firmware. Its fault finder ignores the ticks.
+
+**Steps.** Done (or N) finishes a step, Flip (F) shows the same holes from the other side, and Undo
+(Ctrl+Z) goes back. If you work ahead, you can tick off a row or a whole layer at once. A diode's
+square pad has a square ring. "Turn the board over" goes by the card that you've just left.
+
+**Checkpoints.** Click a key once if it types, and again if it's dead. Clicking or typing a key
+gives it a *new* mark. While a key is dead, the old marks in its row and its column go back to "not
+tried", since a repair may have broken the wiring that they share. "The rest respond" and "The rest
+are dead" mark just the keys that are to try at that moment. The card names its test as the plan
+does, and says how to try each kind of key that's on the board, and no other: bare holes, a bypassed
+socket's rings, any other socket's contacts, or a switch. Its picture shows an empty socket's
+contacts if any key is tried that way. It always bears the first key's legend, whatever is on that
+key.
+
+**Bypassed sockets.** If the sockets came soldered, you test the diodes on the copper rings round
+the switch holes, which *bypasses* the sockets until every diode has passed. A socket still comes
+off if its diode needs a repair. The sockets' own checkpoint follows, with every key to try.
+
+**Typing.** If the kit is plugged into this computer, you can turn on "Mark keys as they type". A
+key counts as it goes down, unless Ctrl, Alt or Meta is held, and its repeats never do. Those three
+and Shift count when they're let go, unless they were part of a shortcut. At any checkpoint, Tab,
+Shift+Tab, Space, either Enter and the keys on the kit's legends don't work the page's buttons, even
+in the question about a new build. If you need them, press F2, and press it again before you test
+the kit.
+
+**Double clicks.** A double click on a card's button, or on a cause, counts once. Further quick
+clicks count if they tick off work, but not if they clear, choose or mark the rest.
+
+**Repairs.** Every repair card, "Take off" included, names its suspect and says how to check it
+without soldering. No card speaks of a repair that you didn't do. The cards for a line's pin, and
+for a wire from that pin, also say how to tell if the controller or its firmware is to blame. If a
+repair doesn't help, the next suspect is tried, and whatever covers it comes off first. A key that
+has run out of suspects has its joints redone until the others have too, and then the search starts
+over.
+
+**Clearing.** "It's fine" *clears* the suspect. The search counts that as a repair that failed, but
+it isn't a step or a repair, and nothing is drawn. If you've only cleared suspects since the
+checkpoint, and every dead key has one left, all the repairs are chosen again from the same marks.
+Otherwise just that repair is dropped, and its keys wait for the retest, which comes even if no work
+was done. Undo takes back one clearing or choice, and shows the card before as it was.
+
+**Choosing.** "It's something else" lets you *choose* another cause, even one that was tried or
+cleared. In the wiring, it lists no power, a line's pin, and the break just past a line's last
+working key, wherever the rules above allow. For each of switch, socket and diode that all of the
+suspect's keys have, it lists a bad joint at every one of them, and a faulty part at every one. A
+key is left out of those if any of its own parts has been repaired since the checkpoint.
+
+**Resuming.** The part that has just gone back on is reseated or reflowed once more. A pin or a wire
+isn't the key's own, so it can be asked for again. A key's search is forgotten once it responds with
+all the parts that it had when it died, a bypassed socket included. If it responds with a part off,
+and dies at a test that doesn't follow a part going back on, its earlier repairs don't count at that
+test.
+
+**Saves.** Your place is saved in the browser, and this is version 4 of the saved text. A checkpoint
+that an earlier version ended stays ended, with the repairs that it chose and the sockets that it
+passed, whatever its card said. A finished board stays finished. A checkpoint that was left open, or
+that Undo goes back to, keeps your marks and may have more keys to try. A build from version 1 is
+given a mark for the key where each wire starts.
+
+## Limits
+
+- The boards are typical kits, and not any maker's. They have a controller, through-hole diodes,
+  hot-swap sockets, clip-in stabilizers and no plate.
+- The page won't start with Sockets ticked and Diodes not, since a socket covers one leg of its
+  diode. It says why.
+- The only faults that it knows are no power, a bad controller pin, a broken row or column track,
+  and one key's bad joint or faulty part. It doesn't look for shorts, so while keys mark themselves,
+  one that also types its neighbor passes them both.
+- It mends a pin's joint, but doesn't take you through replacing a controller. If you go on past a
+  dead pin or the wrong firmware, it blames the keys.
+- It can't tell the kit's keys from yours, even F2 and Ctrl+Z, and knows a key only by its legend. A
+  kit with another keymap can pass keys that weren't tried, so mark it by clicking.
+- One click on an old mark makes it dead, though the card says to click once if a key types.
+- On a short phone, "Turn the board over" can be out of sight. The card still names the side.
+- A save that can't be read opens the first screen without a word. Once you start again, its text is
+  kept as `build.unread`, but the page doesn't offer it.
+- An earlier version of the page can't open a build that this one has saved, and may save over it.
+- A build from version 1 stops short, with no warning, if it put a part on a key between soldering a
+  wire there and testing it, or started one key's search over while another's was unfinished.
+- Stet's pages are experimental, and this one has only been tried in Chromium. Neither the test on
+  the copper rings nor the controller's check has been tried on a real kit.
+- The tests can't press the numpad's keys, Caps or the right-hand modifiers, so they only compare
+  those keys' codes with a list.
+- It isn't proved that the code never panics or always ends. Its sums and lookups are checked at run
+  time, but no rule above is left to such a check.
 
 ## The code
 
-It's all in site/src.
+It's all in site/src. A file's claims are beside its code, and its tests are in the .tests file of
+the same name.
 
 | Files | Job |
 |-|-|
-| `matrix`, `layouts`, `parts`, `presoldered` | The kits and their parts |
-| `faults`, `diagnosis`, `causes`, `shelf` | From dead keys to suspects, and what else it could be |
-| `steps`, `build`, `marks`, `journal`, `outline` | What to do next, and what has been done |
+| `matrix`, `layouts`, `parts`, `presoldered` | The kits, their parts, and what covers what |
+| `steps`, `build`, `outline` | The order of assembly, and the plan |
+| `faults`, `diagnosis`, `causes` | From dead keys to suspects, and what else it could be |
+| `search`, `search_memory` | Which repairs are waiting, and what has been tried or paused |
+| `marks`, `journal`, `session` | What you've done, and how it's saved and replayed |
+| `history` | The rules for saves from versions 1 to 3 |
 | `sides`, `pcb`, `highlights` | Holes, tracks and mirroring |
 | `wording` | The instructions |
-| `session`, `old_journals`, `controls` | The page's state |
-| The rest | Views, starting from `app` |
+| `controls`, `stray_input` | The keyboard, and the guards against double clicks and held keys |
+| The other .stet files | The views, starting from `app` |
+| `helpers`, `page_helpers`, `simulation`, saves/ | The tests' helpers, hidden faults and real saves |
 
 The page uses Stet's look, icons, dialog, shortcuts and extra/zoomable. It leaves extra/undo, whose
 history is kept in memory, because a build takes several evenings and Undo should outlast a reload.

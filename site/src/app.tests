@@ -1,8 +1,32 @@
 import test_tabs { css, open_tab, wait }
 import ./helpers { at }
-import ./page_helpers { likely_causes, resumed }
+import ./page_helpers { heading, likely_causes, resumed, started, totals }
 
 with test_tabs
+
+test "the example in README.md runs as shown" {
+  tab = started("Macropad")
+  for label in ["Done", "Done", "Finished all the diodes"] { tab.click(label) }
+  expect heading(tab) == "Which keys respond?"
+  for legend in ["Q", "W", "E", "Z", "X", "C"] { tab.click("{legend}, not tried") }
+  tab.click("The rest are dead")
+  expect likely_causes(tab) == ["The controller's pin for row 2 3 keys"]
+  tab.click("Start repairs")
+  expect heading(tab) == "Reflow the pin for row 2"
+  expect tab.texts(css(".up .stamp")) == ["Back"] and tab.count(css(".up .ring")) == 1
+  tab.click("Done")
+  expect tab.texts(css(".up .tile-untried")) == ["A", "S", "D"]
+  for label in [
+    "The rest respond", "Continue",
+    "Finished all the sockets", "The rest respond", "Continue",
+    "Finished all the switches", "The rest respond", "Continue",
+  ] {
+    tab.click(label)
+  }
+
+  expect heading(tab) == "Every key works"
+  expect totals(tab) == "Finished · 9 keys · 4 checkpoints · 1 repair"
+}
 
 test "choosing a layout draws its board" {
   tab = open_tab("/")
