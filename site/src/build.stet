@@ -291,14 +291,35 @@ pub fn Build.advance(edit self) {
         @stacks[at].set(part, if fault is :dud(:diode, _) { :loose } else { :fitted })
       }
 
-      for at, edit stack in @stacks {
-        if is_wired(@layout, step, at) and stack.has_passed() { stack.call_for_retest() }
-      }
+      retest_wired_keys(edit @stacks, @layout, step)
     }
     :checkpoint(_) | :finished => return
   }
 
   @search = @search.after_work(step)
+}
+
+fn retest_wired_keys(edit stacks: Map<Position, Stack>, layout: Layout, step: Step) {
+  claim every at: Position { stacks.has(at) == (old stacks).has(at) }
+  claim every at, stack in stacks {
+    if is_wired(layout, step, at) {
+      stack.awaits_retest((old stacks)[at])
+    } else {
+      stack == (old stacks)[at]
+    }
+  }
+
+  for at, edit stack in stacks {
+    invariant every key, other in stacks {
+      if is_wired(layout, step, key) and not _rest.has(key) {
+        other.awaits_retest((old stacks)[key])
+      } else {
+        other == (old stacks)[key]
+      }
+    }
+
+    if is_wired(layout, step, at) { stack.call_for_retest() }
+  }
 }
 
 // Whether this step solders one end of a wire to this key.
@@ -328,6 +349,12 @@ pub fn Build.choose(edit self, cause: Cause) -> Bool {
     identical(self, old self)
   }
 
+  claim every fault: Fault {
+    if (old @search).has_set_aside(fault) {
+      @search.has_set_aside(fault) or cause.faults.has(fault)
+    }
+  }
+
   if not @other_causes().has(cause) { return false }
   @search = @search.after_choosing(cause, @stacks)
   true
@@ -343,6 +370,7 @@ pub spec fn has_same_board(now: Build, before: Build) -> Bool {
 
 // What would be blamed, if a checkpoint found that just these keys respond.
 pub fn Build.suspects(self, working: [Position]) -> List<Fault> {
+  // So the search's claims about a checkpoint's repairs hold of these too.
   claim result == @search.resumed(@stacks, working).after_checkpoint(@stacks, working).repairs
 
   @search.resumed(@stacks, working).after_checkpoint(@stacks, working).repairs

@@ -218,6 +218,14 @@ fn Progress.apply(edit self, entry: Entry) -> Bool {
     @build.working == (old @build).working
   }
 
+  // It resumes any paused search first, and its repairs are the ones that the card listed.
+  spec before = old @build
+  claim if result and is_ending {
+    @build.search == before.search.resumed(before.stacks, @build.working)
+        .after_checkpoint(before.stacks, @build.working)
+      and @build.search.repairs == (old self).suspects()
+  }
+
   // No repair is chosen on the strength of an old mark in a dead key's row or column.
   claim if result and is_ending { rest_on_new_marks(@build.search.repairs, old @new_marks) }
 
@@ -252,7 +260,6 @@ fn Progress.apply(edit self, entry: Entry) -> Bool {
       and (not result or @build.search.has_set_aside(fault))
   }
 
-  spec before = old @build
   claim every fault: Fault {
     if before.search.has_set_aside(fault) and not @build.search.has_set_aside(fault) {
       (entry is :chose(cause, _) and cause.faults.has(fault))
@@ -276,29 +283,22 @@ fn Progress.apply(edit self, entry: Entry) -> Bool {
     :chose(cause, passed_over) => return @choose(cause, passed_over)
     _ if @build.next() is not :checkpoint(_) => return false
     :marked(keys, mark) => @new_marks.set(keys, mark)
-    :ended_checkpoint => return @end_checkpoint()
+    :ended_checkpoint => return @end_checkpoint(@marks())
     :ended_by_version_2 | :ended_by_version_3 => return false
   }
 
   true
 }
 
-fn Progress.end_checkpoint(edit self) -> Bool {
+fn Progress.end_checkpoint(edit self, take last_marks: Marks) -> Bool {
   proved require @build.next() is :checkpoint(_)
+  proved require every at: Position { last_marks.by_key.has(at) == @build.stacks.has(at) }
+  claim result == every at, _ in (old @build).stacks { last_marks.of(at) != :untried }
+  claim if result { @has_ended_on(last_marks, old @build) } else { identical(self, old self) }
 
-  // Paused searches are resumed, and the repairs are the ones that the card listed.
-  spec before = old @build
-  claim if result {
-    @build.search == before.search.resumed(before.stacks, @build.working)
-      .after_checkpoint(before.stacks, @build.working)
-  }
-
-  claim if result { @build.search.repairs == (old self).suspects() }
-
-  shown = @marks()
-  if not shown.is_complete() { return false }
-  @build.resume_searches(shown.keys(:responds))
-  @record(shown)
+  if not last_marks.is_complete() { return false }
+  @build.resume_searches(last_marks.keys(:responds))
+  @record(last_marks)
   true
 }
 
@@ -306,13 +306,7 @@ fn Progress.end_checkpoint(edit self) -> Bool {
 fn Progress.record(edit self, last_marks: Marks) {
   proved require @build.next() is :checkpoint(_) and last_marks.is_complete()
   proved require every at: Position { last_marks.by_key.has(at) == @build.stacks.has(at) }
-  claim every at, _ in (old @build).stacks {
-    (last_marks.of(at) == :dead) == any fault in @build.search.repairs { fault.silences(at) }
-  }
-
-  claim if @build.next() == :finished {
-    every at, stack in (old @build).stacks { stack.has(:switch) and last_marks.of(at) == :responds }
-  }
+  claim @has_ended_on(last_marks, old @build)
 
   spec before = old @build
   claim every fault: Fault {
@@ -326,6 +320,16 @@ fn Progress.record(edit self, last_marks: Marks) {
   @just_left = @build.next()
   @build.record(last_marks.keys(:responds))
   @new_marks = no_marks(@build)
+}
+
+// The keys that these marks call working have passed, and the repairs reach just the dead ones.
+spec fn Progress.has_ended_on(self, last_marks: Marks, before: Build) -> Bool {
+  is_blank(@new_marks)
+    and (every at: Position { @build.working.has(at) == (last_marks.of(at) == :responds) })
+    and every at, stack in before.stacks {
+      (last_marks.of(at) == :dead) == (any fault in @build.search.repairs { fault.silences(at) })
+        and (@build.next() != :finished or (stack.has(:switch) and last_marks.of(at) == :responds))
+    }
 }
 
 // Does these steps for as long as each is the one that's due, and returns whether any was.

@@ -146,9 +146,21 @@ pub fn Stack.record_test(edit self, responds: Bool) {
 
 // The key has been worked on, so it has to pass again.
 pub fn Stack.call_for_retest(edit self) {
-  claim not @has_passed()
+  claim @awaits_retest(old self)
 
-  @set_outermost(:fitted)
+  if @has_passed() { @set_outermost(:fitted) }
+}
+
+// The key is as it was, except that its outermost part no longer counts as tested.
+pub spec fn Stack.awaits_retest(self, before: Stack) -> Bool {
+  not @has_passed() and @is_stabilized == before.is_stabilized and every part: Part {
+    @condition(part)
+      == if part == before.outermost() and before.has_passed() {
+        :fitted
+      } else {
+        before.condition(part)
+      }
+  }
 }
 
 fn Stack.set_outermost(edit self, outcome: Condition) {

@@ -70,16 +70,10 @@ pub fn Memory.after_checkpoint(self, pattern: Pattern, stacks: Map<Position, Sta
     result.tried.has(fault) == (carries_on and @tried.has(fault) and pattern.allows(fault))
   }
 
-  // It doesn't start over while a dead key has a suspect left, such as its own diode.
+  // It doesn't start over while a dead key has a suspect left.
   claim every key in pattern.keys {
     if not pattern.working.has(key.at) and not diagnosis.has_run_out(pattern, key, @tried) {
       carries_on and not diagnosis.has_run_out(pattern, key, result.tried)
-    }
-  }
-
-  claim every key in pattern.keys {
-    if not pattern.working.has(key.at) and key.outermost != :stabilizer {
-      carries_on or @tried.has(:dud(:diode, key.at))
     }
   }
 
@@ -111,6 +105,13 @@ pub fn Memory.after_checkpoint(self, pattern: Pattern, stacks: Map<Position, Sta
 // If no dead key has a suspect left then some repair didn't take, so the search starts over. It
 // mustn't do so sooner, since one key's fault can hide behind a dead key nearer the controller.
 fn starts_over(pattern: Pattern, tried: [Fault]) -> Bool {
+  // Every dead key has been searched right down to its diode.
+  claim every key in pattern.keys {
+    if result and not pattern.working.has(key.at) and key.outermost != :stabilizer {
+      tried.has(:dud(:diode, key.at))
+    }
+  }
+
   dead = pattern.dead()
   not dead.is_empty() and dead.all(key => diagnosis.has_run_out(pattern, key, tried))
 }
