@@ -28,15 +28,15 @@ You don't need a kit to follow this.
 
 Each key has a diode, a socket and a switch, and a wide or tall one has a stabilizer too. A socket
 covers one leg of its diode, and a switch covers all the rest. A *suspect* is the cause that a
-repair is for, and *its keys* are those that it would silence. Other terms are explained under [the
-other rules](#the-other-rules).
+repair is for, and *its keys* are those that it would silence. The next section explains clearing,
+choosing and bypassed sockets.
 
 The page saves a *journal* of your steps, marks and choices, and works out the board from it. The
 proofs cover what each of those does to the board, and which step, side and rings come next,
 whatever came soldered. They call a part *tested* once you've marked its key as responding, however
 you tried it. For every rule, it's only tested that your clicks and key presses reach the journal,
-and that the board is worked out from all of it, in order, starting from what came soldered. So is
-all that's drawn or said, but for the words about USB.
+and that the board is worked out from all of it, in order, starting from what came soldered. All
+that's drawn or said is only tested too, but for the words about USB.
 
 ### No part is prompted while something it would cover is unfitted or untested
 
@@ -47,8 +47,7 @@ These are proved:
 - A checkpoint can't end until every key is marked, and it passes just those that are marked as
   responding. No diode, socket or switch counts as tested without such a mark in the journal, and no
   stabilizer without the step where it's tried by hand.
-- A part that's reflowed or replaced has to pass again, and so does a key that a wire is soldered
-  to.
+- A part that's reflowed or replaced has to pass again, as does a key that a wire is soldered to.
 - A socket only passes at a checkpoint that calls for its contacts to be touched, so no switch is
   asked for until its key has responded at such a test.
 - A key that's marked dead, even one that had passed, has to respond again before a socket or a
@@ -77,8 +76,9 @@ These are proved:
   from the back, new or as a replacement, is soldered by a step on the front.
 
 It's only tested where the holes are, which spare pins carry the power, that a bridge starts at the
-nearest key or pin, and that fitting the controller rings all its pins. So is the drawing: that it
-turns to the step's side, puts the rings on the holes, and says when to turn the board over.
+nearest key or pin, and that fitting the controller rings all its pins. It's also only tested that
+the drawing turns to the step's side, puts the rings on the holes, and says when to turn the board
+over.
 
 ### A whole row or column is never blamed if a key on it works
 
@@ -103,15 +103,17 @@ These are proved:
 - The search doesn't start over until every dead key's diode has been replaced, or cleared of being
   faulty. Before then, it only forgets a failed repair if you choose that again, or one of its keys
   responds.
-- What has been repaired or cleared among a key's own parts is kept aside while one of them is off,
-  and no longer. If the key is dead at the first test after a part goes back on, its search
-  *resumes*: all of that still counts as tried, but for that part's joint. Starting over forgets it
-  all, even on account of another key. Earlier versions' checkpoints don't resume a search.
+- While one of a key's parts is off, its search is *paused*. No step or checkpoint loses what has
+  been repaired or cleared among its own parts, unless the search starts over, which may be on
+  account of another key. Nothing is kept aside once the parts are all back.
+- If the key is dead at the first test after a part goes back on, its search *resumes*, unless it
+  starts over there or an earlier version ended that test. All that was kept then counts as tried,
+  but for that part's joint.
 
 It's only tested that the faulty part is reached, even if it only fails once it's covered, and that
 no part is replaced twice on the way to a lone fault.
 
-### Clearing a suspect or choosing a cause changes only the repairs
+### Clearing a suspect or choosing a cause never changes the board
 
 These are proved:
 
@@ -139,8 +141,8 @@ These are proved:
   cause while it is.
 
 It's only tested that no other part starts on the board, that the plan is a bare kit's less just
-those steps, and that the first screen and the drawing follow what you tick. So are the rules that
-faults in those parts are repaired, and that you only refit what a repair took off or replaced.
+those steps, and that the first screen and the drawing follow what you tick. It's also only tested
+that faults in those parts are repaired, and that you only refit what a repair took off or replaced.
 
 ### Every card that has you solder or unsolder says that USB is to be unplugged
 
@@ -155,7 +157,8 @@ These are only tested, as are the plan and the totals, except where the proofs a
 already soldered. A ticked part starts on the board at every key, untested. Its steps are left out,
 but every checkpoint stays, and it can be blamed and repaired like any other. The ticks are saved
 with the build, Undo doesn't take them back, and a new build starts with none. With Controller
-ticked, the first screen reminds you to flash its firmware. Its fault finder ignores the ticks.
+ticked, the first screen reminds you to flash its firmware. That screen also has a fault finder to
+play with, which ignores the ticks.
 
 **Steps.** Done (or N) finishes a step, Flip (F) shows the same holes from the other side, and Undo
 (Ctrl+Z) goes back. If you work ahead, you can tick off a row or a whole layer at once. A diode's
@@ -203,11 +206,11 @@ working key, wherever the rules above allow. For each of switch, socket and diod
 suspect's keys have, it lists a bad joint at every one of them, and a faulty part at every one. A
 key is left out of those if any of its own parts has been repaired since the checkpoint.
 
-**Resuming.** The part that has just gone back on is reseated or reflowed once more. A pin or a wire
-isn't the key's own, so it can be asked for again. A key's search is forgotten once it responds with
-all the parts that it had when it died, a bypassed socket included. If it responds with a part off,
-and dies at a test that doesn't follow a part going back on, its earlier repairs don't count at that
-test.
+**Resuming.** When a key's search resumes, the part that has just gone back on is reseated or
+reflowed once more. A pin or a wire isn't the key's own, so it can be asked for again. A key's
+search is forgotten once it responds with all the parts that it had when it died, a bypassed socket
+included. If it responds with a part off, and dies at a test that doesn't follow a part going back
+on, its earlier repairs don't count at that test.
 
 **Saves.** Your place is saved in the browser, and this is version 4 of the saved text. A checkpoint
 that an earlier version ended stays ended, with the repairs that it chose and the sockets that it
@@ -229,7 +232,8 @@ given a mark for the key where each wire starts.
 - It can't tell the kit's keys from yours, even F2 and Ctrl+Z, and knows a key only by its legend. A
   kit with another keymap can pass keys that weren't tried, so mark it by clicking.
 - One click on an old mark makes it dead, though the card says to click once if a key types.
-- On a short phone, "Turn the board over" can be out of sight. The card still names the side.
+- On a short phone, "Turn the board over" can be out of sight. The card still names the side. At the
+  largest zoom, the rings of a tall key's stabilizer are just out of view.
 - A save that can't be read opens the first screen without a word. Once you start again, its text is
   kept as `build.unread`, but the page doesn't offer it.
 - An earlier version of the page can't open a build that this one has saved, and may save over it.

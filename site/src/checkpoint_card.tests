@@ -311,7 +311,7 @@ test "a socket that's retested along with a diode is tried by its contacts" {
   expect tab.texts(css("figcaption")) == ["Touch just the contacts"]
 }
 
-test "a retest with three kinds of key says how to try each, and pictures the first key's socket" {
+test "a retest with three kinds of key says how to try each, and its picture has the first legend" {
   set_time_limit(120s)
   tab = repairing(:macropad, :switch, ["Q", "S"])
   for label in [
